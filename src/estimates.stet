@@ -1,0 +1,93 @@
+// The estimate of a home's two tanks. Whatever leaves the water tank enters the sewage tank, at a
+// steady rate, until one of them stops the taps. Then both stand still.
+import ./tanks { Drops, Kind, Seconds, Tank }
+
+pub type Residents = Int where 0 <= it <= 1_000
+
+pub const max_daily_use = 10_000
+pub type DailyUse = Int where 1 <= it <= max_daily_use  // in liters for each person
+
+pub data Estimate {
+  as_of: Seconds,
+  residents: Residents,
+  daily_use: DailyUse,
+  water: Tank,
+  sewage: Tank,
+  served_until: Seconds,  // If the home is without service, this is when its taps stopped.
+}
+
+pub fn Estimate.tank(self, kind: Kind) -> Tank {
+  match kind {
+    :water => @water
+    :sewage => @sewage
+  }
+}
+
+// In liters a day, which is also drops a second.
+pub fn Estimate.rate(self) -> Size { @residents * @daily_use }
+
+// How much the household can use before its taps stop.
+fn Estimate.usable(self) -> Drops { min(@water.reserve, @sewage.reserve) }
+
+// Nobody goes without in a vacant home, whatever its tanks hold.
+pub fn Estimate.is_without_service(self) -> Bool {
+  claim result == (@residents > 0 and (@water.reserve == 0 or @sewage.reserve == 0))
+
+  @residents > 0 and @usable() == 0
+}
+
+// How long this tank would last if the other never stopped the taps, or none for a vacant home.
+pub fn Estimate.tank_lasts(self, kind: Kind) -> Seconds? {
+  claim (result is none) == (@residents == 0)
+  claim if result is some(seconds) {
+    (seconds - 1) * @residents * @daily_use < @tank(kind).reserve
+      and @tank(kind).reserve <= seconds * @residents * @daily_use
+  }
+
+  if @residents == 0 { return none }
+  @tank(kind).reserve.ceil_div(@rate())
+}
+
+// The time until the taps stop, and the tank that stops them.
+pub data Remaining { seconds: Seconds, tank: Kind }
+
+// Returns none for a vacant home. If both tanks stop the taps together, it names the water tank.
+pub fn Estimate.remaining(self) -> Remaining? {
+  claim (result is none) == (@residents == 0)
+  claim if result is some(left) {
+    @tank_lasts(left.tank) == some(left.seconds) and every kind: Kind {
+      @tank_lasts(kind) is some(seconds) and left.seconds <= seconds
+    }
+  }
+
+  tank: Kind = if @sewage.reserve < @water.reserve { :sewage } else { :water }
+  Remaining { seconds: try @tank_lasts(tank), tank }
+}
+
+// The estimate at a later time, if nothing is reported until then. One server's clock may be behind
+// another's, so an earlier time counts as no time having passed.
+pub fn Estimate.at(self, now: Seconds) -> Estimate {
+  // Every drop that leaves the water tank enters the sewage tank.
+  claim @water.reserve - result.water.reserve == @sewage.reserve - result.sewage.reserve
+  claim result.water.reserve <= @water.reserve
+  claim result.residents == @residents
+
+  elapsed = max(now - @as_of, 0)
+  running = if @remaining() is some(left) { min(elapsed, left.seconds) } else { elapsed }
+  used = min(elapsed * @rate(), @usable())
+
+  var later = copy self
+  later.as_of += elapsed
+  later.water.reserve -= used
+  later.sewage.reserve -= used
+  if not @is_without_service() { later.served_until = @as_of + running }
+  later
+}
+
+// Nobody is promised time that they don't have, or told that they'll run out before they do.
+pub proof fn taps_stop_when_the_time_is_up(home: Estimate, now: Seconds) {
+  require now >= home.as_of
+
+  claim home.at(now).is_without_service()
+    == (home.remaining() is some(left) and now >= home.as_of + left.seconds)
+}

@@ -1,0 +1,23 @@
+// Homes for the tests of the rules.
+import ./estimates { Estimate, Residents }
+import ./tanks { Liters }
+
+pub const hour = 3_600
+pub const day = 24 * hour
+
+// A home at time 0, with tanks of 1,000 and 1,200 liters, where each person uses 100 a day.
+pub fn home(water: Liters, sewage: Liters, residents: Residents = 4) -> Estimate {
+  Estimate {
+    as_of: 0,
+    residents,
+    daily_use: 100,
+    water: tanks.holding(:water, 1_000, water) else panic("too much water"),
+    sewage: tanks.holding(:sewage, 1_200, sewage) else panic("too much sewage"),
+    served_until: 0,
+  }
+}
+
+// The liters of water and of sewage.
+pub fn levels(estimate: Estimate) -> (Int, Int) {
+  (estimate.water.level(:water), estimate.sewage.level(:sewage))
+}

@@ -1,0 +1,48 @@
+// A home's tank, of either kind, and the units that the estimates use.
+import json { Json }
+import sql { Row }
+
+pub type Kind = water | sewage
+pub Kind is Json
+pub Kind is Row
+
+pub const max_liters = 1_000_000
+pub type Liters = Int where 0 <= it <= max_liters
+pub type Capacity = Int where 1 <= it <= max_liters
+
+// A drop is what flows in one second at one liter a day. Counted in drops, the use over any whole
+// number of seconds is exact, so no rounding piles up between visits.
+pub const drops_per_liter = 86_400
+pub type Drops = Int where 0 <= it <= max_liters * drops_per_liter
+
+// Seconds since 1970, or between two times.
+pub type Seconds = Int where 0 <= it <= 1 << 38
+
+// `reserve` is how much the household can use before this tank stops its taps. That's the water in
+// a water tank, and the empty room in a sewage tank.
+pub data Tank { capacity: Capacity, reserve: Drops } where reserve <= capacity * drops_per_liter
+
+// Returns none if the liters don't fit in the tank.
+pub fn holding(kind: Kind, capacity: Capacity, liters: Liters) -> Tank? {
+  claim (result is none) == (liters > capacity)
+  claim if result is some(tank) { tank.capacity == capacity and tank.level(kind) == liters }
+
+  if liters > capacity { return none }
+  reserve = match kind {
+    :water => liters
+    :sewage => capacity - liters
+  }
+
+  Tank { capacity, reserve: reserve * drops_per_liter }
+}
+
+// What it takes to fill a water tank or to empty a sewage tank, rounded up.
+pub fn Tank.visit_liters(self) -> Liters { @capacity - @reserve / drops_per_liter }
+
+// The liters in the tank. Water is rounded down and sewage up, so neither looks better than it is.
+pub fn Tank.level(self, kind: Kind) -> Liters {
+  match kind {
+    :water => @capacity - @visit_liters()
+    :sewage => @visit_liters()
+  }
+}
