@@ -1,6 +1,6 @@
 // The estimate of a home's two tanks. Whatever leaves the water tank enters the sewage tank, at a
 // steady rate, until one of them stops the taps. Then both stand still.
-import ./tanks { Drops, Kind, Seconds, Tank }
+import ./tanks { Drops, Kind, Liters, Seconds, Tank, drops_per_liter }
 
 pub type Residents = Int where 0 <= it <= 1_000
 
@@ -14,7 +14,7 @@ pub data Estimate {
   water: Tank,
   sewage: Tank,
   served_until: Seconds,  // If the home is without service, this is when its taps stopped.
-}
+} where water.known_at <= as_of and sewage.known_at <= as_of
 
 pub fn Estimate.tank(self, kind: Kind) -> Tank {
   match kind {
@@ -90,4 +90,69 @@ pub proof fn taps_stop_when_the_time_is_up(home: Estimate, now: Seconds) {
 
   claim home.at(now).is_without_service()
     == (home.remaining() is some(left) and now >= home.as_of + left.seconds)
+}
+
+// ## Reports
+// Each takes effect at `as_of`, so bring the estimate up to date first.
+
+pub data MoreThanTheTankHolds {}
+
+// Someone has looked at a tank, and found this many liters in it.
+pub fn Estimate.record_reading(edit self, kind: Kind, liters: Liters) {
+  claim fails == (liters > (old self).tank(kind).capacity)
+  claim if succeeds { @tank(kind).level(kind) == liters }
+
+  seen = tanks.holding(kind, @tank(kind).capacity, liters, known_at: @as_of)
+    else fail MoreThanTheTankHolds {}
+  @correct(kind, seen.reserve)
+}
+
+// A metered delivery or pump-out. It's complete if it left the water tank full, or the sewage tank
+// empty.
+pub data Visit { kind: Kind, liters: Liters, is_complete: Bool }
+
+pub fn Estimate.record_visit(edit self, visit: Visit) {
+  claim fails == (visit.liters > (old self).tank(visit.kind).capacity)
+  claim if succeeds and visit.is_complete { @tank(visit.kind).visit_liters() == 0 }
+
+  // Serving one tank never makes the other look better.
+  claim @tank(tanks.other(visit.kind)).reserve <= (old self).tank(tanks.other(visit.kind)).reserve
+
+  tank = @tank(visit.kind)
+  if visit.liters > tank.capacity { fail MoreThanTheTankHolds {} }
+
+  // The meter shows the most that the reserve can have been, and after a complete visit, exactly
+  // what it was.
+  most = (tank.capacity - visit.liters) * drops_per_liter
+  if visit.is_complete or most < tank.reserve { @correct(visit.kind, most) }
+
+  match visit.kind {
+    :water => @water.reserve += visit.liters * drops_per_liter
+    :sewage => @sewage.reserve += visit.liters * drops_per_liter
+  }
+}
+
+// Replaces a tank's estimated reserve with the true one. If the household has used more than was
+// estimated, that has passed through the other tank too. If it has used less, the other tank is
+// left as it is, since a visit that's early does less harm than one that's late.
+fn Estimate.correct(edit self, kind: Kind, reserve: Drops) {
+  var seen = @tank(kind), other = @tank(tanks.other(kind))
+  missed = share_since(
+    max(seen.reserve - reserve, 0),
+    used_over: @as_of - seen.known_at,
+    latest: @as_of - other.known_at,
+  )
+
+  other.reserve -= min(missed, other.reserve)
+  seen = Tank { ..seen, reserve, known_at: @as_of }
+  (water, sewage) = if kind == :water { (seen, other) } else { (other, seen) }
+  @water = water
+  @sewage = sewage
+}
+
+// How much of `drops`, if they were used evenly over a time, was used in the latest part of it.
+fn share_since(drops: Drops, used_over: Seconds, latest: Seconds) -> Drops {
+  if latest == 0 { return 0 }
+  if latest >= used_over { return drops }
+  Int(i128(drops) * latest / used_over)
 }

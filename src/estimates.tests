@@ -37,3 +37,65 @@ test "looking at a home on the way doesn't change where it ends up" (
 ) {
   expect estimate.at(min(a, b)).at(max(a, b)) == estimate.at(max(a, b))
 }
+
+// ## Reports
+
+fn visited(
+  take estimate: Estimate,
+  kind: Kind,
+  liters: Liters,
+  is_complete: Bool = true,
+) -> Estimate {
+  estimate.record_visit(Visit { kind, liters, is_complete })
+  estimate
+}
+
+fn seen(take estimate: Estimate, kind: Kind, liters: Liters) -> Estimate {
+  estimate.record_reading(kind, liters)
+  estimate
+}
+
+test "a complete visit resets its tank, and a partial one moves it by the metered liters" {
+  later = home(1_000, 0).at(2 * day)
+  expect levels(visited(later, :water, 800)) == (1_000, 800)
+  expect levels(visited(later, :sewage, 800)) == (200, 0)
+  expect levels(visited(later, :water, 300, is_complete: false)) == (500, 800)
+  expect levels(visited(later, :sewage, 300, is_complete: false)) == (200, 500)
+}
+
+test "water doesn't restore a home whose sewage tank is full" {
+  filled = visited(home(1_000, 1_100).at(day), :water, 100)
+  expect filled.is_without_service() and filled.at(2 * day).served_until == 6 * hour
+  expect visited(filled, :sewage, 1_200).remaining()
+    == Remaining { seconds: 60 * hour, tank: :water }
+}
+
+test "use that the estimate missed is charged to the other tank too" {
+  later = home(1_000, 0).at(day)
+  expect levels(visited(later, :water, 700)) == (1_000, 700)
+  expect levels(visited(later, :sewage, 700)) == (300, 0)
+  expect levels(visited(later, :water, 700, is_complete: false)) == (1_000, 700)
+  expect levels(seen(later, :water, 300)) == (300, 700)
+  expect levels(visited(home(1_000, 700).at(day), :water, 700)) == (1_000, 1_200)
+}
+
+test "missed use is charged once, and only since the other tank was last seen" {
+  expect levels(visited(visited(home(1_000, 0).at(day), :water, 700), :sewage, 700)) == (1_000, 0)
+
+  pumped = visited(home(1_000, 0).at(18 * hour), :sewage, 300)
+  expect levels(visited(pumped.at(day), :water, 600)) == (1_000, 150)
+}
+
+test "less use than was estimated leaves the other tank as it is" {
+  expect levels(visited(home(1_000, 0).at(day), :water, 100)) == (1_000, 400)
+}
+
+test "a reading can show that the taps have stopped" {
+  stopped = seen(home(1_000, 0).at(hour), :sewage, 1_200).at(day)
+  expect stopped.is_without_service() and stopped.served_until == hour
+}
+
+test "more than the tank holds is refused" {
+  expect visited(home(0, 0), :water, 1_001) fails MoreThanTheTankHolds {}
+  expect seen(home(0, 0), :sewage, 1_201) fails MoreThanTheTankHolds {}
+}

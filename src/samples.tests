@@ -11,8 +11,8 @@ pub fn home(water: Liters, sewage: Liters, residents: Residents = 4) -> Estimate
     as_of: 0,
     residents,
     daily_use: 100,
-    water: tanks.holding(:water, 1_000, water) else panic("too much water"),
-    sewage: tanks.holding(:sewage, 1_200, sewage) else panic("too much sewage"),
+    water: tanks.holding(:water, 1_000, water, known_at: 0) else panic("too much water"),
+    sewage: tanks.holding(:sewage, 1_200, sewage, known_at: 0) else panic("too much sewage"),
     served_until: 0,
   }
 }

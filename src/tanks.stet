@@ -6,6 +6,11 @@ pub type Kind = water | sewage
 pub Kind is Json
 pub Kind is Row
 
+pub table other(kind: Kind) -> Kind {
+  :water  => :sewage
+  :sewage => :water
+}
+
 pub const max_liters = 1_000_000
 pub type Liters = Int where 0 <= it <= max_liters
 pub type Capacity = Int where 1 <= it <= max_liters
@@ -20,10 +25,12 @@ pub type Seconds = Int where 0 <= it <= 1 << 38
 
 // `reserve` is how much the household can use before this tank stops its taps. That's the water in
 // a water tank, and the empty room in a sewage tank.
-pub data Tank { capacity: Capacity, reserve: Drops } where reserve <= capacity * drops_per_liter
+// `known_at` is when its level was last seen, and not just estimated.
+pub data Tank { capacity: Capacity, reserve: Drops, known_at: Seconds }
+  where reserve <= capacity * drops_per_liter
 
 // Returns none if the liters don't fit in the tank.
-pub fn holding(kind: Kind, capacity: Capacity, liters: Liters) -> Tank? {
+pub fn holding(kind: Kind, capacity: Capacity, liters: Liters, known_at: Seconds) -> Tank? {
   claim (result is none) == (liters > capacity)
   claim if result is some(tank) { tank.capacity == capacity and tank.level(kind) == liters }
 
@@ -33,7 +40,7 @@ pub fn holding(kind: Kind, capacity: Capacity, liters: Liters) -> Tank? {
     :sewage => capacity - liters
   }
 
-  Tank { capacity, reserve: reserve * drops_per_liter }
+  Tank { capacity, reserve: reserve * drops_per_liter, known_at }
 }
 
 // What it takes to fill a water tank or to empty a sewage tank, rounded up.
