@@ -1,11 +1,10 @@
 // The estimate of a home's two tanks. Whatever leaves the water tank enters the sewage tank, at a
 // steady rate, until one of them stops the taps. Then both stand still.
 import ./tanks { Drops, Kind, Liters, Seconds, Tank, drops_per_liter }
+import ./usage { DailyUse, Sample }
 
-pub type Residents = Int where 0 <= it <= 1_000
-
-pub const max_daily_use = 10_000
-pub type DailyUse = Int where 1 <= it <= max_daily_use  // in liters for each person
+const max_residents = 1_000
+pub type Residents = Int where 0 <= it <= max_residents
 
 pub data Estimate {
   as_of: Seconds,
@@ -13,8 +12,12 @@ pub data Estimate {
   daily_use: DailyUse,
   water: Tank,
   sewage: Tank,
-  served_until: Seconds,  // If the home is without service, this is when its taps stopped.
-} where water.known_at <= as_of and sewage.known_at <= as_of
+  served_until: Seconds,   // If the home is without service, this is when its taps stopped.
+  sample: Sample? = none,  // It's none until a driver first fills the water tank.
+}
+  where water.known_at <= as_of
+    and sewage.known_at <= as_of
+    and (sample?.person_seconds else 0) <= max_residents * as_of
 
 pub fn Estimate.tank(self, kind: Kind) -> Tank {
   match kind {
@@ -81,6 +84,7 @@ pub fn Estimate.at(self, now: Seconds) -> Estimate {
   later.water.reserve -= used
   later.sewage.reserve -= used
   if not @is_without_service() { later.served_until = @as_of + running }
+  if edit later.sample is some(sample) { sample.person_seconds += running * @residents }
   later
 }
 
@@ -130,6 +134,21 @@ pub fn Estimate.record_visit(edit self, visit: Visit) {
     :water => @water.reserve += visit.liters * drops_per_liter
     :sewage => @sewage.reserve += visit.liters * drops_per_liter
   }
+
+  if visit.kind == :water { @learn_from(visit) }
+}
+
+// A sample ends with a full tank. One that's still too short goes on to the next.
+fn Estimate.learn_from(edit self, delivery: Visit) {
+  if edit @sample is some(sample) { sample.liters += delivery.liters }
+  if not delivery.is_complete { return }
+
+  if @sample is some(sample) {
+    if not sample.is_long_enough() { return }
+    @daily_use = usage.revised(@daily_use, sample)
+  }
+
+  @sample = Sample {}
 }
 
 // Replaces a tank's estimated reserve with the true one. If the household has used more than was

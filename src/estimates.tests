@@ -99,3 +99,40 @@ test "more than the tank holds is refused" {
   expect visited(home(0, 0), :water, 1_001) fails MoreThanTheTankHolds {}
   expect seen(home(0, 0), :sewage, 1_201) fails MoreThanTheTankHolds {}
 }
+
+// ## Learning the daily use
+
+// Four people, whose water tank a driver filled at time 0.
+fn just_filled() -> Estimate { visited(home(1_000, 0), :water, 0) }
+
+test "the first fill teaches nothing, since the level before it was a guess" {
+  expect visited(home(1_000, 0).at(day), :water, 900).daily_use == 100
+}
+
+test "the daily use rises at once, and falls by at most a quarter" {
+  for (liters, learned) in [(900, 225), (401, 101), (400, 100), (360, 90), (0, 75)] {
+    expect visited(just_filled().at(day), :water, liters).daily_use == learned
+  }
+}
+
+test "partial deliveries count toward the next fill, and pump-outs don't" {
+  topped_up = visited(just_filled().at(day), :water, 300, is_complete: false)
+  expect topped_up.daily_use == 100
+  expect visited(visited(topped_up, :sewage, 400).at(2 * day), :water, 660).daily_use == 120
+}
+
+test "time without service doesn't pass for thrift" {
+  expect visited(just_filled().at(30 * day), :water, 1_000).daily_use == 100
+}
+
+test "guests are counted for the time that they stayed" {
+  var crowded = just_filled().at(day)
+  crowded.residents = 8
+  expect visited(crowded.at(day + 12 * hour), :water, 800).daily_use == 100
+}
+
+test "a sample that's too short is carried over" {
+  early = visited(just_filled().at(hour), :water, 200)
+  expect early.daily_use == 100
+  expect visited(early.at(day), :water, 280).daily_use == 120
+}
