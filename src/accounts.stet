@@ -1,22 +1,49 @@
-// Dispatchers manage the accounts.
+// Dispatchers manage the accounts, and hand out their tokens.
 import json { Json }
 import sql { Row }
-import server/db { Tx }
+import server/auth
+import server/db { Page, Tx }
 import server/http { Created }
+import server/owned
 import server/row
+import server/row_ids { Id }
 import server/verbs { Verbs }
-import ./access { Dispatcher, Role }
+import ./access { Accounts, Dispatcher, Role }
 
-pub fn add_routes(edit router: http.Router<Text>) { router.change("POST /accounts", add_account) }
+pub fn add_routes(edit router: http.Router<Text>) {
+  router.read("GET /accounts", list_accounts)
+  router.change("POST /accounts", add_account)
+
+  // A token is never stored, so a retry can't be sent the same one. It gets a new one.
+  router.change("POST /accounts/:id/token", replace_token, key: :ignored)
+  router.change("DELETE /accounts/:id/token", revoke_token)
+}
 
 type Name = Text where 1 <= it.char_count() <= 100
 
 data NewAccount is Json { name: Name, role: Role }
-data Added is Json, Row { id: Int }
+data Account is Json, Row { id: Id<Accounts>, name: Text, role: Role }
 
-fn add_account(dispatcher: Dispatcher, edit tx: Tx, new: NewAccount) -> Created<Added> {
-  Created(row.required(tx.execute_one<Added>("""
+fn list_accounts(dispatcher: Dispatcher, paging: owned.Wanted<200>) -> Page<Account> {
+  db.page<Account>(access.accounts(dispatcher), "id", paging.page())
+}
+
+fn add_account(dispatcher: Dispatcher, edit tx: Tx, new: NewAccount) -> Created<Account> {
+  Created(row.required(tx.execute_one<Account>("""
     insert into {access.accounts(dispatcher)} (name, role) values ({new.name}, {new.role})
     returning *
     """)))
+}
+
+// The account's last token stops working.
+fn replace_token(dispatcher: Dispatcher, edit tx: Tx, id: Int) -> http.Response {
+  token = auth.new_token()
+  tx.must_change(
+    "update {access.accounts(dispatcher)} set token_hash = {token.hash} where id = {id}"
+  )
+  http.json_with_token(201, "token", token)
+}
+
+fn revoke_token(dispatcher: Dispatcher, edit tx: Tx, id: Int) {
+  tx.must_change("update {access.accounts(dispatcher)} set token_hash = null where id = {id}")
 }
