@@ -5,7 +5,7 @@ import json { Json }
 import keys
 import sql { Row }
 import server/auth
-import server/http { Staff }
+import server/http { SignedIn, Staff }
 import server/row_ids
 import server/tables
 
@@ -56,3 +56,17 @@ pub Accounts is row_ids.Table {
 pub fn accounts(dispatcher: Dispatcher) -> sql.Writable<Accounts, sql.Everyone> {
   Accounts.whole().for_staff(dispatcher)
 }
+
+pub type Homes {}
+pub type HomeRows = sql.Writable<Homes, sql.Everyone>
+
+Homes is tables.Shared { name = "home" }
+
+pub Homes is row_ids.Table {
+  Key = Int
+  fn column() -> row_ids.Column { Homes.whole().ids_in("id") }
+}
+
+pub fn homes(_user: SignedIn<Text>) -> HomeRows { Homes.rows() }
+
+pub fn homes_for_dispatcher(_: Dispatcher) -> HomeRows { Homes.rows() }

@@ -19,5 +19,26 @@ pub Migrations is db.Schema {
         insert into account (name, role) values ('admin', 'dispatcher')
         """,
     ),
+    // The columns are an Estimate's. A reserve is in drops, and a liter is 86,400 of those.
+    db.step(
+      "create_home",
+      """
+        create table home (
+          id bigserial primary key,
+          address text not null unique,
+          as_of timestamptz not null,
+          residents bigint not null check (residents >= 0),
+          daily_use bigint not null check (daily_use > 0),
+          water_capacity bigint not null,
+          water_reserve bigint not null check (water_reserve between 0 and water_capacity * 86400),
+          water_known_at timestamptz not null,
+          sewage_capacity bigint not null,
+          sewage_reserve bigint not null check (sewage_reserve between 0 and sewage_capacity * 86400),
+          sewage_known_at timestamptz not null,
+          served_until timestamptz not null,
+          sample_liters bigint,
+          sample_person_seconds bigint)
+        """,
+    ),
   ]
 }

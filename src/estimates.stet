@@ -67,6 +67,12 @@ pub fn Estimate.remaining(self) -> Remaining? {
   Remaining { seconds: try @tank_lasts(tank), tank }
 }
 
+// When the taps will stop, or when they stopped. It's none for a vacant home.
+pub fn Estimate.stops_at(self) -> Int? {
+  if @is_without_service() { return @served_until }
+  @as_of + (try @remaining()).seconds
+}
+
 // The estimate at a later time, if nothing is reported until then. One server's clock may be behind
 // another's, so an earlier time counts as no time having passed.
 pub fn Estimate.at(self, now: Seconds) -> Estimate {

@@ -2,7 +2,7 @@
 import json
 import keys { FakeKeys }
 import server/db { Schema }
-import server/scenarios { TestClient, anonymous, as_user }
+import server/scenarios { Reply, TestClient, anonymous, as_user, kill, start, wait }
 import server/test_db
 
 with scenarios
@@ -30,6 +30,30 @@ fn add_driver(name: Str = "dan") -> TestClient {
   sign_up(name, json.object().put("name", name).put("role", "driver").finish())
 }
 
+// Its tanks hold 1,000 and 1,200 liters, and each person uses 100 a day.
+fn survey(address: Str, water: Int, sewage: Int, residents: Int = 4) -> Text {
+  json.object()
+    .put("address", address)
+    .put("residents", residents)
+    .object("water", json.object().put("capacity", 1_000).put("liters", water))
+    .object("sewage", json.object().put("capacity", 1_200).put("liters", sewage))
+    .finish()
+}
+
+fn add_home(address: Str, water: Int, sewage: Int, residents: Int = 4) -> Int {
+  admin().post("/homes", survey(address, water, sewage, residents)).int_at("id")
+}
+
+// The liters of water and of sewage in a home.
+fn levels(home: Reply) -> (Int, Int) { (home.int_at("water.liters"), home.int_at("sewage.liters")) }
+
+// Time passes quickest while the server is off, and this shows that nothing depends on it running.
+fn skip(time: Duration) {
+  kill()
+  wait(time)
+  start([])
+}
+
 // ## Accounts
 
 test "adding an account takes the admin's token" {
@@ -53,5 +77,39 @@ test "only a dispatcher hands out tokens, and one that's replaced or revoked sto
     expect admin().delete("/accounts/2/token").status() == 204
     expect dee.get("/accounts").status() == 401
     expect admin().delete("/accounts/9/token").status() == 404
+  })
+}
+
+// ## Homes
+
+test "a home's tanks are estimated as time passes, until one stops the taps" {
+  with_server(() => {
+    id = add_home("House 1", water: 1_000, sewage: 600)
+    skip(24h)
+    home = admin().get("/homes/{id}")
+    expect levels(home) == (600, 1_000) and home.text_at("limiting_tank") == "sewage"
+    expect home.int_at("seconds_left") == 12 * 3_600
+    expect home.json_at("is_without_service") == "false"
+
+    skip(48h)
+    stopped = admin().get("/homes/{id}")
+    expect levels(stopped) == (400, 1_200) and stopped.int_at("seconds_left") == 0
+    expect stopped.json_at("is_without_service") == "true"
+    expect stopped.text_at("taps_stop_at") == home.text_at("taps_stop_at")
+    expect stopped.text_at("taps_stop_at").starts_with("2027-03-02T21:00:")
+  })
+}
+
+test "a home needs its own address, and levels that fit its tanks" {
+  with_server(() => {
+    _ = add_home("House 1", 0, 0, residents: 0)
+    expect admin().post("/homes", survey("House 1", 0, 0)).status() == 409
+    expect admin().post("/homes", survey("House 2", 0, 1_201)).text_at("field") == "sewage.liters"
+    expect admin().post("/homes", survey("House 2", -1, 0)).status() == 400
+    expect add_driver().post("/homes", survey("House 2", 0, 0)).status() == 403
+
+    listed = admin().get("/homes")
+    expect listed.int_at("items.size") == 1 and listed.json_at("items.0.seconds_left") == "null"
+    expect admin().get("/homes/9").status() == 404
   })
 }

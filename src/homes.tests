@@ -1,0 +1,3 @@
+test "an estimate reads back as it was stored" (estimate: Estimate) {
+  expect Columns("House 1", estimate).estimate() == estimate
+}
