@@ -12,7 +12,7 @@ import server/tables
 // ## Callers
 
 // In order of rank, since the library knows a role by its number.
-pub type Role = driver | dispatcher
+pub type Role = resident | driver | dispatcher
 pub Role is Json
 pub Role is Row
 
@@ -67,6 +67,10 @@ pub Homes is row_ids.Table {
   fn column() -> row_ids.Column { Homes.whole().ids_in("id") }
 }
 
-pub fn homes(_user: SignedIn<Text>) -> HomeRows { Homes.rows() }
+// A resident reaches only their own home, and the crew every one.
+pub fn homes(user: SignedIn<Text>) -> HomeRows {
+  if user.role >= Int(Role.driver) { return Homes.rows() }
+  Homes.rows().where("id in (select account.home_id from {Accounts.readable(user.owner())})")
+}
 
 pub fn homes_for_dispatcher(_: Dispatcher) -> HomeRows { Homes.rows() }

@@ -1,4 +1,5 @@
 // Dispatchers manage the accounts, and hand out their tokens.
+import error
 import json { Json }
 import sql { Row }
 import server/auth
@@ -21,17 +22,26 @@ pub fn add_routes(edit router: http.Router<Text>) {
 
 type Name = Text where 1 <= it.char_count() <= 100
 
-data NewAccount is Json { name: Name, role: Role }
-data Account is Json, Row { id: Id<Accounts>, name: Text, role: Role }
+data NewAccount is Json { name: Name, role: Role, home_id: Int? = none }
+data Account is Json, Row { id: Id<Accounts>, name: Text, role: Role, home_id: Int? }
 
 fn list_accounts(dispatcher: Dispatcher, paging: owned.Wanted<200>) -> Page<Account> {
   db.page<Account>(access.accounts(dispatcher), "id", paging.page())
 }
 
 fn add_account(dispatcher: Dispatcher, edit tx: Tx, new: NewAccount) -> Created<Account> {
+  if (new.role == :resident) != (new.home_id is not none) {
+    fail error.bad_request("a resident needs a home_id, and nobody else has one")
+  }
+
+  if new.home_id is some(id) {
+    homes = access.homes_for_dispatcher(dispatcher)
+    _ = error.found(tx.one<Int>("select id from {homes} where id = {id}"))
+  }
+
   Created(row.required(tx.execute_one<Account>("""
-    insert into {access.accounts(dispatcher)} (name, role) values ({new.name}, {new.role})
-    returning *
+    insert into {access.accounts(dispatcher)} (name, role, home_id)
+    values ({new.name}, {new.role}, {new.home_id}) returning *
     """)))
 }
 

@@ -40,5 +40,13 @@ pub Migrations is db.Schema {
           sample_person_seconds bigint)
         """,
     ),
+    db.step(
+      "give_residents_homes",
+      """
+        alter table account
+          add column home_id bigint references home,
+          add constraint residents_have_homes check ((role = 'resident') = (home_id is not null))
+        """,
+    ),
   ]
 }

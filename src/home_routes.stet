@@ -1,4 +1,4 @@
-// The routes that register homes and show them.
+// The routes that register homes, show them, and take their residents' reports.
 import error
 import json { Json }
 import server/db { Page, Tx }
@@ -15,6 +15,9 @@ pub fn add_routes(edit router: http.Router<Text>) {
   router.read("GET /homes", list_homes)
   router.read("GET /homes/:id", show_home)
   router.change("POST /homes", add_home)
+  router.change("PUT /homes/:id", survey_again)
+  router.change("PUT /homes/:id/household", report_household)
+  router.change("POST /homes/:id/readings", report_reading)
 }
 
 fn list_homes(user: SignedIn<Text>, paging: owned.Wanted<200>) -> Page<View> {
@@ -35,7 +38,7 @@ data SurveyedTank is Json { capacity: Capacity, liters: Liters }
 data Survey is Json {
   address: Address,
   residents: Residents,
-  daily_liters_per_person: DailyUse = 100,
+  daily_liters_per_person: DailyUse? = none,
   water: SurveyedTank,
   sewage: SurveyedTank,
 }
@@ -48,11 +51,11 @@ fn SurveyedTank.tank(self, kind: Kind, now: Seconds) -> Tank {
   )
 }
 
-fn Survey.estimate(self, now: Seconds) -> Estimate {
+fn Survey.estimate(self, now: Seconds, assumed_use: DailyUse) -> Estimate {
   Estimate {
     as_of: now,
     residents: @residents,
-    daily_use: @daily_liters_per_person,
+    daily_use: @daily_liters_per_person else assumed_use,
     water: @water.tank(:water, now),
     sewage: @sewage.tank(:sewage, now),
     served_until: now,
@@ -62,5 +65,40 @@ fn Survey.estimate(self, now: Seconds) -> Estimate {
 // An address that's taken gets 409, from its unique key.
 fn add_home(dispatcher: Dispatcher, edit tx: Tx, survey: Survey) -> Created<View> {
   rows = access.homes_for_dispatcher(dispatcher)
-  Created(homes.add(edit tx, rows, survey.address, survey.estimate(homes.now())).view())
+  estimate = survey.estimate(homes.now(), assumed_use: usage.typical_daily_use)
+  Created(homes.add(edit tx, rows, survey.address, estimate).view())
+}
+
+// The levels start afresh, as after a tank is replaced. A home that's still without service
+// keeps its place in line.
+fn survey_again(dispatcher: Dispatcher, edit tx: Tx, id: Int, survey: Survey) -> View {
+  homes
+    .update(edit tx, access.homes_for_dispatcher(dispatcher), id, home => {
+      home.address = survey.address
+      home.estimate = Estimate {
+        ..survey.estimate(home.estimate.as_of, assumed_use: home.estimate.daily_use),
+        served_until: home.estimate.served_until,
+      }
+    })
+    .view()
+}
+
+data Household is Json { residents: Residents }
+
+fn report_household(user: SignedIn<Text>, edit tx: Tx, id: Int, household: Household) -> View {
+  homes
+    .update(edit tx, access.homes(user), id, home => {
+      home.estimate.residents = household.residents
+    })
+    .view()
+}
+
+data Reading is Json { tank: Kind, liters: Liters }
+
+fn report_reading(user: SignedIn<Text>, edit tx: Tx, id: Int, reading: Reading) -> View {
+  homes
+    .update(edit tx, access.homes(user), id, home => {
+      home.estimate.record_reading(reading.tank, reading.liters)
+    })
+    .view()
 }

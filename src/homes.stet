@@ -1,5 +1,6 @@
 // Homes as they're stored and shown. A row has the estimate as of its last report, and reading it
 // brings that up to date, so nothing has to run between requests.
+import error
 import json { Json }
 import sql { Row }
 import time { Timestamp }
@@ -7,7 +8,7 @@ import server/db { Tx }
 import server/row
 import server/row_ids { Id }
 import ./access { Homes }
-import ./estimates { Estimate, Residents }
+import ./estimates { Estimate, MoreThanTheTankHolds, Residents }
 import ./tanks { Capacity, Drops, Kind, Liters, Seconds, Tank }
 import ./usage { DailyUse, Sample }
 
@@ -85,6 +86,23 @@ pub fn add(edit tx: Tx, rows: access.HomeRows, address: Str, estimate: Estimate)
   tx.insert(rows, Columns(address, estimate))
   id = row.required(tx.one<Int>("select id from {rows} where address = {address}"))
   Home { id, address, estimate }
+}
+
+// Brings a home up to date, changes it and saves it. Fails with 404 if it isn't among `rows`.
+pub fn update(
+  edit tx: Tx,
+  rows: access.HomeRows,
+  id: Int,
+  change: pure fn(edit Home) fails error.Error | MoreThanTheTankHolds,
+) -> Home {
+  before = error.found(tx.find_for_update<Stored>(rows, id))
+  var home = before.at(now())
+  change(edit home) catch MoreThanTheTankHolds(_) {
+    fail error.conflict("that's more than the home's tank holds", code: "over_tank_capacity")
+  }
+
+  tx.save(rows, before, Stored { id, columns: Columns(home.address, home.estimate) })
+  home
 }
 
 // ## Replies

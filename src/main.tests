@@ -1,6 +1,7 @@
 // These tests run the real server beside an empty database, on a simulated network and clock.
 import json
 import keys { FakeKeys }
+import server/access_test { Customer }
 import server/db { Schema }
 import server/scenarios { Reply, TestClient, anonymous, as_user, kill, start, wait }
 import server/test_db
@@ -28,6 +29,17 @@ fn sign_up(name: Str, body: Str) -> TestClient {
 
 fn add_driver(name: Str = "dan") -> TestClient {
   sign_up(name, json.object().put("name", name).put("role", "driver").finish())
+}
+
+fn add_dispatcher(name: Str) -> TestClient {
+  sign_up(name, json.object().put("name", name).put("role", "dispatcher").finish())
+}
+
+fn add_resident(name: Str, home_id: Int) -> TestClient {
+  sign_up(
+    name,
+    json.object().put("name", name).put("role", "resident").put("home_id", home_id).finish(),
+  )
 }
 
 // Its tanks hold 1,000 and 1,200 liters, and each person uses 100 a day.
@@ -68,7 +80,7 @@ test "adding an account takes the admin's token" {
 
 test "only a dispatcher hands out tokens, and one that's replaced or revoked stops working" {
   with_server(() => {
-    dee = sign_up("dee", `{"name":"Dee","role":"dispatcher"}`)
+    dee = add_dispatcher("dee")
     dan = add_driver()
     expect dee.get("/accounts").text_at("items.2.role") == "driver"
     expect dan.post("/accounts/2/token", "").status() == 403
@@ -112,4 +124,75 @@ test "a home needs its own address, and levels that fit its tanks" {
     expect listed.int_at("items.size") == 1 and listed.json_at("items.0.seconds_left") == "null"
     expect admin().get("/homes/9").status() == 404
   })
+}
+
+test "a new survey replaces the estimate, but not the time that the taps stopped" {
+  with_server(() => {
+    id = add_home("House 1", water: 100, sewage: 0)
+    skip(24h)
+    still_dry = admin().put("/homes/{id}", survey("House 1A", 0, 700, residents: 2))
+    expect still_dry.text_at("taps_stop_at") == "2027-03-01T15:00:00Z"
+
+    home = admin().get("/homes/{id}")
+    expect levels(home) == (0, 700) and home.text_at("address") == "House 1A"
+    expect home.int_at("residents") == 2
+  })
+}
+
+// ## Residents
+
+test "a change in the household counts from when it's reported" {
+  with_server(() => {
+    id = add_home("House 1", water: 1_000, sewage: 0)
+    ann = add_resident("ann", id)
+    skip(24h)
+    expect ann.put("/homes/{id}/household", `{"residents":12}`).int_at("seconds_left") == 12 * 3_600
+    skip(6h)
+    expect levels(ann.get("/homes/{id}")) == (300, 700)
+    expect ann.put("/homes/{id}/household", `{"residents":-1}`).status() == 400
+  })
+}
+
+test "a resident reports what a tank holds" {
+  with_server(() => {
+    id = add_home("House 1", water: 1_000, sewage: 0)
+    ann = add_resident("ann", id)
+    expect ann.post("/homes/{id}/readings", `{"tank":"sewage","liters":1201}`).status() == 409
+    expect ann.post("/homes/{id}/readings", `{"tank":"sewage","liters":1200}`).status() == 200
+    expect ann.get("/homes/{id}").json_at("is_without_service") == "true"
+  })
+}
+
+test "a resident has one home, and reaches no other" {
+  with_server(() => {
+    (own, other) = (add_home("House 1", 500, 0), add_home("House 2", 500, 0))
+    ann = add_resident("ann", own)
+    expect ann.get("/homes").int_at("items.size") == 1
+    expect add_driver().get("/homes").int_at("items.size") == 2
+    expect ann.get("/homes/{other}").status() == 404
+    expect ann.put("/homes/{other}/household", `{"residents":0}`).status() == 404
+    expect ann.post("/homes/{other}/readings", `{"tank":"water","liters":1000}`).status() == 404
+
+    expect admin().post("/accounts", `{"name":"Bo","role":"resident"}`).status() == 400
+    expect admin().post("/accounts", `{"name":"Bo","role":"resident","home_id":9}`).status() == 404
+    expect admin().post("/accounts", `{"name":"Bo","role":"driver","home_id":1}`).status() == 400
+  })
+}
+
+fn set_up_household(name: Str) -> Customer {
+  id = add_home("{name}'s house", 500, 500)
+  resident = add_resident(name, id)
+  _ = resident.put("/homes/{id}/household", `{"residents":5}`)
+  _ = resident.post("/homes/{id}/readings", `{"tank":"water","liters":400}`)
+  Customer {
+    people: [resident],
+    staff: [admin(), add_dispatcher("dee-{name}"), add_driver("dan-{name}")],
+    staff_only: ["/accounts/*", "POST /homes", "PUT /homes/:id"],
+  }
+}
+
+// This finds each route by itself, including any that's added later.
+test "each route keeps households apart" {
+  set_time_limit(5m)
+  access_test.run(with_server, set_up_household)
 }

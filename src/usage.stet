@@ -5,6 +5,8 @@ import ./tanks { drops_per_liter }
 pub const max_daily_use = 10_000
 pub type DailyUse = Int where 1 <= it <= max_daily_use  // in liters for each person
 
+pub const typical_daily_use = 100
+
 // What has been delivered since the water tank was full, and for how long people had running taps.
 pub data Sample { liters: Size = 0, person_seconds: Size = 0 }
 
