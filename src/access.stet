@@ -8,6 +8,7 @@ import server/auth
 import server/http { SignedIn, Staff }
 import server/row_ids
 import server/tables
+import server/verbs
 
 // ## Callers
 
@@ -17,6 +18,13 @@ pub Role is Json
 pub Role is Row
 
 pub type Dispatcher = Staff<Text>
+
+// A type's argument can't be worked out from a Role, so this number is written out.
+const crew_rank = 1
+claim crew_rank == Int(Role.driver)
+
+// A driver or a dispatcher.
+pub type Crew = verbs.HasRole<Text, crew_rank>
 
 // The first migration adds this account, which is a dispatcher's.
 const admin_id: Str = "1"
@@ -69,8 +77,22 @@ pub Homes is row_ids.Table {
 
 // A resident reaches only their own home, and the crew every one.
 pub fn homes(user: SignedIn<Text>) -> HomeRows {
-  if user.role >= Int(Role.driver) { return Homes.rows() }
+  if user.role >= crew_rank { return Homes.rows() }
   Homes.rows().where("id in (select account.home_id from {Accounts.readable(user.owner())})")
 }
 
 pub fn homes_for_dispatcher(_: Dispatcher) -> HomeRows { Homes.rows() }
+
+pub type Trucks {}
+pub type TruckRows = sql.Writable<Trucks, sql.Everyone>
+
+Trucks is tables.Shared { name = "truck" }
+
+pub Trucks is row_ids.Table {
+  Key = Int
+  fn column() -> row_ids.Column { Trucks.whole().ids_in("id") }
+}
+
+pub fn trucks(_: Crew) -> TruckRows { Trucks.rows() }
+
+pub fn trucks_for_dispatcher(_: Dispatcher) -> TruckRows { Trucks.rows() }

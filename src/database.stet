@@ -48,5 +48,22 @@ pub Migrations is db.Schema {
           add constraint residents_have_homes check ((role = 'resident') = (home_id is not null))
         """,
     ),
+    db.step(
+      "create_truck",
+      """
+        create table truck (
+          id bigserial primary key,
+          name text not null unique,
+          kind text not null,
+          is_on_duty boolean not null default true,
+          capacity bigint not null,
+          loaded bigint not null default 0,
+          delivered bigint not null default 0 check (delivered >= 0),
+          drained bigint not null default 0 check (drained >= 0),
+          aboard bigint not null default 0,
+          constraint load_fits check (aboard between 0 and capacity),
+          constraint liters_add_up check (loaded = delivered + drained + aboard))
+        """,
+    ),
   ]
 }

@@ -13,10 +13,12 @@ import ./access { Role }
 import ./accounts
 import ./database
 import ./home_routes
+import ./trucks
 
 fn add_routes(edit router: http.Router<Text>) {
   accounts.add_routes(edit router)
   home_routes.add_routes(edit router)
+  trucks.add_routes(edit router)
   router.health("/healthz", () => true)
 }
 

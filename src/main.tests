@@ -1,4 +1,5 @@
 // These tests run the real server beside an empty database, on a simulated network and clock.
+import error
 import json
 import keys { FakeKeys }
 import server/access_test { Customer }
@@ -58,6 +59,25 @@ fn add_home(address: Str, water: Int, sewage: Int, residents: Int = 4) -> Int {
 
 // The liters of water and of sewage in a home.
 fn levels(home: Reply) -> (Int, Int) { (home.int_at("water.liters"), home.int_at("sewage.liters")) }
+
+fn add_truck(name: Str, kind: Str, capacity: Int) -> Int {
+  body = json.object().put("name", name).put("kind", kind).put("capacity", capacity).finish()
+  admin().post("/trucks", body).int_at("id")
+}
+
+fn load(driver: TestClient, truck: Int, liters: Int) -> Reply {
+  driver.post("/trucks/{truck}/loads", json.object().put("liters", liters).finish())
+}
+
+fn drain(driver: TestClient, truck: Int, liters: Int) -> Reply {
+  driver.post("/trucks/{truck}/drains", json.object().put("liters", liters).finish())
+}
+
+// The liters that a truck has loaded, delivered and drained, and has aboard.
+fn books(truck: Int) -> List<Int> {
+  reply = admin().get("/trucks/{truck}")
+  ["loaded", "delivered", "drained", "aboard"].map(total => reply.int_at("cargo.{total}"))
+}
 
 // Time passes quickest while the server is off, and this shows that nothing depends on it running.
 fn skip(time: Duration) {
@@ -179,15 +199,61 @@ test "a resident has one home, and reaches no other" {
   })
 }
 
+// ## Trucks
+
+test "a truck can't load more than it holds, or drain more than it has" {
+  with_server(() => {
+    (dan, truck) = (add_driver(), add_truck("W1", "water", 5_000))
+    expect load(dan, truck, 4_000).status() == 201
+    expect load(dan, truck, 1_001).text_at("code") == "over_truck_capacity"
+    expect load(dan, truck, 1_000).status() == 201
+    expect drain(dan, truck, 5_001).text_at("code") == "not_aboard"
+    expect drain(dan, truck, -1).status() == 400
+    expect drain(dan, truck, 300).status() == 201
+    expect books(truck) == [5_000, 0, 300, 4_700]
+    expect load(dan, add_truck("S1", "sewage", 5_000), 1).text_at("code") == "wrong_kind_of_truck"
+  })
+}
+
+test "only a dispatcher adds a truck, and a driver can take one off duty" {
+  with_server(() => {
+    (dan, truck) = (add_driver(), add_truck("W1", "water", 5_000))
+    expect dan.post("/trucks", `{"name":"W2","kind":"water","capacity":9}`).status() == 403
+    expect admin().post("/trucks", `{"name":"W1","kind":"water","capacity":9}`).status() == 409
+    expect dan.put("/trucks/{truck}/duty", `{"is_on_duty":false}`).status() == 200
+    expect dan.get("/trucks").json_at("items.0.is_on_duty") == "false"
+  })
+}
+
+test "the database refuses books that don't add up" {
+  with_server(() => {
+    truck = add_truck("W1", "water", 5_000)
+    with db.Pool = db.new_pool(), db.Db = test_db.of_scene() {
+      expect db.execute("update truck set loaded = 9") fails error.Error { .. }
+      expect db.execute("update truck set loaded = 5001, aboard = 5001") fails error.Error { .. }
+      expect db.execute("update truck set loaded = 9, aboard = 9") == 1
+    }
+
+    expect books(truck) == [9, 0, 0, 9]
+  })
+}
+
+// ## Every route
+
 fn set_up_household(name: Str) -> Customer {
   id = add_home("{name}'s house", 500, 500)
   resident = add_resident(name, id)
   _ = resident.put("/homes/{id}/household", `{"residents":5}`)
   _ = resident.post("/homes/{id}/readings", `{"tank":"water","liters":400}`)
+
+  truck = add_truck("{name}'s truck", "water", 5_000)
+  _ = load(admin(), truck, 1_000)
+  _ = drain(admin(), truck, 1)
+
   Customer {
     people: [resident],
     staff: [admin(), add_dispatcher("dee-{name}"), add_driver("dan-{name}")],
-    staff_only: ["/accounts/*", "POST /homes", "PUT /homes/:id"],
+    staff_only: ["/accounts/*", "POST /homes", "PUT /homes/:id", "/trucks/*"],
   }
 }
 
