@@ -14,11 +14,13 @@ import ./accounts
 import ./database
 import ./home_routes
 import ./trucks
+import ./visits
 
 fn add_routes(edit router: http.Router<Text>) {
   accounts.add_routes(edit router)
   home_routes.add_routes(edit router)
   trucks.add_routes(edit router)
+  visits.add_routes(edit router)
   router.health("/healthz", () => true)
 }
 

@@ -2,6 +2,7 @@
 import error
 import json
 import keys { FakeKeys }
+import tasks
 import server/access_test { Customer }
 import server/db { Schema }
 import server/scenarios { Reply, TestClient, anonymous, as_user, kill, start, wait }
@@ -71,6 +72,16 @@ fn load(driver: TestClient, truck: Int, liters: Int) -> Reply {
 
 fn drain(driver: TestClient, truck: Int, liters: Int) -> Reply {
   driver.post("/trucks/{truck}/drains", json.object().put("liters", liters).finish())
+}
+
+fn deliver(driver: TestClient, truck: Int, home: Int, liters: Int, filled: Bool = true) -> Reply {
+  body = json.object().put("home_id", home).put("liters", liters).put("filled", filled).finish()
+  driver.post("/trucks/{truck}/deliveries", body)
+}
+
+fn pump_out(driver: TestClient, truck: Int, home: Int, liters: Int, emptied: Bool = true) -> Reply {
+  body = json.object().put("home_id", home).put("liters", liters).put("emptied", emptied).finish()
+  driver.post("/trucks/{truck}/pump-outs", body)
 }
 
 // The liters that a truck has loaded, delivered and drained, and has aboard.
@@ -238,6 +249,87 @@ test "the database refuses books that don't add up" {
   })
 }
 
+// ## Visits
+
+test "visits move liters between trucks and homes, and restore service" {
+  with_server(() => {
+    (dan, home) = (add_driver(), add_home("House 1", water: 0, sewage: 1_200))
+    (water, sewage) = (add_truck("W1", "water", 5_000), add_truck("S1", "sewage", 5_000))
+    _ = load(dan, water, 5_000)
+    expect deliver(dan, water, home, 300, filled: false).int_at("home.water.liters") == 300
+    expect deliver(dan, water, home, 650).json_at("home.is_without_service") == "true"
+    expect pump_out(dan, sewage, home, 200, emptied: false).int_at("home.seconds_left")
+      == 12 * 3_600
+    expect pump_out(dan, sewage, home, 990).int_at("home.seconds_left") == 60 * 3_600
+    expect levels(dan.get("/homes/{home}")) == (1_000, 0)
+
+    _ = drain(dan, sewage, 1_000)
+    expect books(water) == [5_000, 950, 0, 4_050] and books(sewage) == [1_190, 0, 1_000, 190]
+  })
+}
+
+test "a visit that's refused changes neither the truck nor the home" {
+  with_server(() => {
+    (dan, home) = (add_driver(), add_home("House 1", water: 100, sewage: 900))
+    (water, sewage) = (add_truck("W1", "water", 5_000), add_truck("S1", "sewage", 800))
+    expect deliver(dan, water, home, 1).text_at("code") == "not_aboard"
+    _ = load(dan, water, 5_000)
+    expect deliver(dan, water, home, 1_001).text_at("code") == "over_tank_capacity"
+    expect deliver(dan, water, 99, 900).status() == 404
+    expect deliver(dan, 99, home, 900).status() == 404
+    expect deliver(dan, sewage, home, 0).text_at("code") == "wrong_kind_of_truck"
+    expect pump_out(dan, water, home, 0).text_at("code") == "wrong_kind_of_truck"
+    expect pump_out(dan, sewage, home, 900).text_at("code") == "over_truck_capacity"
+    expect levels(dan.get("/homes/{home}")) == (100, 900)
+    expect books(water) == [5_000, 0, 0, 5_000] and books(sewage) == [0, 0, 0, 0]
+  })
+}
+
+test "what the meter teaches is kept, even through a new survey" {
+  with_server(() => {
+    (dan, home, truck) = (add_driver(), add_home("House 1", 0, 0), add_truck("W1", "water", 5_000))
+    _ = load(dan, truck, 5_000)
+    _ = deliver(dan, truck, home, 1_000)
+    skip(24h)
+    _ = deliver(dan, truck, home, 600)
+    expect levels(dan.get("/homes/{home}")) == (1_000, 600)
+    expect admin().put("/homes/{home}", survey("House 1", 0, 0)).int_at("daily_liters_per_person")
+      == 150
+  })
+}
+
+test "drivers at work together lose no liters, and never deliver the same ones twice" {
+  with_server(() => {
+    (drivers, home) = ([add_driver("dan"), add_driver("eva")], add_home("House 1", 0, 1_200))
+    (water, sewage) = (add_truck("W1", "water", 5_000), add_truck("S1", "sewage", 5_000))
+    _ = load(admin(), water, 250)
+    statuses = tasks.map_index(6, i => {
+      if i < 4 {
+        return deliver(drivers[i % 2], water, home, 100, filled: false).status()
+      }
+
+      pump_out(drivers[i % 2], sewage, home, 100, emptied: false).status()
+    })
+
+    expect statuses.sorted() == [201, 201, 201, 201, 409, 409]
+    expect books(water) == [250, 200, 0, 50] and books(sewage) == [200, 0, 0, 200]
+    expect admin().get("/homes/{home}").int_at("water.liters") == 200
+  })
+}
+
+test "a delivery that's sent again counts once, whatever fails" {
+  set_time_limit(5m)
+  with_server(() => {
+    (dan, truck) = (add_driver(), add_truck("W1", "water", 5_000))
+    home = add_home("House 1", 0, 0, residents: 0)
+    _ = load(dan, truck, 5_000)
+    retrying = dan.with_header("idempotency-key", "first stop")
+    _ = simulate(() => deliver(retrying, truck, home, 300, filled: false))
+    expect deliver(retrying, truck, home, 300, filled: false).status() == 201
+    expect books(truck) == [5_000, 300, 0, 4_700] and levels(dan.get("/homes/{home}")) == (300, 0)
+  })
+}
+
 // ## Every route
 
 fn set_up_household(name: Str) -> Customer {
@@ -249,6 +341,8 @@ fn set_up_household(name: Str) -> Customer {
   truck = add_truck("{name}'s truck", "water", 5_000)
   _ = load(admin(), truck, 1_000)
   _ = drain(admin(), truck, 1)
+  _ = deliver(admin(), truck, id, 10)
+  _ = pump_out(admin(), add_truck("{name}'s pumper", "sewage", 5_000), id, 10)
 
   Customer {
     people: [resident],

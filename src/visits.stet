@@ -1,0 +1,47 @@
+// What drivers record at a home. One transaction changes the truck's books and the home's estimate,
+// so the liters count in both or in neither.
+import json { Json }
+import server/db { Tx }
+import server/http { Created }
+import server/verbs { Verbs }
+import ./access { Crew }
+import ./cargo { Movement }
+import ./estimates { Visit }
+import ./homes
+import ./tanks { Liters }
+import ./trucks { Truck }
+
+pub fn add_routes(edit router: http.Router<Text>) {
+  router.change("POST /trucks/:id/deliveries", record_delivery)
+  router.change("POST /trucks/:id/pump-outs", record_pump_out)
+}
+
+// `filled` and `emptied` have no default, since a wrong guess would show a home as safe.
+data Delivery is Json { home_id: Int, liters: Liters, filled: Bool }
+data PumpOut is Json { home_id: Int, liters: Liters, emptied: Bool }
+
+data Recorded is Json { truck: Truck, home: homes.View }
+
+fn record_delivery(crew: Crew, edit tx: Tx, id: Int, delivery: Delivery) -> Created<Recorded> {
+  visit = Visit { kind: :water, liters: delivery.liters, is_complete: delivery.filled }
+  Created(record(crew, edit tx, id, delivery.home_id, visit))
+}
+
+fn record_pump_out(crew: Crew, edit tx: Tx, id: Int, pump_out: PumpOut) -> Created<Recorded> {
+  visit = Visit { kind: :sewage, liters: pump_out.liters, is_complete: pump_out.emptied }
+  Created(record(crew, edit tx, id, pump_out.home_id, visit))
+}
+
+fn record(crew: Crew, edit tx: Tx, truck_id: Int, home_id: Int, visit: Visit) -> Recorded {
+  movement: Movement = match visit.kind {
+    :water => :deliver
+    :sewage => :load
+  }
+
+  truck = trucks.move(crew, edit tx, truck_id, movement, visit.liters, only: visit.kind)
+  visited = homes.update(edit tx, access.homes(crew.caller), home_id, home => {
+    home.estimate.record_visit(visit)
+  })
+
+  Recorded { truck, home: visited.view() }
+}
