@@ -1,10 +1,12 @@
 // Who is calling, and which rows they may reach. A statement takes each table from one of these
 // functions, so a handler can't forget the caller's limits.
 
+import error
 import json { Json }
 import keys
 import sql { Row }
 import server/auth
+import server/db { Tx }
 import server/http { SignedIn, Staff }
 import server/row_ids
 import server/tables
@@ -25,6 +27,8 @@ claim crew_rank == Int(Role.driver)
 
 // A driver or a dispatcher.
 pub type Crew = verbs.HasRole<Text, crew_rank>
+
+pub fn is_crew(user: SignedIn<Text>) -> Bool { user.role >= crew_rank }
 
 // The first migration adds this account, which is a dispatcher's.
 const admin_id: Str = "1"
@@ -77,7 +81,7 @@ pub Homes is row_ids.Table {
 
 // A resident reaches only their own home, and the crew every one.
 pub fn homes(user: SignedIn<Text>) -> HomeRows {
-  if user.role >= crew_rank { return Homes.rows() }
+  if is_crew(user) { return Homes.rows() }
   Homes.rows().where("id in (select account.home_id from {Accounts.readable(user.owner())})")
 }
 
@@ -96,3 +100,26 @@ pub Trucks is row_ids.Table {
 pub fn trucks(_: Crew) -> TruckRows { Trucks.rows() }
 
 pub fn trucks_for_dispatcher(_: Dispatcher) -> TruckRows { Trucks.rows() }
+
+pub type Entries {}
+
+Entries is tables.Shared { name = "logbook" }
+
+pub fn own_entries(user: SignedIn<Text>) -> sql.Writable<Entries, sql.Everyone> {
+  Entries.rows().restrict_to("account_id = {account_id(user)}")
+}
+
+pub fn account_id(user: SignedIn<Text>) -> Int {
+  user.id.to_int() else panic("sign_in only gives out accounts' ids")
+}
+
+// Fails with 404 unless the caller may see the home.
+pub fn entries_of_home(user: SignedIn<Text>, edit tx: Tx, id: Int) -> sql.Rows<Entries> {
+  _ = error.found(tx.one<Int>("select id from {homes(user)} where id = {id}"))
+  Entries.rows().where("home_id = {id}").read_only()
+}
+
+pub fn entries_of_truck(crew: Crew, edit tx: Tx, id: Int) -> sql.Rows<Entries> {
+  _ = error.found(tx.one<Int>("select id from {trucks(crew)} where id = {id}"))
+  Entries.rows().where("truck_id = {id}").read_only()
+}

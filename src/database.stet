@@ -65,5 +65,22 @@ pub Migrations is db.Schema {
           constraint liters_add_up check (loaded = delivered + drained + aboard))
         """,
     ),
+    db.step(
+      "create_logbook",
+      """
+        create table logbook (
+          id bigserial primary key,
+          at timestamptz not null default now(),
+          account_id bigint not null references account,
+          event text not null,
+          home_id bigint references home,
+          truck_id bigint references truck,
+          liters bigint,
+          residents bigint);
+        create index logbook_by_account on logbook (account_id, at);
+        create index logbook_by_home on logbook (home_id, id);
+        create index logbook_by_truck on logbook (truck_id, id)
+        """,
+    ),
   ]
 }

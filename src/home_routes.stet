@@ -8,6 +8,7 @@ import server/verbs { Verbs }
 import ./access { Dispatcher }
 import ./estimates { Estimate, Residents }
 import ./homes { Stored, View }
+import ./logbook { Event, Report }
 import ./tanks { Capacity, Kind, Liters, Seconds, Tank }
 import ./usage { DailyUse }
 
@@ -62,43 +63,61 @@ fn Survey.estimate(self, now: Seconds, assumed_use: DailyUse) -> Estimate {
   }
 }
 
-// An address that's taken gets 409, from its unique key.
-fn add_home(dispatcher: Dispatcher, edit tx: Tx, survey: Survey) -> Created<View> {
-  rows = access.homes_for_dispatcher(dispatcher)
-  estimate = survey.estimate(homes.now(), assumed_use: usage.typical_daily_use)
-  Created(homes.add(edit tx, rows, survey.address, estimate).view())
+fn Survey.report(self, home_id: Int) -> Report {
+  Report { event: :survey, home_id, residents: @residents }
 }
 
-// The levels start afresh, as after a tank is replaced. A home that's still without service
-// keeps its place in line.
+// An address that's taken gets 409, from its unique key.
+fn add_home(dispatcher: Dispatcher, edit tx: Tx, survey: Survey) -> Created<View> {
+  estimate = survey.estimate(homes.now(), assumed_use: usage.typical_daily_use)
+  home = homes.add(edit tx, access.homes_for_dispatcher(dispatcher), survey.address, estimate)
+  logbook.add(http.caller_of_staff(dispatcher), edit tx, survey.report(home.id))
+  Created(home.view())
+}
+
+// The levels start afresh, as after a tank is replaced. A home that's still without service keeps
+// its place in line.
 fn survey_again(dispatcher: Dispatcher, edit tx: Tx, id: Int, survey: Survey) -> View {
-  homes
-    .update(edit tx, access.homes_for_dispatcher(dispatcher), id, home => {
-      home.address = survey.address
-      home.estimate = Estimate {
-        ..survey.estimate(home.estimate.as_of, assumed_use: home.estimate.daily_use),
-        served_until: home.estimate.served_until,
-      }
-    })
-    .view()
+  updated = homes.update(edit tx, access.homes_for_dispatcher(dispatcher), id, home => {
+    home.address = survey.address
+    home.estimate = Estimate {
+      ..survey.estimate(home.estimate.as_of, assumed_use: home.estimate.daily_use),
+      served_until: home.estimate.served_until,
+    }
+  })
+
+  logbook.add(http.caller_of_staff(dispatcher), edit tx, survey.report(id))
+  updated.view()
 }
 
 data Household is Json { residents: Residents }
 
 fn report_household(user: SignedIn<Text>, edit tx: Tx, id: Int, household: Household) -> View {
-  homes
-    .update(edit tx, access.homes(user), id, home => {
-      home.estimate.residents = household.residents
-    })
-    .view()
+  updated = homes.update(edit tx, access.homes(user), id, home => {
+    home.estimate.residents = household.residents
+  })
+
+  logbook.add(user, edit tx, Report {
+    event: :household,
+    home_id: id,
+    residents: household.residents,
+  })
+
+  updated.view()
 }
 
 data Reading is Json { tank: Kind, liters: Liters }
 
 fn report_reading(user: SignedIn<Text>, edit tx: Tx, id: Int, reading: Reading) -> View {
-  homes
-    .update(edit tx, access.homes(user), id, home => {
-      home.estimate.record_reading(reading.tank, reading.liters)
-    })
-    .view()
+  updated = homes.update(edit tx, access.homes(user), id, home => {
+    home.estimate.record_reading(reading.tank, reading.liters)
+  })
+
+  event: Event = match reading.tank {
+    :water => :water_reading
+    :sewage => :sewage_reading
+  }
+
+  logbook.add(user, edit tx, Report { event, home_id: id, liters: reading.liters })
+  updated.view()
 }

@@ -13,6 +13,7 @@ import ./access { Role }
 import ./accounts
 import ./database
 import ./home_routes
+import ./logbook
 import ./trucks
 import ./visits
 
@@ -21,6 +22,7 @@ fn add_routes(edit router: http.Router<Text>) {
   home_routes.add_routes(edit router)
   trucks.add_routes(edit router)
   visits.add_routes(edit router)
+  logbook.add_routes(edit router)
   router.health("/healthz", () => true)
 }
 

@@ -330,6 +330,44 @@ test "a delivery that's sent again counts once, whatever fails" {
   })
 }
 
+// ## The logbook
+
+fn events(log: Reply) -> List<Text> {
+  List.filled_by(log.int_at("items.size"), i => log.text_at("items.{i}.event"))
+}
+
+test "the logbook has each report that was accepted, newest first" {
+  with_server(() => {
+    (dan, home, truck) = (add_driver(), add_home("House 1", 0, 0), add_truck("W1", "water", 5_000))
+    ann = add_resident("ann", home)
+    _ = load(dan, truck, 5_000)
+    _ = deliver(dan, truck, home, 990)
+    _ = deliver(dan, truck, home, 1_001)
+    _ = drain(dan, truck, 10)
+    _ = ann.put("/homes/{home}/household", `{"residents":5}`)
+    _ = ann.post("/homes/{home}/readings", `{"tank":"sewage","liters":50}`)
+
+    log = ann.get("/homes/{home}/log")
+    expect events(log) == ["sewage_reading", "household", "delivery", "survey"]
+    expect log.int_at("items.2.liters") == 990 and log.int_at("items.2.account_id") == 2
+    expect events(dan.get("/trucks/{truck}/log")) == ["drain", "delivery", "load"]
+    expect ann.get("/homes/{add_home("House 2", 0, 0)}/log").status() == 404
+  })
+}
+
+test "a resident may send a hundred reports a day" {
+  with_server(() => {
+    home = add_home("House 1", 0, 0)
+    (ann, path) = (add_resident("ann", home), "/homes/{home}/household")
+    for _ in 0..100 { expect ann.put(path, `{"residents":5}`).status() == 200 }
+    expect ann.put(path, `{"residents":6}`).status() == 429
+    expect ann.get("/homes/{home}").int_at("residents") == 5
+    expect admin().put(path, `{"residents":6}`).status() == 200
+    skip(25h)
+    expect ann.put(path, `{"residents":7}`).status() == 200
+  })
+}
+
 // ## Every route
 
 fn set_up_household(name: Str) -> Customer {

@@ -9,6 +9,7 @@ import server/row_ids { Id }
 import server/verbs { Verbs }
 import ./access { Crew, Dispatcher, Trucks }
 import ./cargo { Cargo, Movement, Refusal }
+import ./logbook { Report }
 import ./tanks { Capacity, Kind, Liters }
 
 pub fn add_routes(edit router: http.Router<Text>) {
@@ -91,9 +92,13 @@ fn as_error(refusal: Refusal) -> error.Error {
 data Metered is Json { liters: Liters }
 
 fn record_load(crew: Crew, edit tx: Tx, id: Int, metered: Metered) -> Created<Truck> {
-  Created(move(crew, edit tx, id, :load, metered.liters, only: :water))
+  truck = move(crew, edit tx, id, :load, metered.liters, only: :water)
+  logbook.add(crew.caller, edit tx, Report { event: :load, truck_id: id, liters: metered.liters })
+  Created(truck)
 }
 
 fn record_drain(crew: Crew, edit tx: Tx, id: Int, metered: Metered) -> Created<Truck> {
-  Created(move(crew, edit tx, id, :drain, metered.liters, only: none))
+  truck = move(crew, edit tx, id, :drain, metered.liters, only: none)
+  logbook.add(crew.caller, edit tx, Report { event: :drain, truck_id: id, liters: metered.liters })
+  Created(truck)
 }

@@ -8,6 +8,7 @@ import ./access { Crew }
 import ./cargo { Movement }
 import ./estimates { Visit }
 import ./homes
+import ./logbook { Event, Report }
 import ./tanks { Liters }
 import ./trucks { Truck }
 
@@ -33,9 +34,9 @@ fn record_pump_out(crew: Crew, edit tx: Tx, id: Int, pump_out: PumpOut) -> Creat
 }
 
 fn record(crew: Crew, edit tx: Tx, truck_id: Int, home_id: Int, visit: Visit) -> Recorded {
-  movement: Movement = match visit.kind {
-    :water => :deliver
-    :sewage => :load
+  (movement, event) = match visit.kind {
+    :water => (Movement.deliver, Event.delivery)
+    :sewage => (Movement.load, Event.pump_out)
   }
 
   truck = trucks.move(crew, edit tx, truck_id, movement, visit.liters, only: visit.kind)
@@ -43,5 +44,6 @@ fn record(crew: Crew, edit tx: Tx, truck_id: Int, home_id: Int, visit: Visit) ->
     home.estimate.record_visit(visit)
   })
 
+  logbook.add(crew.caller, edit tx, Report { event, home_id, truck_id, liters: visit.liters })
   Recorded { truck, home: visited.view() }
 }
