@@ -51,6 +51,13 @@ pub fn Estimate.tank_lasts(self, kind: Kind) -> Seconds? {
   @tank(kind).reserve.ceil_div(@rate())
 }
 
+// How long this tank would last after a complete visit.
+pub fn Estimate.served_tank_lasts(self, kind: Kind) -> Seconds {
+  require @residents > 0
+
+  (@tank(kind).capacity * drops_per_liter).ceil_div(@rate())
+}
+
 // The time until the taps stop, and the tank that stops them.
 pub data Remaining { seconds: Seconds, tank: Kind }
 
@@ -65,6 +72,10 @@ pub fn Estimate.remaining(self) -> Remaining? {
 
   tank: Kind = if @sewage.reserve < @water.reserve { :sewage } else { :water }
   Remaining { seconds: try @tank_lasts(tank), tank }
+}
+
+pub fn Estimate.stops_within(self, seconds: Seconds) -> Bool {
+  @remaining() is some(left) and left.seconds <= seconds
 }
 
 // When the taps will stop, or when they stopped. It's none for a vacant home.
@@ -100,6 +111,7 @@ pub proof fn taps_stop_when_the_time_is_up(home: Estimate, now: Seconds) {
 
   claim home.at(now).is_without_service()
     == (home.remaining() is some(left) and now >= home.as_of + left.seconds)
+  claim home.at(now).is_without_service() == home.stops_within(now - home.as_of)
 }
 
 // ## Reports

@@ -82,6 +82,10 @@ pub fn Stored.at(self, time: Seconds) -> Home {
   Home { id: @id, address: @columns.address, estimate: @columns.estimate().at(time) }
 }
 
+pub fn all(edit tx: Tx, rows: access.HomeRows, time: Seconds) -> List<Home> {
+  tx.all<Stored>("select * from {rows} order by id").map(stored => stored.at(time))
+}
+
 pub fn add(edit tx: Tx, rows: access.HomeRows, address: Str, estimate: Estimate) -> Home {
   tx.insert(rows, Columns(address, estimate))
   id = row.required(tx.one<Int>("select id from {rows} where address = {address}"))

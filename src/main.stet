@@ -14,6 +14,7 @@ import ./accounts
 import ./database
 import ./home_routes
 import ./logbook
+import ./outlook
 import ./trucks
 import ./visits
 
@@ -23,6 +24,10 @@ fn add_routes(edit router: http.Router<Text>) {
   trucks.add_routes(edit router)
   visits.add_routes(edit router)
   logbook.add_routes(edit router)
+
+  // These work through every home in the town.
+  router.with(http.Options { cpu: 5s }, group => { outlook.add_routes(edit group) })
+
   router.health("/healthz", () => true)
 }
 

@@ -368,6 +368,40 @@ test "a resident may send a hundred reports a day" {
   })
 }
 
+// ## Before a blizzard
+
+test "the outlook has the homes that won't last, soonest first, with what each needs" {
+  with_server(() => {
+    _ = add_home("Lasts", water: 1_000, sewage: 0)
+    _ = add_home("Vacant", water: 0, sewage: 1_200, residents: 0)
+    _ = add_home("Runs dry at the end", water: 800, sewage: 0)
+    _ = add_home("Crowded", water: 1_000, sewage: 0, residents: 10)
+    _ = add_home("Backed up", water: 1_000, sewage: 1_200)
+
+    outlook = admin().get("/outlook?hours=48")
+    found = List.filled_by(
+      outlook.int_at("items.size"),
+      i => (
+        outlook.text_at("items.{i}.home.address"),
+        outlook.json_at("items.{i}.needs"),
+        outlook.json_at("items.{i}.lasts_if_served_now"),
+      ),
+    )
+    expect found == [
+      ("Backed up", `["sewage"]`, "true"),
+      ("Crowded", `["water","sewage"]`, "false"),
+      ("Runs dry at the end", `["water"]`, "true"),
+    ]
+    expect outlook.int_at("items.1.seconds_if_served") == 24 * 3_600
+
+    expect admin().get("/outlook?hours=0").int_at("items.size") == 1
+    expect admin().get("/outlook?hours=8760").int_at("items.size") == 4
+    expect admin().get("/outlook").status() == 400
+    skip(24h)
+    expect admin().get("/outlook?hours=48").int_at("items.size") == 4
+  })
+}
+
 // ## Every route
 
 fn set_up_household(name: Str) -> Customer {
@@ -385,7 +419,7 @@ fn set_up_household(name: Str) -> Customer {
   Customer {
     people: [resident],
     staff: [admin(), add_dispatcher("dee-{name}"), add_driver("dan-{name}")],
-    staff_only: ["/accounts/*", "POST /homes", "PUT /homes/:id", "/trucks/*"],
+    staff_only: ["/accounts/*", "POST /homes", "PUT /homes/:id", "/trucks/*", "/outlook"],
   }
 }
 
