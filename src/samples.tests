@@ -1,5 +1,6 @@
 // Homes for the tests of the rules.
 import ./estimates { Estimate, Residents }
+import ./homes { Home }
 import ./tanks { Liters }
 
 pub const hour = 3_600
@@ -20,4 +21,9 @@ pub fn home(water: Liters, sewage: Liters, residents: Residents = 4) -> Estimate
 // The liters of water and of sewage.
 pub fn levels(estimate: Estimate) -> (Int, Int) {
   (estimate.water.level(:water), estimate.sewage.level(:sewage))
+}
+
+// Each home's id is its position.
+pub fn town(estimates: [Estimate]) -> List<Home> {
+  List.filled_by(estimates.size, id => Home { id, address: "House {id}", estimate: estimates[id] })
 }

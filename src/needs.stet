@@ -1,0 +1,74 @@
+// Which tanks need a truck, and in what order.
+import json { Json }
+import ./estimates { Estimate }
+import ./homes { Home }
+import ./tanks { Kind, Seconds, drops_per_liter }
+
+// From the start of one day's shift to the end of the next.
+const routine_lookahead = 36 * 3_600
+
+// `blizzard` is the time until trucks can drive again after a coming blizzard, or 0.
+pub fn is_due(estimate: Estimate, kind: Kind, blizzard: Seconds) -> Bool {
+  // A tank that has stopped the taps is never passed over.
+  claim if estimate.residents > 0 and estimate.tank(kind).reserve == 0 { result }
+
+  // Nor is one that will stop them soon, unless it's within a tenth of full, or of empty for
+  // sewage.
+  claim if estimate.tank_lasts(kind) is some(lasts)
+      and (lasts <= 36 * 3_600 or lasts <= blizzard)
+      and estimate.tank(kind).reserve * 10 <= estimate.tank(kind).capacity * drops_per_liter * 9 {
+    result
+  }
+
+  // Nor one that a visit would get through the blizzard.
+  claim if estimate.tank_lasts(kind) is some(lasts)
+      and lasts <= blizzard
+      and blizzard < estimate.served_tank_lasts(kind) {
+    result
+  }
+
+  lasts = estimate.tank_lasts(kind) else return false
+  if lasts <= blizzard < estimate.served_tank_lasts(kind) { return true }
+
+  // Without this, a small tank would be back on the list as soon as the truck had left it.
+  tank = estimate.tank(kind)
+  is_worth_a_stop = tank.visit_liters() * 10 >= tank.capacity
+  is_worth_a_stop and lasts <= max(routine_lookahead, blizzard)
+}
+
+// The most urgent is first. A home that only its other tank has stopped is also without service,
+// but this truck can't restore it.
+pub type Urgency = stopped_by_this_tank | stopped_by_other_tank | routine
+pub Urgency is Json
+
+pub fn urgency(estimate: Estimate, kind: Kind) -> Urgency {
+  if not estimate.is_without_service() { return :routine }
+  if estimate.tank(kind).reserve == 0 { :stopped_by_this_tank } else { :stopped_by_other_tank }
+}
+
+// Homes without service go by how long they've waited, and the others by how long the tank lasts.
+fn place_in_line(estimate: Estimate, kind: Kind) -> (Int, Int) {
+  time = if estimate.is_without_service() {
+    estimate.served_until
+  } else {
+    estimate.tank_lasts(kind) else panic("a vacant home is never due")
+  }
+
+  (Int(urgency(estimate, kind)), time)
+}
+
+// The homes whose tank of this kind is due, in the order to visit them. Ties keep their order.
+pub fn queue(town: [Home], kind: Kind, blizzard: Seconds) -> List<Home> {
+  claim is_permutation(result, town.filter(home => is_due(home.estimate, kind, blizzard)))
+  claim every later in 0..result.size {
+    every earlier in 0..later {
+      if result[later].estimate.is_without_service() {
+        result[earlier].estimate.is_without_service()
+      }
+    }
+  }
+
+  town
+    .filter(home => is_due(home.estimate, kind, blizzard))
+    .sorted_by(home => place_in_line(home.estimate, kind))
+}
