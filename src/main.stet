@@ -13,6 +13,7 @@ import ./access { Role }
 import ./accounts
 import ./database
 import ./home_routes
+import ./lists
 import ./logbook
 import ./outlook
 import ./trucks
@@ -26,7 +27,10 @@ fn add_routes(edit router: http.Router<Text>) {
   logbook.add_routes(edit router)
 
   // These work through every home in the town.
-  router.with(http.Options { cpu: 5s }, group => { outlook.add_routes(edit group) })
+  router.with(http.Options { cpu: 5s }, group => {
+    outlook.add_routes(edit group)
+    lists.add_routes(edit group)
+  })
 
   router.health("/healthz", () => true)
 }

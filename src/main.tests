@@ -402,6 +402,59 @@ test "the outlook has the homes that won't last, soonest first, with what each n
   })
 }
 
+// ## Lists
+
+// Each step's place, liters and what's then aboard, as in "House 1 500/1500".
+fn steps_of(truck: Int) -> List<Text> {
+  list = admin().get("/trucks/{truck}/list")
+  List.filled_by(list.int_at("steps.size"), i => {
+    field = if list.text_at("steps.{i}.place") == "home" { "home.address" } else { "place" }
+    "{list.text_at("steps.{i}.{field}")} {list.int_at("steps.{i}.liters")}/{list.int_at("steps.{i}.aboard")}"
+  })
+}
+
+test "a list follows what the driver records and what residents report" {
+  with_server(() => {
+    (dan, truck) = (add_driver(), add_truck("W1", "water", 2_000))
+    _ = add_home("Low", water: 100, sewage: 0)
+    dry = add_home("Dry", water: 0, sewage: 0)
+    full = add_home("Full", water: 1_000, sewage: 0)
+    _ = add_home("Half", water: 500, sewage: 0)
+    expect steps_of(truck)
+      == ["plant 2000/2000", "Dry 1000/1000", "Low 900/100", "plant 1900/2000", "Half 500/1500"]
+
+    _ = load(dan, truck, 1_800)
+    _ = deliver(dan, truck, dry, 980)
+    expect steps_of(truck) == ["plant 1180/2000", "Low 900/1100", "Half 500/600"]
+
+    _ = add_resident("ann", full).post("/homes/{full}/readings", `{"tank":"water","liters":0}`)
+    expect steps_of(truck)[..3] == ["plant 1180/2000", "Full 1000/1000", "Low 900/100"]
+    expect dan.get("/trucks/{truck}/list").text_at("steps.1.home.urgency") == "stopped_by_this_tank"
+    expect dan.get("/trucks/99/list").status() == 404
+  })
+}
+
+test "a truck that goes off duty hands its homes on, or they're shown as unserved" {
+  with_server(() => {
+    (first, second) = (add_truck("S1", "sewage", 5_000), add_truck("S2", "sewage", 5_000))
+    _ = add_home("A", water: 1_000, sewage: 1_000)
+    _ = add_home("B", water: 1_000, sewage: 1_200)
+    expect steps_of(first) == ["B 1200/1200", "lagoon 1200/0"]
+    expect steps_of(second) == ["A 1000/1000", "lagoon 1000/0"]
+
+    _ = admin().put("/trucks/{first}/duty", `{"is_on_duty":false}`)
+    expect steps_of(first).is_empty()
+    expect steps_of(second) == ["B 1200/1200", "A 1000/2200", "lagoon 2200/0"]
+    expect admin().get("/lists").int_at("lists.0.steps.size") == 3
+    expect admin().get("/lists").json_at("unserved") == `{"water":[],"sewage":[]}`
+
+    _ = admin().put("/trucks/{second}/duty", `{"is_on_duty":false}`)
+    lists = admin().get("/lists")
+    expect lists.int_at("lists.size") == 0 and lists.int_at("unserved.sewage.size") == 2
+    expect lists.text_at("unserved.sewage.0.address") == "B"
+  })
+}
+
 // ## Every route
 
 fn set_up_household(name: Str) -> Customer {
@@ -419,7 +472,7 @@ fn set_up_household(name: Str) -> Customer {
   Customer {
     people: [resident],
     staff: [admin(), add_dispatcher("dee-{name}"), add_driver("dan-{name}")],
-    staff_only: ["/accounts/*", "POST /homes", "PUT /homes/:id", "/trucks/*", "/outlook"],
+    staff_only: ["/accounts/*", "POST /homes", "PUT /homes/:id", "/trucks/*", "/outlook", "/lists"],
   }
 }
 

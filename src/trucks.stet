@@ -33,11 +33,13 @@ pub fn find(crew: Crew, edit tx: Tx, id: Int) -> Truck {
   error.found(tx.find<Truck>(access.trucks(crew), id))
 }
 
+pub fn all(crew: Crew, edit tx: Tx) -> List<Truck> {
+  tx.all<Truck>("select * from {access.trucks(crew)} order by id")
+}
+
 data Fleet is Json { items: List<Truck> }
 
-fn list_trucks(crew: Crew, edit tx: Tx) -> Fleet {
-  Fleet { items: tx.all<Truck>("select * from {access.trucks(crew)} order by id") }
-}
+fn list_trucks(crew: Crew, edit tx: Tx) -> Fleet { Fleet { items: all(crew, edit tx) } }
 
 type Name = Text where 1 <= it.char_count() <= 100
 
