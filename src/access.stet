@@ -123,3 +123,13 @@ pub fn entries_of_truck(crew: Crew, edit tx: Tx, id: Int) -> sql.Rows<Entries> {
   _ = error.found(tx.one<Int>("select id from {trucks(crew)} where id = {id}"))
   Entries.rows().where("truck_id = {id}").read_only()
 }
+
+pub type Blizzards {}
+
+Blizzards is tables.Shared { name = "blizzard" }
+
+pub fn blizzard(_: Crew) -> sql.Rows<Blizzards> { Blizzards.rows().read_only() }
+
+pub fn blizzard_for_dispatcher(_: Dispatcher) -> sql.Writable<Blizzards, sql.Everyone> {
+  Blizzards.rows()
+}

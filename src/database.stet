@@ -82,5 +82,15 @@ pub Migrations is db.Schema {
         create index logbook_by_truck on logbook (truck_id, id)
         """,
     ),
+    // It has one row, for the blizzard that was last announced.
+    db.step(
+      "create_blizzard",
+      """
+        create table blizzard (
+          is_only boolean primary key default true check (is_only),
+          ends_at timestamptz not null);
+        insert into blizzard (ends_at) values ('epoch')
+        """,
+    ),
   ]
 }

@@ -6,6 +6,7 @@ import server/db { Tx }
 import server/http
 import server/verbs { Verbs }
 import ./access { Crew }
+import ./blizzards
 import ./homes { Home }
 import ./needs { Urgency }
 import ./rosters { Roster }
@@ -22,10 +23,11 @@ pub fn add_routes(edit router: http.Router<Text>) {
 data Town { homes: List<Home>, fleet: List<Truck>, blizzard: Seconds }
 
 fn load_town(crew: Crew, edit tx: Tx) -> Town {
+  now = homes.now()
   Town {
-    homes: homes.all(edit tx, access.homes(crew.caller), homes.now()),
+    homes: homes.all(edit tx, access.homes(crew.caller), now),
     fleet: trucks.all(crew, edit tx),
-    blizzard: 0,
+    blizzard: blizzards.seconds_until_over(crew, edit tx, now),
   }
 }
 

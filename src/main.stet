@@ -11,6 +11,7 @@ import server/db { Db, Tx }
 import server/http
 import ./access { Role }
 import ./accounts
+import ./blizzards
 import ./database
 import ./home_routes
 import ./lists
@@ -25,6 +26,7 @@ fn add_routes(edit router: http.Router<Text>) {
   trucks.add_routes(edit router)
   visits.add_routes(edit router)
   logbook.add_routes(edit router)
+  blizzards.add_routes(edit router)
 
   // These work through every home in the town.
   router.with(http.Options { cpu: 5s }, group => {

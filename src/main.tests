@@ -455,6 +455,28 @@ test "a truck that goes off duty hands its homes on, or they're shown as unserve
   })
 }
 
+test "an announced blizzard lengthens the lists, until it's called off or over" {
+  with_server(() => {
+    (dan, truck) = (add_driver(), add_truck("W1", "water", 2_000))
+    _ = add_home("Alone", water: 400, sewage: 0, residents: 1)
+    expect steps_of(truck).is_empty() and dan.get("/blizzard").json_at("ends_at") == "null"
+    expect dan.put("/blizzard", `{"hours":96}`).status() == 403
+
+    _ = admin().put("/blizzard", `{"hours":96}`)
+    expect steps_of(truck) == ["plant 2000/2000", "Alone 600/1400"]
+    _ = admin().put("/blizzard", `{"hours":0}`)
+    expect steps_of(truck).is_empty()
+
+    // Its end stays where it was put, so a home that will outlast it doesn't come to be listed.
+    _ = admin().put("/blizzard", `{"hours":95}`)
+    skip(24h)
+    expect steps_of(truck).is_empty()
+    expect dan.get("/blizzard").text_at("ends_at") == "2027-03-05T08:00:00Z"
+    skip(72h)
+    expect dan.get("/blizzard").json_at("ends_at") == "null"
+  })
+}
+
 // ## Every route
 
 fn set_up_household(name: Str) -> Customer {
@@ -472,7 +494,10 @@ fn set_up_household(name: Str) -> Customer {
   Customer {
     people: [resident],
     staff: [admin(), add_dispatcher("dee-{name}"), add_driver("dan-{name}")],
-    staff_only: ["/accounts/*", "POST /homes", "PUT /homes/:id", "/trucks/*", "/outlook", "/lists"],
+    staff_only: [
+      "/accounts/*", "POST /homes", "PUT /homes/:id", "/trucks/*", "/outlook", "/lists",
+      "/blizzard",
+    ],
   }
 }
 

@@ -4,6 +4,7 @@ import server/db { Tx }
 import server/http
 import server/verbs { Verbs }
 import ./access { Crew }
+import ./blizzards { Hours }
 import ./homes { Home }
 import ./tanks { Kind, Seconds }
 
@@ -17,8 +18,6 @@ fn at_risk(town: [Home], seconds: Seconds) -> List<Home> {
     .filter(home => home.estimate.stops_within(seconds))
     .sorted_by(home => home.estimate.stops_at() else panic("a vacant home's taps never stop"))
 }
-
-pub type Hours = Int where 0 <= it <= 24 * 365
 
 data Forecast is http.Query { hours: Hours }
 
