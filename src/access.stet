@@ -21,14 +21,21 @@ pub Role is Row
 
 pub type Dispatcher = Staff<Text>
 
-// A type's argument can't be worked out from a Role, so this number is written out.
-const crew_rank = 1
-claim crew_rank == Int(Role.driver)
-
 // A driver or a dispatcher.
-pub type Crew = verbs.HasRole<Text, crew_rank>
+pub check Crew { pub readonly caller: SignedIn<Text> }
 
-pub fn is_crew(user: SignedIn<Text>) -> Bool { user.role >= crew_rank }
+pub Crew is verbs.Caller<Text> {
+  checks = ["driver"]
+  role = Int(Role.driver)
+  never_refuses = true
+  fn admit(take by: SignedIn<Text>, _given: (), edit _tx: verbs.NoDatabase) -> Crew {
+    Crew { caller: by }
+  }
+}
+
+pub fn as_crew(dispatcher: Dispatcher) -> Crew { Crew { caller: http.caller_of_staff(dispatcher) } }
+
+pub fn is_crew(user: SignedIn<Text>) -> Bool { user.role >= Int(Role.driver) }
 
 // The first migration adds this account, which is a dispatcher's.
 const admin_id: Str = "1"
@@ -132,4 +139,14 @@ pub fn blizzard(_: Crew) -> sql.Rows<Blizzards> { Blizzards.rows().read_only() }
 
 pub fn blizzard_for_dispatcher(_: Dispatcher) -> sql.Writable<Blizzards, sql.Everyone> {
   Blizzards.rows()
+}
+
+pub type Assignments {}
+
+Assignments is tables.Shared { name = "assignment" }
+
+pub fn assignments(_: Crew) -> sql.Rows<Assignments> { Assignments.rows().read_only() }
+
+pub fn assignments_for_dispatcher(_: Dispatcher) -> sql.Writable<Assignments, sql.Everyone> {
+  Assignments.rows()
 }

@@ -92,5 +92,15 @@ pub Migrations is db.Schema {
         insert into blizzard (ends_at) values ('epoch')
         """,
     ),
+    db.step(
+      "create_assignment",
+      """
+        create table assignment (
+          kind text not null,
+          home_id bigint not null references home,
+          truck_id bigint not null references truck,
+          primary key (kind, home_id))
+        """,
+    ),
   ]
 }

@@ -5,11 +5,11 @@ import time { Timestamp }
 import server/db { Tx }
 import server/http
 import server/verbs { Verbs }
-import ./access { Crew }
+import ./access { Crew, Dispatcher }
 import ./blizzards
 import ./homes { Home }
 import ./needs { Urgency }
-import ./rosters { Roster }
+import ./rosters { Assignment, Roster }
 import ./tanks { Kind, Liters, Seconds }
 import ./trips { Step }
 import ./trucks { Truck }
@@ -17,23 +17,34 @@ import ./trucks { Truck }
 pub fn add_routes(edit router: http.Router<Text>) {
   router.query("GET /lists", show_lists)
   router.query("GET /trucks/:id/list", show_list)
+  router.change("POST /dispatch", dispatch)
 }
 
 // All that the lists depend on, at one moment.
-data Town { homes: List<Home>, fleet: List<Truck>, blizzard: Seconds }
+data Town {
+  homes: List<Home>,
+  fleet: List<Truck>,
+  assignments: List<Assignment>,
+  blizzard: Seconds,
+}
 
 fn load_town(crew: Crew, edit tx: Tx) -> Town {
   now = homes.now()
   Town {
     homes: homes.all(edit tx, access.homes(crew.caller), now),
     fleet: trucks.all(crew, edit tx),
+    assignments: tx.all<Assignment>("select * from {access.assignments(crew)}"),
     blizzard: blizzards.seconds_until_over(crew, edit tx, now),
   }
 }
 
 fn Town.roster(self, kind: Kind) -> Roster {
   on_duty = @fleet.filter(truck => truck.kind == kind and truck.is_on_duty)
-  Roster { on_duty: on_duty.map(truck => truck.id.value) }
+  assigned = @assignments.filter(assignment => assignment.kind == kind)
+  Roster {
+    on_duty: on_duty.map(truck => truck.id.value),
+    assigned: Map.of(assigned, assignment => (assignment.home_id, assignment.truck_id)),
+  }
 }
 
 // The homes that are due and fall to this truck, or with none, to no truck at all.
@@ -46,6 +57,17 @@ fn Town.steps(self, truck: Truck) -> List<Step> {
   claim trips.loads_fit(truck.kind, truck.cargo, result)
 
   trips.plan(truck.kind, truck.cargo, @queue(truck.kind, truck.id.value))
+}
+
+// Shares the homes that are due among the trucks that are on duty, in place of the last dispatch.
+fn dispatch(dispatcher: Dispatcher, edit tx: Tx) {
+  town = load_town(access.as_crew(dispatcher), edit tx)
+  rows = access.assignments_for_dispatcher(dispatcher)
+  tx.execute("delete from {rows} where true")
+  for kind in Kind.all {
+    queue = needs.queue(town.homes, kind, town.blizzard).map(home => home.id)
+    _ = tx.insert_all(rows, town.roster(kind).deal(kind, queue))
+  }
 }
 
 // ## Replies

@@ -455,6 +455,29 @@ test "a truck that goes off duty hands its homes on, or they're shown as unserve
   })
 }
 
+test "a dispatch shares the homes without service among the trucks" {
+  with_server(() => {
+    (first, second) = (add_truck("W1", "water", 5_000), add_truck("W2", "water", 5_000))
+    for (address, water) in [("A", 0), ("B", 200), ("C", 0), ("D", 100)] {
+      _ = add_home(address, water, 0)
+    }
+
+    expect steps_of(first)[1..] == ["D 900/4100", "B 800/3300"]
+
+    expect add_driver().post("/dispatch", "").status() == 403
+    for _ in 0..2 { expect admin().post("/dispatch", "").status() == 204 }
+    expect steps_of(first)[1..] == ["A 1000/4000", "D 900/3100"]
+    expect steps_of(second)[1..] == ["C 1000/4000", "B 800/3200"]
+
+    // One driver's progress doesn't move homes between lists, but a breakdown does.
+    _ = load(admin(), first, 5_000)
+    _ = deliver(admin(), first, 1, 1_000)
+    expect steps_of(first) == ["D 900/3100"]
+    _ = admin().put("/trucks/{second}/duty", `{"is_on_duty":false}`)
+    expect steps_of(first) == ["C 1000/3000", "D 900/2100", "B 800/1300"]
+  })
+}
+
 test "an announced blizzard lengthens the lists, until it's called off or over" {
   with_server(() => {
     (dan, truck) = (add_driver(), add_truck("W1", "water", 2_000))
@@ -496,7 +519,7 @@ fn set_up_household(name: Str) -> Customer {
     staff: [admin(), add_dispatcher("dee-{name}"), add_driver("dan-{name}")],
     staff_only: [
       "/accounts/*", "POST /homes", "PUT /homes/:id", "/trucks/*", "/outlook", "/lists",
-      "/blizzard",
+      "/blizzard", "/dispatch",
     ],
   }
 }

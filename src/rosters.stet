@@ -1,13 +1,28 @@
-// Which truck serves which home. That doesn't depend on the estimates, so a home doesn't jump to
-// another driver's list while one is on the way to it.
+// Which truck serves which home. That doesn't depend on the estimates, so between dispatches a home
+// doesn't jump to another driver's list while one is on the way to it.
+import sql { Row }
+import ./tanks { Kind }
 
-// The trucks of one kind that are on duty, by id.
-pub data Roster { on_duty: List<Int> }
+pub data Assignment is Row { kind: Kind, home_id: Int, truck_id: Int }
 
+// The trucks of one kind that are on duty, and the one that the last dispatch gave each home.
+pub data Roster { on_duty: List<Int>, assigned: Map<Int, Int> }
+
+// A home that has no truck, or whose truck is off duty, gets one by its id. So no home waits for a
+// dispatch to be on a list.
 pub fn Roster.truck_for(self, home_id: Int) -> Int? {
   claim (result is none) == @on_duty.is_empty()
   claim if result is some(truck_id) { @on_duty.has(truck_id) }
 
   if @on_duty.is_empty() { return none }
+  if @assigned.get(home_id) is some(truck_id) and @on_duty.has(truck_id) { return truck_id }
   @on_duty[home_id.floor_mod(@on_duty.size)]
+}
+
+// Deals a queue of homes out like cards, so that every truck starts on the most urgent ones.
+pub fn Roster.deal(self, kind: Kind, queue: [Int]) -> List<Assignment> {
+  if @on_duty.is_empty() { return [] }
+  List.filled_by(queue.size, at => {
+    Assignment { kind, home_id: queue[at], truck_id: @on_duty[at % @on_duty.size] }
+  })
 }
