@@ -55,6 +55,12 @@ fn Town.queue(self, kind: Kind, truck_id: Int?) -> List<Home> {
 
 fn Town.steps(self, truck: Truck) -> List<Step> {
   claim trips.loads_fit(truck.kind, truck.cargo, result)
+  claim needs.puts_stopped_homes_first(result.filter_map(step => step.home()))
+  claim every home in @homes {
+    result.filter_map(step => step.home()).has(home)
+      == (needs.is_due(home.estimate, truck.kind, @blizzard)
+        and @roster(truck.kind).truck_for(home.id) == some(truck.id.value))
+  }
 
   trips.plan(truck.kind, truck.cargo, @queue(truck.kind, truck.id.value))
 }

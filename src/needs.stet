@@ -57,16 +57,18 @@ fn place_in_line(estimate: Estimate, kind: Kind) -> (Int, Int) {
   (Int(urgency(estimate, kind)), time)
 }
 
+pub spec fn puts_stopped_homes_first(line: [Home]) -> Bool {
+  every later in 0..line.size {
+    every earlier in 0..later {
+      if line[later].estimate.is_without_service() { line[earlier].estimate.is_without_service() }
+    }
+  }
+}
+
 // The homes whose tank of this kind is due, in the order to visit them. Ties keep their order.
 pub fn queue(town: [Home], kind: Kind, blizzard: Seconds) -> List<Home> {
   claim is_permutation(result, town.filter(home => is_due(home.estimate, kind, blizzard)))
-  claim every later in 0..result.size {
-    every earlier in 0..later {
-      if result[later].estimate.is_without_service() {
-        result[earlier].estimate.is_without_service()
-      }
-    }
-  }
+  claim puts_stopped_homes_first(result)
 
   town
     .filter(home => is_due(home.estimate, kind, blizzard))
