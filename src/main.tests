@@ -5,6 +5,7 @@ import keys { FakeKeys }
 import tasks
 import server/access_test { Customer }
 import server/db { Schema }
+import server/request_search
 import server/scenarios { Reply, TestClient, anonymous, as_user, kill, start, wait }
 import server/test_db
 
@@ -528,4 +529,13 @@ fn set_up_household(name: Str) -> Customer {
 test "each route keeps households apart" {
   set_time_limit(5m)
   access_test.run(with_server, set_up_household)
+}
+
+fn set_up_crew(name: Str) -> Customer {
+  Customer { people: [admin(), add_driver("eva-{name}")] + set_up_household(name).people }
+}
+
+test "no sequence of requests panics or gets a 500" (seed: request_search.Seed) {
+  set_time_limit(5m)
+  request_search.run(with_server, seed, set_up_crew)
 }

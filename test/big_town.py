@@ -1,0 +1,164 @@
+#!/usr/bin/env python3
+"""Runs two copies of the built program on one database, for a town of 5,000 homes.
+
+Twenty drivers then work through their lists at once, through both copies, while the dispatcher
+keeps dispatching. Afterwards the books have to match what the drivers were told was recorded.
+"""
+import http.client
+import json
+import os
+import random
+import subprocess
+import time
+import uuid
+from concurrent.futures import ThreadPoolExecutor
+
+HOMES = 5_000
+TRUCK_CAPACITY = 9_000
+TOKEN = "a token for this script only"
+PORTS = [int(os.environ["PORT"]), int(os.environ["PORT"]) + 1]
+
+
+def call(method, path, body=None):
+    headers = {
+        "authorization": f"Bearer {TOKEN}",
+        "content-type": "application/json",
+        "idempotency-key": str(uuid.uuid4()),
+    }
+    connection = http.client.HTTPConnection("127.0.0.1", random.choice(PORTS), timeout=60)
+    connection.request(method, path, None if body is None else json.dumps(body), headers)
+    reply = connection.getresponse()
+    text = reply.read()
+    connection.close()
+    assert reply.status < 300, (method, path, reply.status, text)
+    return json.loads(text) if text else None
+
+
+def timed(method, path, body=None):
+    began = time.monotonic()
+    reply = call(method, path, body)
+    print(f"{method} {path}: {time.monotonic() - began:.2f} s")
+    return reply
+
+
+def wait_until_up(port):
+    for _ in range(600):
+        try:
+            connection = http.client.HTTPConnection("127.0.0.1", port, timeout=5)
+            connection.request("GET", "/healthz")
+            if connection.getresponse().status == 200:
+                return
+        except OSError:
+            pass
+        time.sleep(0.1)
+    raise SystemExit("the server didn't start")
+
+
+def add_home(number):
+    call("POST", "/homes", {
+        "address": f"House {number} ".ljust(200, "x"),
+        "residents": 1 + number % 9,
+        "water": {"capacity": 1_500, "liters": number % 16 * 100},
+        "sewage": {"capacity": 1_800, "liters": number % 19 * 100},
+    })
+
+
+def check_lists(reply):
+    seen = {"water": [], "sewage": []}
+    for entry in reply["lists"]:
+        kind, aboard = entry["truck"]["kind"], entry["truck"]["cargo"]["aboard"]
+        for step in entry["steps"]:
+            takes_on = step["place"] == ("plant" if kind == "water" else "home")
+            aboard += step["liters"] if takes_on else -step["liters"]
+            assert 0 <= aboard == step["aboard"] <= TRUCK_CAPACITY, step
+
+        homes = [step["home"] for step in entry["steps"] if step["place"] == "home"]
+        is_routine = [home["urgency"] == "routine" for home in homes]
+        assert is_routine == sorted(is_routine)
+        seen[kind] += [home["id"] for home in homes]
+
+    for ids in seen.values():
+        assert len(ids) == len(set(ids)), "a home is on two lists"
+    return seen
+
+
+def drive(truck):
+    path = f"/trucks/{truck['id']}"
+    totals = {"loaded": 0, "delivered": 0, "drained": 0}
+    for step in call("GET", f"{path}/list")["steps"][:30]:
+        body = {"liters": step["liters"]}
+        if step["place"] == "plant":
+            route, total = "loads", "loaded"
+        elif step["place"] == "lagoon":
+            route, total = "drains", "drained"
+        elif truck["kind"] == "water":
+            route, total = "deliveries", "delivered"
+            body |= {"home_id": step["home"]["id"], "filled": True}
+        else:
+            route, total = "pump-outs", "loaded"
+            body |= {"home_id": step["home"]["id"], "emptied": True}
+        call("POST", f"{path}/{route}", body)
+        totals[total] += step["liters"]
+
+    assert call("GET", path)["cargo"] == totals | {"capacity": TRUCK_CAPACITY, "aboard": step["aboard"]}
+    assert len(call("GET", f"{path}/log")["items"]) == 30
+
+
+def try_the_limits():
+    for residents, daily_use in [(1, 1), (1_000, 10_000)]:
+        home = call("POST", "/homes", {
+            "address": f"Extreme {residents}",
+            "residents": residents,
+            "daily_liters_per_person": daily_use,
+            "water": {"capacity": 1_000_000, "liters": 1_000_000},
+            "sewage": {"capacity": 1_000_000, "liters": 0},
+        })
+        assert home["seconds_left"] == 1_000_000 * 86_400 // (residents * daily_use)
+        dry = call("POST", f"/homes/{home['id']}/readings", {"tank": "water", "liters": 0})
+        assert dry["is_without_service"]
+
+
+def run():
+    with ThreadPoolExecutor(4) as pool:
+        list(pool.map(add_home, range(HOMES)))
+    trucks = [
+        call("POST", "/trucks", {"name": f"{kind} {n}", "kind": kind, "capacity": TRUCK_CAPACITY})
+        for kind in ["water", "sewage"] for n in range(10)
+    ]
+
+    # No home lasts a year, so every reply is as large as it can be.
+    assert len(timed("GET", "/outlook?hours=8760")["items"]) == HOMES
+    call("PUT", "/blizzard", {"hours": 8_760})
+    timed("POST", "/dispatch")
+    timed("GET", f"/trucks/{trucks[0]['id']}/list")
+    seen = check_lists(timed("GET", "/lists"))
+    assert min(len(ids) for ids in seen.values()) > HOMES * 0.8
+
+    with ThreadPoolExecutor(len(trucks)) as pool:
+        shifts = [pool.submit(drive, truck) for truck in trucks]
+        for _ in range(3):
+            timed("POST", "/dispatch")
+        for shift in shifts:
+            shift.result()
+
+    check_lists(call("GET", "/lists"))
+    try_the_limits()
+
+
+servers = [
+    subprocess.Popen(
+        [os.environ["PROGRAM"]],
+        env=os.environ | {"PORT": str(port), "ADMIN_TOKEN": TOKEN},
+        stdout=subprocess.DEVNULL,
+        stderr=open(f"server-{port}.log", "w"),
+    )
+    for port in PORTS
+]
+try:
+    for port in PORTS:
+        wait_until_up(port)
+    run()
+finally:
+    for server in servers:
+        server.terminate()
+        server.wait()
