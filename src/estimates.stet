@@ -55,6 +55,9 @@ pub fn Estimate.tank_lasts(self, kind: Kind) -> Seconds? {
 pub fn Estimate.served_tank_lasts(self, kind: Kind) -> Seconds {
   require @residents > 0
 
+  claim (result - 1) * @residents * @daily_use < @tank(kind).capacity * 86_400
+  claim @tank(kind).capacity * 86_400 <= result * @residents * @daily_use
+
   (@tank(kind).capacity * drops_per_liter).ceil_div(@rate())
 }
 
