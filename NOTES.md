@@ -5,6 +5,8 @@
   day unless the dispatcher gives a figure, and all water that's used ends up in the sewage tank.
 - **Does "ahead of routine visits" hold for the town or for each truck?** Here it holds on each
   truck's list, and a dispatch deals the homes without service evenly among the trucks.
+- **Is a resident's reading to be trusted?** Here it is, so a false one can jump the line. The home's
+  log shows who sent it.
 - **Should lists follow the streets?** The spec has no map, so a list is ordered by need alone.
 - **Can a report be dated earlier than it arrives?** Here it can't. A delivery that's recorded hours
   late makes the home look better off by those hours, until its next visit or reading.
@@ -15,5 +17,45 @@
 3. My truck is never planned to carry more than it holds, or to deliver water that it doesn't have.
 4. The liters that a truck has loaded equal those it has delivered, drained or still has aboard.
 5. If my home won't last through the blizzard, the dispatcher sees it.
-6. If a tank of mine is about to stop my taps, it's on one truck's list, and only one.
+6. If a tank of mine is due, it's on one truck's list and only one, or the dispatcher sees that no
+   truck is on duty for it.
 7. My neighbors can't see or change what's recorded about my home.
+
+## Other rules
+Estimates:
+- Once either tank stops the taps, both levels stand still. If both stop them together, the water tank
+  is named.
+- Water is shown rounded down, and sewage rounded up.
+- A home with no residents uses nothing, has no remaining time, and is on no list or outlook.
+- A fill, a complete pump-out or a reading sets that tank's level. A partial visit moves it by the
+  metered liters, but not past full or empty.
+- If a meter or a reading shows more use than was estimated, the other tank is charged its share of
+  that, for the time since its own level was last seen. Less use leaves the other tank alone.
+- Daily use is learned from the liters delivered between two fills, over at least one person's day of
+  running taps. It rises at once, and falls by at most a quarter at each fill.
+- `PUT /homes/:id` starts the levels afresh. It keeps the daily use unless one is given, and a home
+  that's still without service keeps its place in line.
+
+Lists:
+- A tank is due if it won't last 36 hours, or until the announced blizzard ends. One that's within a
+  tenth of full (or of empty, for sewage) is only due if a visit would get it through the blizzard.
+- Homes that this truck's tank has stopped come first, then those that the other tank has stopped,
+  each by longest wait. Routine visits follow, by how long the tank lasts. Ties go to the lower id.
+- A home that one tank has stopped is only on the other kind of truck's list if that tank is due too.
+- A list is worked out each time it's read, and plans the liters that each tank needs at that moment.
+- A water truck tops up to its capacity, and a sewage truck drains completely, when the next home needs
+  more than it has left. A sewage list ends at the lagoon.
+- A tank that needs more than a whole truckload gets one, and is listed again if it's still due.
+- A home stays with the truck that the last dispatch gave it, while that's on duty. Others are shared
+  out by their ids, so a dispatch or a change of duty can move a home to another list.
+- Taps that would stop at the very end of a blizzard count as not lasting.
+
+Records:
+- Any driver may record for any truck, on duty or not, and for any home, listed or not.
+- A record gets 409 if the truck hasn't the water or the room, if the home's tank couldn't hold that
+  much, or if it's for the other kind of truck. Spilled water is recorded as drained.
+- Nothing is edited or deleted. A wrong record is put right by a load, a drain or a reading.
+- Addresses and trucks' names are unique, as they're spelled.
+- A resident may send 100 reports in any 24 hours, and then gets 429.
+- The most that's accepted is 1,000,000 liters in a tank or a truck, 1,000 residents, 10,000 liters a
+  person a day, and 8,760 hours of blizzard.
