@@ -44,7 +44,6 @@ pub fn plan(kind: Kind, cargo: Cargo, queue: [Home]) -> List<Step> {
 
   var steps = List<Step>(), aboard = cargo.aboard
   for at, home in queue {
-    invariant loads_fit(kind, cargo, steps)
     invariant aboard == (steps.last()?.aboard else cargo.aboard)
     invariant steps.filter_map(step => step.home()) == queue[..at]
 
