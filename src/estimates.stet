@@ -20,6 +20,8 @@ pub data Estimate {
     and (sample?.person_seconds else 0) <= max_residents * as_of
 
 pub fn Estimate.tank(self, kind: Kind) -> Tank {
+  claim if kind == :water { result == @water } else { result == @sewage }
+
   match kind {
     :water => @water
     :sewage => @sewage
@@ -68,6 +70,10 @@ pub data Remaining { seconds: Seconds, tank: Kind }
 pub fn Estimate.remaining(self) -> Remaining? {
   claim (result is none) == (@residents == 0)
   claim if result is some(left) {
+    (left.seconds - 1) * @rate() < @usable() <= left.seconds * @rate()
+  }
+
+  claim if result is some(left) {
     @tank_lasts(left.tank) == some(left.seconds) and every kind: Kind {
       @tank_lasts(kind) is some(seconds) and left.seconds <= seconds
     }
@@ -78,11 +84,21 @@ pub fn Estimate.remaining(self) -> Remaining? {
 }
 
 pub fn Estimate.stops_within(self, seconds: Seconds) -> Bool {
+  claim result
+    == (@residents > 0
+      and min(@water.reserve, @sewage.reserve) <= seconds * @residents * @daily_use)
+
   @remaining() is some(left) and left.seconds <= seconds
 }
 
 // When the taps will stop, or when they stopped. It's none for a vacant home.
 pub fn Estimate.stops_at(self) -> Int? {
+  claim (result is none) == (@residents == 0)
+  claim if @remaining() is some(left) {
+    result is some(time)
+      and time == if left.seconds == 0 { @served_until } else { @as_of + left.seconds }
+  }
+
   if @is_without_service() { return @served_until }
   @as_of + (try @remaining()).seconds
 }
@@ -95,6 +111,19 @@ pub fn Estimate.at(self, now: Seconds) -> Estimate {
   claim result.water.reserve <= @water.reserve
   claim result.residents == @residents
 
+  // The household uses its daily amount, for as long as both tanks let it.
+  claim result.as_of == max(now, @as_of)
+  claim @water.reserve - result.water.reserve
+    == min((result.as_of - @as_of) * @residents * @daily_use, min(@water.reserve, @sewage.reserve))
+  claim result.daily_use == @daily_use
+  claim result.water == Tank { ..@water, reserve: result.water.reserve }
+  claim result.sewage == Tank { ..@sewage, reserve: result.sewage.reserve }
+
+  // The taps stop at the time that was foretold, and waiting never moves that. If they haven't
+  // stopped, a report that stops them is dated now.
+  claim result.stops_at() == @stops_at()
+  claim result.is_without_service() or result.served_until == result.as_of
+
   elapsed = max(now - @as_of, 0)
   running = if @remaining() is some(left) { min(elapsed, left.seconds) } else { elapsed }
   used = min(elapsed * @rate(), @usable())
@@ -105,7 +134,22 @@ pub fn Estimate.at(self, now: Seconds) -> Estimate {
   later.sewage.reserve -= used
   if not @is_without_service() { later.served_until = @as_of + running }
   if edit later.sample is some(sample) { sample.person_seconds += running * @residents }
+  prove later.rate() == @rate() and later.usable() == @usable() - used
+  spec (before, after) = (@remaining()?.seconds else 0, later.remaining()?.seconds else 0)
+  prove if @residents > 0 { after == before - running } by {
+    time_counts_down(@usable(), @rate(), elapsed, before, after)
+  }
+
   later
+}
+
+// `before` and `after` are the seconds that some drops last, rounded up, at each end of `elapsed`.
+proof fn time_counts_down(drops: Int, rate: Int, elapsed: Int, before: Int, after: Int) {
+  require rate > 0, elapsed >= 0, drops >= 0
+  require (before - 1) * rate < drops <= before * rate
+  require (after - 1) * rate < drops - min(elapsed * rate, drops) <= after * rate
+
+  claim after == before - min(elapsed, before)
 }
 
 // Nobody is promised time that they don't have, or told that they'll run out before they do.
@@ -122,10 +166,47 @@ pub proof fn taps_stop_when_the_time_is_up(home: Estimate, now: Seconds) {
 
 pub data MoreThanTheTankHolds {}
 
+// What no reading or visit changes. So a home that's still without service after one keeps the time
+// that its taps stopped, and with it its place in line.
+spec fn is_same_home(before: Estimate, after: Estimate) -> Bool {
+  after.served_until == before.served_until
+    and after.as_of == before.as_of
+    and after.residents == before.residents
+    and after.water.capacity == before.water.capacity
+    and after.sewage.capacity == before.sewage.capacity
+}
+
+// The other tank, once a report has shown that this one had only `found` in reserve. It loses the
+// use that the estimate missed, or the share of that since its own level was seen, if that's later.
+spec fn charges_other_tank(before: Estimate, after: Estimate, kind: Kind, found: Int) -> Bool {
+  (seen, other) = (before.tank(kind), before.tank(tanks.other(kind)))
+  missed = max(seen.reserve - found, 0)
+  charged = if other.known_at == before.as_of {
+    0
+  } else if other.known_at <= seen.known_at {
+    missed
+  } else {
+    missed * (before.as_of - other.known_at) / (before.as_of - seen.known_at)
+  }
+
+  after.tank(tanks.other(kind)).reserve == max(other.reserve - charged, 0)
+    and after.tank(tanks.other(kind)).known_at == other.known_at
+}
+
 // Someone has looked at a tank, and found this many liters in it.
 pub fn Estimate.record_reading(edit self, kind: Kind, liters: Liters) {
   claim fails == (liters > (old self).tank(kind).capacity)
   claim if succeeds { @tank(kind).level(kind) == liters }
+  claim if succeeds {
+    @tank(kind).drops_inside(kind) == liters * 86_400 and @tank(kind).known_at == @as_of
+  }
+
+  claim if succeeds {
+    charges_other_tank(old self, self, kind, @tank(kind).reserve)
+  }
+
+  claim is_same_home(old self, self)
+  claim if fails { identical(self, old self) }
 
   seen = tanks.holding(kind, @tank(kind).capacity, liters, known_at: @as_of)
     else fail MoreThanTheTankHolds {}
@@ -139,6 +220,40 @@ pub data Visit { kind: Kind, liters: Liters, is_complete: Bool }
 pub fn Estimate.record_visit(edit self, visit: Visit) {
   claim fails == (visit.liters > (old self).tank(visit.kind).capacity)
   claim if succeeds and visit.is_complete { @tank(visit.kind).visit_liters() == 0 }
+
+  // A partial visit moves the level by the metered liters, but not past full or empty.
+  claim if succeeds and not visit.is_complete {
+    before = (old self).tank(visit.kind).drops_inside(visit.kind)
+    @tank(visit.kind).drops_inside(visit.kind) == match visit.kind {
+      :water => min(before + visit.liters * 86_400, @water.capacity * 86_400)
+      :sewage => max(before - visit.liters * 86_400, 0)
+    }
+  }
+
+  claim if succeeds {
+    charges_other_tank(
+      old self,
+      self,
+      visit.kind,
+      @tank(visit.kind).reserve - visit.liters * 86_400,
+    )
+  }
+
+  claim is_same_home(old self, self)
+  claim if fails { identical(self, old self) }
+
+  // A visit never costs a waiting home its place in line, unless the taps run again. And they do,
+  // after a single liter, if only this tank had stopped them.
+  claim if (old self).is_without_service() and @is_without_service() {
+    @stops_at() == (old self).stops_at()
+  }
+
+  claim if succeeds
+      and visit.liters > 0
+      and (old self).tank(visit.kind).reserve == 0
+      and (old self).tank(tanks.other(visit.kind)).reserve > 0 {
+    not @is_without_service()
+  }
 
   // Serving one tank never makes the other look better.
   claim @tank(tanks.other(visit.kind)).reserve <= (old self).tank(tanks.other(visit.kind)).reserve

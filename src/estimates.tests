@@ -70,6 +70,13 @@ test "water doesn't restore a home whose sewage tank is full" {
     == Remaining { seconds: 60 * hour, tank: :water }
 }
 
+test "a partial visit restarts a home's wait only if it got the taps running" {
+  dry = home(100, 0).at(2 * day)
+  expect visited(dry, :water, 0, is_complete: false).at(3 * day).stops_at() == 6 * hour
+  expect visited(dry, :sewage, 50, is_complete: false).at(3 * day).stops_at() == 6 * hour
+  expect visited(dry, :water, 100, is_complete: false).at(3 * day).stops_at() == 2 * day + 6 * hour
+}
+
 test "use that the estimate missed is charged to the other tank too" {
   later = home(1_000, 0).at(day)
   expect levels(visited(later, :water, 700)) == (1_000, 700)

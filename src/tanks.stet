@@ -11,6 +11,8 @@ pub table other(kind: Kind) -> Kind {
   :sewage => :water
 }
 
+claim every kind: Kind { other(kind) != kind }
+
 pub const max_liters = 1_000_000
 pub type Liters = Int where 0 <= it <= max_liters
 pub type Capacity = Int where 1 <= it <= max_liters
@@ -29,10 +31,15 @@ pub type Seconds = Int where 0 <= it <= 1 << 38
 pub data Tank { capacity: Capacity, reserve: Drops, known_at: Seconds }
   where reserve <= capacity * drops_per_liter
 
+pub spec fn Tank.drops_inside(self, kind: Kind) -> Int {
+  if kind == :water { @reserve } else { @capacity * 86_400 - @reserve }
+}
+
 // Returns none if the liters don't fit in the tank.
 pub fn holding(kind: Kind, capacity: Capacity, liters: Liters, known_at: Seconds) -> Tank? {
   claim (result is none) == (liters > capacity)
   claim if result is some(tank) { tank.capacity == capacity and tank.level(kind) == liters }
+  claim if result is some(tank) { tank.drops_inside(kind) == liters * 86_400 }
 
   if liters > capacity { return none }
   reserve = match kind {
@@ -44,10 +51,17 @@ pub fn holding(kind: Kind, capacity: Capacity, liters: Liters, known_at: Seconds
 }
 
 // What it takes to fill a water tank or to empty a sewage tank, rounded up.
-pub fn Tank.visit_liters(self) -> Liters { @capacity - @reserve / drops_per_liter }
+pub fn Tank.visit_liters(self) -> Liters {
+  claim (result - 1) * 86_400 < @capacity * 86_400 - @reserve <= result * 86_400
+
+  @capacity - @reserve / drops_per_liter
+}
 
 // The liters in the tank. Water is rounded down and sewage up, so neither looks better than it is.
 pub fn Tank.level(self, kind: Kind) -> Liters {
+  claim if kind == :water { 0 <= @drops_inside(kind) - result * 86_400 < 86_400 }
+  claim if kind == :sewage { 0 <= result * 86_400 - @drops_inside(kind) < 86_400 }
+
   match kind {
     :water => @capacity - @visit_liters()
     :sewage => @visit_liters()
