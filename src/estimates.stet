@@ -124,6 +124,14 @@ pub fn Estimate.at(self, now: Seconds) -> Estimate {
   claim result.stops_at() == @stops_at()
   claim result.is_without_service() or result.served_until == result.as_of
 
+  // A sample counts each resident, for just the time that the taps ran.
+  claim (result.sample is none) == (@sample is none)
+  claim if @sample is some(before) and result.sample is some(after) {
+    ran = (@remaining()?.seconds else 0) - (result.remaining()?.seconds else 0)
+    after.liters == before.liters
+      and after.person_seconds == before.person_seconds + ran * @residents
+  }
+
   elapsed = max(now - @as_of, 0)
   running = if @remaining() is some(left) { min(elapsed, left.seconds) } else { elapsed }
   used = min(elapsed * @rate(), @usable())
@@ -206,6 +214,7 @@ pub fn Estimate.record_reading(edit self, kind: Kind, liters: Liters) {
   }
 
   claim is_same_home(old self, self)
+  claim @daily_use == old @daily_use and @sample == old @sample
   claim if fails { identical(self, old self) }
 
   seen = tanks.holding(kind, @tank(kind).capacity, liters, known_at: @as_of)
@@ -216,6 +225,27 @@ pub fn Estimate.record_reading(edit self, kind: Kind, liters: Liters) {
 // A metered delivery or pump-out. It's complete if it left the water tank full, or the sewage tank
 // empty.
 pub data Visit { kind: Kind, liters: Liters, is_complete: Bool }
+
+// Only a fill changes the daily use, by all the water delivered since an earlier fill, and only
+// once the taps have run for a person's day.
+spec fn learns_from(before: Estimate, after: Estimate, visit: Visit) -> Bool {
+  is_fill = visit.kind == :water and visit.is_complete
+  sample = before.sample else {
+    return after.daily_use == before.daily_use
+      and after.sample == if is_fill { some(Sample {}) } else { none }
+  }
+
+  liters = sample.liters + if visit.kind == :water { visit.liters } else { 0 }
+  next = after.sample else return false
+  if is_fill and sample.person_seconds >= 24 * 3_600 {
+    usage.is_revision(before.daily_use, after.daily_use, liters, sample.person_seconds)
+      and next == Sample {}
+  } else {
+    after.daily_use == before.daily_use
+      and next.liters == liters
+      and next.person_seconds == sample.person_seconds
+  }
+}
 
 pub fn Estimate.record_visit(edit self, visit: Visit) {
   claim fails == (visit.liters > (old self).tank(visit.kind).capacity)
@@ -240,6 +270,7 @@ pub fn Estimate.record_visit(edit self, visit: Visit) {
   }
 
   claim is_same_home(old self, self)
+  claim if succeeds { learns_from(old self, self, visit) }
   claim if fails { identical(self, old self) }
 
   // A visit never costs a waiting home its place in line, unless the taps run again. And they do,

@@ -13,6 +13,14 @@ pub data Sample { liters: Size = 0, person_seconds: Size = 0 }
 // In less than one person's day, a single bath would pass for a habit.
 pub fn Sample.is_long_enough(self) -> Bool { @person_seconds >= 86_400 }
 
+// `after` is the lowest daily use that's neither under what was measured nor more than a quarter
+// below `before`, or the most that's accepted if that's less.
+pub spec fn is_revision(before: Int, after: Int, liters: Int, person_seconds: Int) -> Bool {
+  after * 4 >= before * 3
+    and (after == 10_000 or after * person_seconds >= liters * 86_400)
+    and ((after - 1) * 4 < before * 3 or (after - 1) * person_seconds < liters * 86_400)
+}
+
 // The estimate rises at once to what was measured, but falls by at most a quarter. So a family that
 // went out on the land without saying so isn't left dry when it comes back.
 pub fn revised(daily_use: DailyUse, sample: Sample) -> DailyUse {
@@ -20,6 +28,12 @@ pub fn revised(daily_use: DailyUse, sample: Sample) -> DailyUse {
 
   claim result * 4 >= daily_use * 3
   claim result == max_daily_use or result * sample.person_seconds >= sample.liters * 86_400
+  claim is_revision(daily_use, result, sample.liters, sample.person_seconds)
+
+  // It's no higher than it has to be: a liter less would be under what was measured, or would be a
+  // fall of more than a quarter.
+  claim (result - 1) * sample.person_seconds < sample.liters * 86_400
+    or (result - 1) * 4 < daily_use * 3
 
   measured = (sample.liters * drops_per_liter).ceil_div(sample.person_seconds)
   measured.clamp(daily_use - daily_use / 4, max_daily_use)
