@@ -27,6 +27,18 @@ pub fn is_due(estimate: Estimate, kind: Kind, blizzard: Seconds) -> Bool {
     result
   }
 
+  // No other tank is due, so no truck is sent to a vacant home, to a tank that will last, or to one
+  // that's nearly full for no gain.
+  claim if result {
+    estimate.tank_lasts(kind) is some(lasts)
+      and (lasts <= 36 * 3_600 or lasts <= blizzard)
+      and (estimate.tank(kind).visit_liters() * 10 >= estimate.tank(kind).capacity
+        or lasts <= blizzard < estimate.served_tank_lasts(kind))
+  }
+
+  // A tank that has just been filled or emptied isn't due again.
+  claim if result { estimate.tank(kind).visit_liters() > 0 }
+
   lasts = estimate.tank_lasts(kind) else return false
   if lasts <= blizzard < estimate.served_tank_lasts(kind) { return true }
 
@@ -42,6 +54,10 @@ pub type Urgency = stopped_by_this_tank | stopped_by_other_tank | routine
 pub Urgency is Json
 
 pub fn urgency(estimate: Estimate, kind: Kind) -> Urgency {
+  claim (result != :routine) == estimate.is_without_service()
+  claim (result == :stopped_by_this_tank)
+    == (estimate.residents > 0 and estimate.tank(kind).reserve == 0)
+
   if not estimate.is_without_service() { return :routine }
   if estimate.tank(kind).reserve == 0 { :stopped_by_this_tank } else { :stopped_by_other_tank }
 }
@@ -65,10 +81,33 @@ pub spec fn puts_stopped_homes_first(line: [Home]) -> Bool {
   }
 }
 
+// Whether `first` may be visited before `second`. Homes that this truck can restore lead those that
+// it can't, each by longest wait. Routine visits follow, by how long the tank lasts.
+pub spec fn may_precede(first: Estimate, second: Estimate, kind: Kind) -> Bool {
+  if first.is_without_service() != second.is_without_service() { return first.is_without_service() }
+  if not first.is_without_service() {
+    return (first.tank_lasts(kind) else 0) <= (second.tank_lasts(kind) else 0)
+  }
+
+  (is_first_spent, is_second_spent) =
+    (first.tank(kind).reserve == 0, second.tank(kind).reserve == 0)
+  if is_first_spent != is_second_spent { return is_first_spent }
+  (first.stops_at() else 0) <= (second.stops_at() else 0)
+}
+
+pub spec fn is_in_order_of_need(line: [Home], kind: Kind) -> Bool {
+  every later in 0..line.size {
+    every earlier in 0..later {
+      may_precede(line[earlier].estimate, line[later].estimate, kind)
+    }
+  }
+}
+
 // The homes whose tank of this kind is due, in the order to visit them. Ties keep their order.
 pub fn queue(town: [Home], kind: Kind, blizzard: Seconds) -> List<Home> {
   claim is_permutation(result, town.filter(home => is_due(home.estimate, kind, blizzard)))
   claim puts_stopped_homes_first(result)
+  claim is_in_order_of_need(result, kind)
 
   town
     .filter(home => is_due(home.estimate, kind, blizzard))

@@ -30,9 +30,34 @@ pub spec fn loads_fit(kind: Kind, cargo: Cargo, steps: [Step]) -> Bool {
   }
 }
 
+// A trip to the plant fills the truck, and one to the lagoon empties it. It's only made if the next
+// step is a home that the truck couldn't have served without it, or to get rid of the last sewage.
+spec fn is_needed(cargo: Cargo, trip: Step, next: Step?) -> Bool {
+  match trip.place {
+    :home(_) => true
+    :plant => trip.aboard == cargo.capacity
+      and next is some(visit)
+      and visit.place is :home(_)
+      and visit.liters > trip.aboard - trip.liters
+    :lagoon => trip.aboard == 0
+      and trip.liters > 0
+      and if next is some(visit) {
+        visit.place is :home(_) and trip.liters + visit.liters > cargo.capacity
+      } else {
+        true
+      }
+  }
+}
+
+pub spec fn wastes_no_trip(cargo: Cargo, steps: [Step]) -> Bool {
+  every at, step in steps { is_needed(cargo, step, steps.get(at + 1)) }
+}
+
 // A tank that's larger than the truck gets a whole load, and is queued again if it needs more.
 pub fn plan(kind: Kind, cargo: Cargo, queue: [Home]) -> List<Step> {
   claim loads_fit(kind, cargo, result)
+  claim wastes_no_trip(cargo, result)
+  claim if kind == :sewage { (result.last()?.aboard else cargo.aboard) == 0 }
   claim result.filter_map(step => step.home()) == queue
   claim every step in result {
     match step.place {
@@ -46,6 +71,8 @@ pub fn plan(kind: Kind, cargo: Cargo, queue: [Home]) -> List<Step> {
   for at, home in queue {
     invariant aboard == (steps.last()?.aboard else cargo.aboard)
     invariant steps.filter_map(step => step.home()) == queue[..at]
+    invariant wastes_no_trip(cargo, steps)
+    invariant if steps.last() is some(last) { last.place is :home(_) }
 
     liters = min(home.estimate.tank(kind).visit_liters(), cargo.capacity)
     match kind {
