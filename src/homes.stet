@@ -37,6 +37,9 @@ pub data Columns is Row {
 pub data Stored is Row { id: Int, columns: Columns }
 
 fn Columns.new(address: Str, estimate: Estimate) -> Columns {
+  // An estimate reads back as it was stored.
+  claim result.estimate() == estimate and result.address == address
+
   Columns {
     address,
     as_of: Moment.from_seconds(estimate.as_of),
@@ -79,6 +82,9 @@ fn Columns.estimate(self) -> Estimate {
 }
 
 pub fn Stored.at(self, time: Seconds) -> Home {
+  claim result.id == @id and result.address == @columns.address
+  claim result.estimate == @columns.estimate().at(time)
+
   Home { id: @id, address: @columns.address, estimate: @columns.estimate().at(time) }
 }
 
@@ -129,9 +135,52 @@ pub data View {
 
 pub View is Json { writes_null = true }
 
-pub fn timestamp(time: Int) -> Timestamp { Timestamp.of(Moment.from_seconds(time)) }
+// RFC 3339 ends with the year 9999.
+pub spec fn is_time(shown: Timestamp, time: Int) -> Bool {
+  if 0 <= time < 253_402_300_800 { shown.to_parts() == (time, 0) }
+}
+
+pub fn timestamp(time: Int) -> Timestamp {
+  claim is_time(result, time)
+
+  Timestamp.of(Moment.from_seconds(time))
+}
+
+pub spec fn is_stop_time(shown: Timestamp?, estimate: Estimate) -> Bool {
+  time = estimate.stops_at() else return shown is none
+  shown is some(stamp) and is_time(stamp, time)
+}
+
+// Every field of the view is this home's.
+pub spec fn View.shows(self, home: Home) -> Bool {
+  estimate = home.estimate
+  @id.value == home.id
+    and @address == home.address
+    and @residents == estimate.residents
+    and @daily_liters_per_person == estimate.daily_use
+    and @water.capacity == estimate.water.capacity
+    and @water.liters == estimate.water.level(:water)
+    and @sewage.capacity == estimate.sewage.capacity
+    and @sewage.liters == estimate.sewage.level(:sewage)
+    and @is_without_service == estimate.is_without_service()
+    and @seconds_left == estimate.remaining()?.seconds
+    and @limiting_tank == estimate.remaining()?.tank
+    and is_stop_time(@taps_stop_at, estimate)
+}
 
 pub fn Home.view(self) -> View {
+  claim result.shows(self)
+
+  // Nobody is shown a second more than the liters on the same screen could give them. Those are
+  // rounded, so they may be up to a liter short.
+  claim if result.seconds_left is some(seconds) {
+    used = (seconds - 1) * result.residents * result.daily_liters_per_person
+    used < (result.water.liters + 1) * 86_400
+      and used < (result.sewage.capacity - result.sewage.liters + 1) * 86_400
+  }
+
+  claim result.is_without_service == (result.seconds_left == some(0))
+
   estimate = @estimate
   left = estimate.remaining()
   View {

@@ -13,6 +13,12 @@ pub fn add_routes(edit router: http.Router<Text>) { router.query("GET /outlook",
 // The homes whose taps stop within `seconds`, soonest first.
 fn at_risk(town: [Home], seconds: Seconds) -> List<Home> {
   claim every home in town { result.has(home) == home.estimate.stops_within(seconds) }
+  claim is_permutation(result, town.filter(home => home.estimate.stops_within(seconds)))
+  claim every later in 0..result.size {
+    every earlier in 0..later {
+      (result[earlier].estimate.stops_at() else 0) <= (result[later].estimate.stops_at() else 0)
+    }
+  }
 
   town
     .filter(home => home.estimate.stops_within(seconds))
@@ -30,7 +36,21 @@ data AtRisk is Json {
 
 data Outlook is Json { items: List<AtRisk> }
 
+// In terms of what the household would use in that time, and not of how long its tanks last.
+spec fn AtRisk.describes(self, home: Home, seconds: Seconds) -> Bool {
+  estimate = home.estimate
+  rate = estimate.residents * estimate.daily_use
+  smaller_tank = min(estimate.water.capacity, estimate.sewage.capacity) * 86_400
+  @home.shows(home)
+    and @needs.has(:water) == (estimate.water.reserve <= seconds * rate)
+    and @needs.has(:sewage) == (estimate.sewage.reserve <= seconds * rate)
+    and (@seconds_if_served - 1) * rate < smaller_tank <= @seconds_if_served * rate
+    and @lasts_if_served_now == (seconds * rate < smaller_tank)
+}
+
 fn describe(home: Home, seconds: Seconds) -> AtRisk {
+  claim result.describes(home, seconds)
+
   estimate = home.estimate
   seconds_if_served = min(estimate.served_tank_lasts(:water), estimate.served_tank_lasts(:sewage))
   AtRisk {
@@ -41,8 +61,27 @@ fn describe(home: Home, seconds: Seconds) -> AtRisk {
   }
 }
 
-fn show_outlook(crew: Crew, edit tx: Tx, forecast: Forecast) -> Outlook {
-  seconds = forecast.hours * 3_600
-  town = homes.all(edit tx, access.homes(crew.caller), homes.now())
+fn Outlook.new(town: [Home], hours: Hours) -> Outlook {
+  claim result.items.size == at_risk(town, hours * 3_600).size
+  claim every at, home in at_risk(town, hours * 3_600) {
+    result.items[at].describes(home, hours * 3_600)
+  }
+
+  // No home that would run out is missing, and the dispatcher is told what to send to each.
+  claim every home in town {
+    if home.estimate.stops_within(hours * 3_600) {
+      any item in result.items { item.home.id.value == home.id and not item.needs.is_empty() }
+    }
+  }
+
+  seconds = hours * 3_600
   Outlook { items: at_risk(town, seconds).map(home => describe(home, seconds)) }
+}
+
+fn show_outlook(crew: Crew, edit tx: Tx, forecast: Forecast) -> Outlook {
+  claim if succeeds {
+    last homes.all returned town and result == Outlook(town, forecast.hours)
+  }
+
+  Outlook(homes.all(edit tx, access.homes(crew.caller), homes.now()), forecast.hours)
 }
