@@ -38,7 +38,30 @@ fn load_town(crew: Crew, edit tx: Tx) -> Town {
   }
 }
 
+spec fn Town.has_truck_on_duty(self, kind: Kind) -> Bool {
+  any truck in @fleet { truck.kind == kind and truck.is_on_duty }
+}
+
 fn Town.roster(self, kind: Kind) -> Roster {
+  claim every truck in @fleet {
+    if truck.kind == kind and truck.is_on_duty { result.on_duty.has(truck.id.value) }
+  }
+
+  claim every id in result.on_duty {
+    any truck in @fleet {
+      truck.id.value == id and truck.kind == kind and truck.is_on_duty
+    }
+  }
+
+  claim result.on_duty.is_empty() == not @has_truck_on_duty(kind)
+  claim every assignment in @assignments {
+    if assignment.kind == kind { result.assigned.has(assignment.home_id) }
+  }
+
+  claim every home_id, truck_id in result.assigned {
+    @assignments.has(Assignment { kind, home_id, truck_id })
+  }
+
   on_duty = @fleet.filter(truck => truck.kind == kind and truck.is_on_duty)
   assigned = @assignments.filter(assignment => assignment.kind == kind)
   Roster {
@@ -49,12 +72,25 @@ fn Town.roster(self, kind: Kind) -> Roster {
 
 // The homes that are due and fall to this truck, or with none, to no truck at all.
 fn Town.queue(self, kind: Kind, truck_id: Int?) -> List<Home> {
+  claim needs.puts_stopped_homes_first(result)
+  claim needs.is_in_order_of_need(result, kind)
+  claim every home in @homes {
+    result.has(home)
+      == (needs.is_due(home.estimate, kind, @blizzard)
+        and @roster(kind).truck_for(home.id) == truck_id)
+  }
+
+  claim every home in result { @homes.has(home) }
+  claim if @homes.all_distinct(home => home.id) { result.all_distinct(home => home.id) }
+
   roster = @roster(kind)
   needs.queue(@homes.filter(home => roster.truck_for(home.id) == truck_id), kind, @blizzard)
 }
 
 fn Town.steps(self, truck: Truck) -> List<Step> {
   claim trips.loads_fit(truck.kind, truck.cargo, result)
+  claim trips.wastes_no_trip(truck.cargo, result)
+  claim result.filter_map(step => step.home()) == @queue(truck.kind, truck.id.value)
   claim needs.puts_stopped_homes_first(result.filter_map(step => step.home()))
   claim every home in @homes {
     result.filter_map(step => step.home()).has(home)
@@ -80,7 +116,16 @@ fn dispatch(dispatcher: Dispatcher, edit tx: Tx) {
 
 data HomeInLine is Json { id: Int, address: Text, urgency: Urgency, taps_stop_at: Timestamp? }
 
+spec fn HomeInLine.shows(self, home: Home, kind: Kind) -> Bool {
+  @id == home.id
+    and @address == home.address
+    and @urgency == needs.urgency(home.estimate, kind)
+    and homes.is_stop_time(@taps_stop_at, home.estimate)
+}
+
 fn in_line(home: Home, kind: Kind) -> HomeInLine {
+  claim result.shows(home, kind)
+
   HomeInLine {
     id: home.id,
     address: home.address,
@@ -91,7 +136,17 @@ fn in_line(home: Home, kind: Kind) -> HomeInLine {
 
 data StepView is Json { place: Text, home: HomeInLine?, liters: Liters, aboard: Liters }
 
+spec fn StepView.shows(self, step: Step, kind: Kind) -> Bool {
+  @liters == step.liters and @aboard == step.aboard and match step.place {
+    :plant => @place == "plant" and @home is none
+    :lagoon => @place == "lagoon" and @home is none
+    :home(home) => @place == "home" and @home is some(shown) and shown.shows(home, kind)
+  }
+}
+
 fn step_view(step: Step, kind: Kind) -> StepView {
+  claim result.shows(step, kind)
+
   place = match step.place {
     :plant => "plant"
     :lagoon => "lagoon"
@@ -108,11 +163,35 @@ fn step_view(step: Step, kind: Kind) -> StepView {
 
 data TruckList is Json { truck: Truck, steps: List<StepView> }
 
+spec fn TruckList.calls_at(self, home_id: Int) -> Bool {
+  any step in @steps { step.home is some(home) and home.id == home_id }
+}
+
 fn Town.list(self, truck: Truck) -> TruckList {
+  claim result.truck == truck
+  claim result.steps.size == @steps(truck).size
+  claim every at, step in @steps(truck) { result.steps[at].shows(step, truck.kind) }
+  claim every home in @homes {
+    if needs.is_due(home.estimate, truck.kind, @blizzard)
+        and @roster(truck.kind).truck_for(home.id) == some(truck.id.value) {
+      result.calls_at(home.id)
+    }
+  }
+
+  claim every id: Int {
+    if result.calls_at(id) { @roster(truck.kind).truck_for(id) == some(truck.id.value) }
+  }
+
   TruckList { truck, steps: @steps(truck).map(step => step_view(step, truck.kind)) }
 }
 
 fn show_list(crew: Crew, edit tx: Tx, id: Int) -> TruckList {
+  claim if succeeds {
+    last load_town returned town
+      and last trucks.find(_, _, id) returned truck
+      and result == town.list(truck)
+  }
+
   truck = trucks.find(crew, edit tx, id)
   load_town(crew, edit tx).list(truck)
 }
@@ -123,13 +202,140 @@ data Unserved is Json { water: List<HomeInLine>, sewage: List<HomeInLine> }
 data Lists is Json { lists: List<TruckList>, unserved: Unserved }
 
 fn Town.unserved(self, kind: Kind) -> List<HomeInLine> {
+  claim result.size == @queue(kind, none).size
+  claim every at, home in @queue(kind, none) { result[at].shows(home, kind) }
+  claim if @has_truck_on_duty(kind) {
+    result.is_empty()
+  } else {
+    every home in @homes {
+      if needs.is_due(home.estimate, kind, @blizzard) {
+        any shown in result { shown.shows(home, kind) }
+      }
+    }
+  }
+
+  claim every shown in result {
+    any home in @homes {
+      needs.is_due(home.estimate, kind, @blizzard) and shown.shows(home, kind)
+    }
+  }
+
   @queue(kind, truck_id: none).map(home => in_line(home, kind))
 }
 
-fn show_lists(crew: Crew, edit tx: Tx) -> Lists {
-  town = load_town(crew, edit tx)
-  Lists {
-    lists: town.fleet.filter(truck => truck.is_on_duty).map(truck => town.list(truck)),
-    unserved: Unserved { water: town.unserved(:water), sewage: town.unserved(:sewage) },
+spec fn Lists.sends_truck(self, kind: Kind, home_id: Int) -> Bool {
+  any list in @lists {
+    list.truck.kind == kind and list.truck.is_on_duty and list.calls_at(home_id)
   }
+}
+
+spec fn Lists.shows_unserved(self, kind: Kind, home_id: Int) -> Bool {
+  any home in (if kind == :water { @unserved.water } else { @unserved.sewage }) {
+    home.id == home_id
+  }
+}
+
+fn Town.lists(self) -> Lists {
+  claim result.lists.map(list => list.truck) == @fleet.filter(truck => truck.is_on_duty)
+  claim every list in result.lists { list == @list(list.truck) }
+  claim result.unserved.water == @unserved(:water) and result.unserved.sewage == @unserved(:sewage)
+
+  // No tank that's due is forgotten.
+  claim every kind: Kind {
+    every home in @homes {
+      if needs.is_due(home.estimate, kind, @blizzard) {
+        if @has_truck_on_duty(kind) {
+          result.sends_truck(kind, home.id)
+        } else {
+          result.shows_unserved(kind, home.id)
+        }
+      }
+    }
+  }
+
+  // Two trucks are never sent to the same tank.
+  claim every a in result.lists {
+    every b in result.lists {
+      every id: Int {
+        if a.truck.kind == b.truck.kind and a.calls_at(id) and b.calls_at(id) {
+          a.truck.id == b.truck.id
+        }
+      }
+    }
+  }
+
+  lists = @fleet.filter(truck => truck.is_on_duty).map(truck => @list(truck))
+  prove every truck in @fleet {
+    if truck.is_on_duty {
+      any list in lists { identical(list, @list(truck)) }
+    }
+  }
+
+  prove every list in lists { identical(list, @list(list.truck)) }
+  prove every list in lists {
+    every id: Int {
+      if list.calls_at(id) {
+        @roster(list.truck.kind).truck_for(id) == some(list.truck.id.value)
+      }
+    }
+  }
+
+  prove every list in lists {
+    every home in @homes {
+      if needs.is_due(home.estimate, list.truck.kind, @blizzard)
+          and @roster(list.truck.kind).truck_for(home.id) == some(list.truck.id.value) {
+        list.calls_at(home.id)
+      }
+    }
+  }
+
+  unserved = Unserved { water: @unserved(:water), sewage: @unserved(:sewage) }
+  prove every kind: Kind { @roster(kind) returns _ }
+  prove every kind: Kind {
+    if @roster(kind) returns roster {
+      every id in roster.on_duty {
+        any list in lists {
+          list.truck.id.value == id and list.truck.kind == kind and list.truck.is_on_duty
+        }
+      }
+    }
+  }
+
+  prove every kind: Kind {
+    every home in @homes {
+      if @has_truck_on_duty(kind) and @roster(kind) returns roster {
+        roster.truck_for(home.id) is some(id) and roster.on_duty.has(id)
+      }
+    }
+  }
+
+  prove every kind: Kind {
+    every home in @homes {
+      if @has_truck_on_duty(kind) and @roster(kind) returns roster {
+        any list in lists {
+          roster.truck_for(home.id) == some(list.truck.id.value)
+            and list.truck.kind == kind
+            and list.truck.is_on_duty
+        }
+      }
+    }
+  }
+
+  prove every kind: Kind {
+    every home in @homes {
+      if @has_truck_on_duty(kind) and needs.is_due(home.estimate, kind, @blizzard) {
+        any list in lists {
+          list.truck.kind == kind and list.truck.is_on_duty and list.calls_at(home.id)
+        }
+      }
+    }
+  }
+
+  Lists { lists, unserved }
+}
+
+fn show_lists(crew: Crew, edit tx: Tx) -> Lists {
+  claim if succeeds { last load_town returned town and result == town.lists() }
+
+  load_town(crew, edit tx).lists()
 }

@@ -13,6 +13,9 @@ pub data Roster { on_duty: List<Int>, assigned: Map<Int, Int> }
 pub fn Roster.truck_for(self, home_id: Int) -> Int? {
   claim (result is none) == @on_duty.is_empty()
   claim if result is some(truck_id) { @on_duty.has(truck_id) }
+  claim if @assigned.get(home_id) is some(truck_id) and @on_duty.has(truck_id) {
+    result == some(truck_id)
+  }
 
   if @on_duty.is_empty() { return none }
   if @assigned.get(home_id) is some(truck_id) and @on_duty.has(truck_id) { return truck_id }
@@ -21,6 +24,13 @@ pub fn Roster.truck_for(self, home_id: Int) -> Int? {
 
 // Deals a queue of homes out like cards, so that every truck starts on the most urgent ones.
 pub fn Roster.deal(self, kind: Kind, queue: [Int]) -> List<Assignment> {
+  claim result.size == if @on_duty.is_empty() { 0 } else { queue.size }
+  claim every at, dealt in result {
+    dealt.kind == kind
+      and dealt.home_id == queue[at]
+      and dealt.truck_id == @on_duty[at % @on_duty.size]
+  }
+
   if @on_duty.is_empty() { return [] }
   List.filled_by(queue.size, at => {
     Assignment { kind, home_id: queue[at], truck_id: @on_duty[at % @on_duty.size] }
