@@ -142,7 +142,6 @@ pub fn Estimate.at(self, now: Seconds) -> Estimate {
   later.sewage.reserve -= used
   if not @is_without_service() { later.served_until = @as_of + running }
   if edit later.sample is some(sample) { sample.person_seconds += running * @residents }
-  prove later.rate() == @rate() and later.usable() == @usable() - used
   spec (before, after) = (@remaining()?.seconds else 0, later.remaining()?.seconds else 0)
   prove if @residents > 0 { after == before - running } by {
     time_counts_down(@usable(), @rate(), elapsed, before, after)

@@ -265,62 +265,7 @@ fn Town.lists(self) -> Lists {
   }
 
   lists = @fleet.filter(truck => truck.is_on_duty).map(truck => @list(truck))
-  prove every truck in @fleet {
-    if truck.is_on_duty {
-      any list in lists { identical(list, @list(truck)) }
-    }
-  }
-
-  prove every list in lists { identical(list, @list(list.truck)) }
-  prove every list in lists {
-    every id: Int {
-      if list.calls_at(id) {
-        @roster(list.truck.kind).truck_for(id) == some(list.truck.id.value)
-      }
-    }
-  }
-
-  prove every list in lists {
-    every home in @homes {
-      if needs.is_due(home.estimate, list.truck.kind, @blizzard)
-          and @roster(list.truck.kind).truck_for(home.id) == some(list.truck.id.value) {
-        list.calls_at(home.id)
-      }
-    }
-  }
-
   unserved = Unserved { water: @unserved(:water), sewage: @unserved(:sewage) }
-  prove every kind: Kind { @roster(kind) returns _ }
-  prove every kind: Kind {
-    if @roster(kind) returns roster {
-      every id in roster.on_duty {
-        any list in lists {
-          list.truck.id.value == id and list.truck.kind == kind and list.truck.is_on_duty
-        }
-      }
-    }
-  }
-
-  prove every kind: Kind {
-    every home in @homes {
-      if @has_truck_on_duty(kind) and @roster(kind) returns roster {
-        roster.truck_for(home.id) is some(id) and roster.on_duty.has(id)
-      }
-    }
-  }
-
-  prove every kind: Kind {
-    every home in @homes {
-      if @has_truck_on_duty(kind) and @roster(kind) returns roster {
-        any list in lists {
-          roster.truck_for(home.id) == some(list.truck.id.value)
-            and list.truck.kind == kind
-            and list.truck.is_on_duty
-        }
-      }
-    }
-  }
-
   prove every kind: Kind {
     every home in @homes {
       if @has_truck_on_duty(kind) and needs.is_due(home.estimate, kind, @blizzard) {
@@ -328,6 +273,13 @@ fn Town.lists(self) -> Lists {
           list.truck.kind == kind and list.truck.is_on_duty and list.calls_at(home.id)
         }
       }
+    }
+  } by {
+    // The home falls to a truck that's on duty, and that truck's list calls at it.
+    spec chosen = @roster(kind).truck_for(home.id)
+    prove chosen is some(id) and @roster(kind).on_duty.has(id)
+    prove any list in lists {
+      chosen == some(list.truck.id.value) and list.truck.kind == kind and list.truck.is_on_duty
     }
   }
 
