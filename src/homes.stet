@@ -105,6 +105,13 @@ pub fn update(
   id: Int,
   change: pure fn(edit Home) fails error.Error | MoreThanTheTankHolds,
 ) -> Home {
+  // The home that's returned is the one that was sent to be saved.
+  claim if succeeds {
+    last Tx.save<Homes, sql.Everyone, Stored>(_, _, _, saved) returned _
+      and saved.id == id
+      and saved.columns == Columns(result.address, result.estimate)
+  }
+
   before = error.found(tx.find_for_update<Stored>(rows, id))
   var home = before.at(now())
   change(edit home) catch MoreThanTheTankHolds(_) {

@@ -13,12 +13,29 @@ import ./access { Role }
 import ./accounts
 import ./blizzards
 import ./database
+import ./estimates { Estimate }
 import ./home_routes
+import ./homes
 import ./lists
 import ./logbook
 import ./outlook
 import ./trucks
 import ./visits
+
+// The database ties a truck's books to the logbook, and these tie the logbook to the homes, for
+// every route. A visit is only logged once that home's estimate has taken those liters, in the same
+// transaction. And an estimate only takes a visit in visits.record, which goes on to log it.
+claim before logbook.add(_, _, report) inside db.change {
+  if report.event is :delivery | :pump_out {
+    last homes.update(_, _, home_id, _) returned _
+      and last Estimate.record_visit(_, visit) returned _
+      and report.home_id == some(home_id)
+      and report.liters == some(visit.liters)
+      and (report.event == :delivery) == (visit.kind == :water)
+  }
+}
+
+claim never uses Estimate.record_visit except [visits.record]
 
 fn add_routes(edit router: http.Router<Text>) {
   accounts.add_routes(edit router)

@@ -6,7 +6,7 @@ import server/http { Created }
 import server/verbs { Verbs }
 import ./access { Crew }
 import ./cargo { Movement }
-import ./estimates { Visit }
+import ./estimates { Estimate, Visit }
 import ./homes
 import ./logbook { Event, Report }
 import ./tanks { Liters }
@@ -34,6 +34,37 @@ fn record_pump_out(crew: Crew, edit tx: Tx, id: Int, pump_out: PumpOut) -> Creat
 }
 
 fn record(crew: Crew, edit tx: Tx, truck_id: Int, home_id: Int, visit: Visit) -> Recorded {
+  // The same liters are entered once each for the truck, the home and the logbook.
+  claim if succeeds {
+    trucks.move.calls.size == 1
+      and last trucks.move(_, _, id, movement, liters, only) returned truck
+      and id == truck_id
+      and liters == visit.liters
+      and only == some(visit.kind)
+      and movement == (if visit.kind == :water { Movement.deliver } else { Movement.load })
+      and result.truck == truck
+  }
+
+  claim if succeeds {
+    Estimate.record_visit.calls.size == 1
+      and last Estimate.record_visit(_, recorded) returned _
+      and recorded == visit
+      and last homes.update(_, _, id, _) returned home
+      and id == home_id
+      and result.home.shows(home)
+  }
+
+  claim if succeeds {
+    logbook.add.calls.size == 1
+      and last logbook.add(_, _, report) returned _
+      and report == Report {
+        event: if visit.kind == :water { :delivery } else { :pump_out },
+        home_id,
+        truck_id,
+        liters: visit.liters,
+      }
+  }
+
   (movement, event) = match visit.kind {
     :water => (Movement.deliver, Event.delivery)
     :sewage => (Movement.load, Event.pump_out)
