@@ -1,5 +1,6 @@
 // The tables. To change one, add a step at the end, and never edit a step that has run.
 import server/db
+import server/db_rules
 import server/idempotency_sql
 
 pub type Migrations {}
@@ -100,6 +101,62 @@ pub Migrations is db.Schema {
           home_id bigint not null references home,
           truck_id bigint not null references truck,
           primary key (kind, home_id))
+        """,
+    ),
+    // So every liter that's delivered or pumped out is in the log of one home and one truck.
+    db.step(
+      "check_meter_records",
+      """
+        alter table logbook add constraint meter_records_are_whole check (
+          case when event in ('load', 'drain', 'delivery', 'pump_out')
+            then truck_id is not null and coalesce(liters >= 0, false)
+              and (home_id is not null) = (event in ('delivery', 'pump_out'))
+            else truck_id is null
+          end)
+        """,
+    ),
+    db_rules.on_update("entries_are_never_edited", "logbook", "false"),
+    db_rules.on_delete("entries_are_never_deleted", "logbook", "false"),
+    // The sums of each truck's entries, which only this trigger writes. A rule that added up the
+    // logbook itself would make each record slower than the last.
+    db.step(
+      "tally_the_logbook",
+      """
+        create table tally (
+          truck_id bigint primary key references truck,
+          loaded bigint not null,
+          delivered bigint not null,
+          drained bigint not null);
+        create function add_to_tally() returns trigger language plpgsql as $$
+          begin
+            insert into tally values (
+              new.truck_id,
+              case when new.event in ('load', 'pump_out') then new.liters else 0 end,
+              case when new.event = 'delivery' then new.liters else 0 end,
+              case when new.event = 'drain' then new.liters else 0 end)
+            on conflict (truck_id) do update set
+              loaded = tally.loaded + excluded.loaded,
+              delivered = tally.delivered + excluded.delivered,
+              drained = tally.drained + excluded.drained;
+            return null;
+          end $$;
+        create trigger add_to_tally after insert on logbook
+          for each row when (new.truck_id is not null) execute function add_to_tally();
+        insert into tally
+          select truck_id,
+            coalesce(sum(liters) filter (where event in ('load', 'pump_out')), 0),
+            coalesce(sum(liters) filter (where event = 'delivery'), 0),
+            coalesce(sum(liters) filter (where event = 'drain'), 0)
+          from logbook where truck_id is not null group by truck_id
+        """,
+    ),
+    db_rules.always(
+      "books_match_the_logbook",
+      "truck",
+      """
+        loaded = coalesce((select loaded from tally where truck_id = truck.id), 0)
+          and delivered = coalesce((select delivered from tally where truck_id = truck.id), 0)
+          and drained = coalesce((select drained from tally where truck_id = truck.id), 0)
         """,
     ),
   ]
