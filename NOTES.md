@@ -55,6 +55,7 @@ Records:
 - A record gets 409 if the truck hasn't the water or the room, if the home's tank couldn't hold that
   much, or if it's for the other kind of truck. Spilled water is recorded as drained.
 - Nothing is edited or deleted. A wrong record is put right by a load, a drain or a reading.
+- A home's log numbers its entries from 1, so a visit has another `id` there than in the truck's log.
 - Addresses and trucks' names are unique, as they're spelled.
 - A resident may send 100 reports in any 24 hours, and then gets 429.
 - The most that's accepted is 1,000,000 liters in a tank or a truck, 1,000 residents, 10,000 liters a

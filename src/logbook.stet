@@ -65,8 +65,17 @@ data Entry is Json, Row {
 
 type Paging = owned.Wanted<200>
 
+// A home's entries are numbered from 1. The gaps in the table's own ids would tell a resident when
+// the neighbors had reported something or had a visit.
 fn list_for_home(user: SignedIn<Text>, edit tx: Tx, id: Int, paging: Paging) -> Page<Entry> {
-  tx.page<Entry>(access.entries_of_home(user, edit tx, id), "id desc", paging.page())
+  entries = access.entries_of_home(user, edit tx, id)
+  numbered: sql.Rows<Entry> = """
+    select row_number() over (order by logbook.id) as id,
+      at, account_id, event, home_id, truck_id, liters, residents
+    from {entries}
+    """
+
+  tx.page<Entry>(numbered, "id desc", paging.page())
 }
 
 fn list_for_truck(crew: Crew, edit tx: Tx, id: Int, paging: Paging) -> Page<Entry> {

@@ -8,6 +8,7 @@ import server/db { Schema }
 import server/request_search
 import server/scenarios { Reply, TestClient, anonymous, as_user, kill, start, wait }
 import server/test_db
+import server/two_worlds
 
 with scenarios
 
@@ -343,6 +344,20 @@ test "the logbook has each report that was accepted, newest first" {
   })
 }
 
+test "a home's log is numbered from 1, and its pages hold still as it grows" {
+  with_server(() => {
+    (other, home) = (add_home("House 1", 0, 0), add_home("House 2", 0, 0))
+    ann = add_resident("ann", home)
+    for id in [home, other, home] { _ = admin().put("/homes/{id}/household", `{"residents":5}`) }
+    first = ann.get("/homes/{home}/log?limit=2")
+    expect (first.int_at("items.0.id"), first.int_at("items.1.id")) == (3, 2)
+
+    _ = ann.put("/homes/{home}/household", `{"residents":6}`)
+    second = ann.get("/homes/{home}/log?limit=2&after={first.text_at("next")}")
+    expect events(second) == ["survey"] and second.int_at("items.0.id") == 1
+  })
+}
+
 test "a resident may send a hundred reports a day" {
   with_server(() => {
     home = add_home("House 1", 0, 0)
@@ -639,4 +654,36 @@ fn set_up_crew(name: Str) -> Customer {
 test "no sequence of requests panics or gets a 500" (seed: request_search.Seed) {
   set_time_limit(5m)
   request_search.run(with_server, seed, set_up_crew)
+}
+
+// ## What a neighbor can tell
+
+// Bo reports before and after each secret, so that a gap or a count in his own log would show it.
+fn hide_from_neighbor(secret: concurrent fn(Int, TestClient) -> Reply) {
+  two_worlds.run(with_server, worlds => {
+    (anns_home, bos_home) = (add_home("House 1", 500, 500), add_home("House 2", 500, 500))
+    (ann, bo) = (add_resident("ann", anns_home), add_resident("bo", bos_home))
+    _ = load(admin(), add_truck("W1", "water", 5_000), 1_000)
+    _ = bo.put("/homes/{bos_home}/household", `{"residents":2}`)
+    _ = worlds.secretly(owner: ann, outsiders: [bo, anonymous()], () => secret(anns_home, ann))
+    _ = bo.put("/homes/{bos_home}/household", `{"residents":3}`)
+    worlds.also_get(["/homes?limit=1", "/homes/{bos_home}/log?limit=1"])
+  })
+}
+
+test "a neighbor can't tell that a family has left its home empty" {
+  set_time_limit(5m)
+  hide_from_neighbor((home, ann) => ann.put("/homes/{home}/household", `{"residents":0}`))
+}
+
+test "a neighbor can't tell that a home's taps have stopped" {
+  set_time_limit(5m)
+  hide_from_neighbor(
+    (home, ann) => ann.post("/homes/{home}/readings", `{"tank":"water","liters":0}`)
+  )
+}
+
+test "a neighbor can't tell that a truck has called" {
+  set_time_limit(5m)
+  hide_from_neighbor((home, _) => deliver(admin(), truck: 1, home: home, liters: 500))
 }
