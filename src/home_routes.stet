@@ -53,6 +53,21 @@ fn SurveyedTank.tank(self, kind: Kind, now: Seconds) -> Tank {
 }
 
 fn Survey.estimate(self, now: Seconds, assumed_use: DailyUse) -> Estimate {
+  claim fails == (@water.liters > @water.capacity or @sewage.liters > @sewage.capacity)
+  claim if succeeds {
+    result.water.capacity == @water.capacity
+      and result.water.level(:water) == @water.liters
+      and result.sewage.capacity == @sewage.capacity
+      and result.sewage.level(:sewage) == @sewage.liters
+  }
+
+  claim if succeeds {
+    result.as_of == now and result.water.known_at == now and result.sewage.known_at == now
+  }
+
+  // A home that's registered dry goes behind those that were already waiting.
+  claim if succeeds and result.is_without_service() { result.stops_at() == some(now) }
+
   Estimate {
     as_of: now,
     residents: @residents,

@@ -89,6 +89,10 @@ pub fn Stored.at(self, time: Seconds) -> Home {
 }
 
 pub fn all(edit tx: Tx, rows: access.HomeRows, time: Seconds) -> List<Home> {
+  claim if succeeds {
+    every home in result { home.estimate.as_of >= time }
+  }
+
   tx.all<Stored>("select * from {rows} order by id").map(stored => stored.at(time))
 }
 

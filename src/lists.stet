@@ -29,6 +29,11 @@ data Town {
 }
 
 fn load_town(crew: Crew, edit tx: Tx) -> Town {
+  // A home whose taps have stopped since its last report is known to be without service.
+  claim if succeeds {
+    last homes.now returned time and every home in result.homes { home.estimate.as_of >= time }
+  }
+
   now = homes.now()
   Town {
     homes: homes.all(edit tx, access.homes(crew.caller), now),

@@ -125,6 +125,25 @@ test "only a dispatcher hands out tokens, and one that's replaced or revoked sto
   })
 }
 
+test "replacing or revoking one token leaves the others working" {
+  with_server(() => {
+    (dan, _, fay) = (add_driver("dan"), add_driver("eva"), add_driver("fay"))
+    expect admin().post("/accounts/3/token", "").status() == 201
+    expect admin().delete("/accounts/3/token").status() == 204
+    expect dan.get("/trucks").status() == 200 and fay.get("/trucks").status() == 200
+  })
+}
+
+test "a driver can't manage accounts or survey a home" {
+  with_server(() => {
+    (dan, home) = (add_driver(), add_home("House 1", 0, 0))
+    expect dan.get("/accounts").status() == 403
+    expect dan.post("/accounts", `{"name":"Dan again","role":"dispatcher"}`).status() == 403
+    expect dan.delete("/accounts/2/token").status() == 403
+    expect dan.put("/homes/{home}", survey("House 1", 1_000, 0)).status() == 403
+  })
+}
+
 // ## Homes
 
 test "a home's tanks are estimated as time passes, until one stops the taps" {
@@ -135,6 +154,7 @@ test "a home's tanks are estimated as time passes, until one stops the taps" {
     expect levels(home) == (600, 1_000) and home.text_at("limiting_tank") == "sewage"
     expect home.int_at("seconds_left") == 12 * 3_600
     expect home.json_at("is_without_service") == "false"
+    expect admin().get("/homes").json_at("items.0") == home.body
 
     skip(48h)
     stopped = admin().get("/homes/{id}")
@@ -169,6 +189,14 @@ test "a new survey replaces the estimate, but not the time that the taps stopped
     home = admin().get("/homes/{id}")
     expect levels(home) == (0, 700) and home.text_at("address") == "House 1A"
     expect home.int_at("residents") == 2
+  })
+}
+
+test "a survey's daily use replaces the one that was assumed" {
+  with_server(() => {
+    id = add_home("House 1", 0, 0)
+    body = survey("House 1", 1_000, 0).trim_suffix("}") + `,"daily_liters_per_person":50}`
+    expect admin().put("/homes/{id}", body).int_at("seconds_left") == 5 * 24 * 3_600
   })
 }
 
@@ -341,6 +369,24 @@ test "the logbook has each report that was accepted, newest first" {
     expect log.int_at("items.2.liters") == 990 and log.int_at("items.2.account_id") == 2
     expect events(dan.get("/trucks/{truck}/log")) == ["drain", "delivery", "load"]
     expect ann.get("/homes/{add_home("House 2", 0, 0)}/log").status() == 404
+  })
+}
+
+test "each log has its own entries, with what was reported" {
+  with_server(() => {
+    home = add_home("House 1", 0, 0)
+    (water, sewage) = (add_truck("W1", "water", 5_000), add_truck("S1", "sewage", 5_000))
+    _ = load(admin(), water, 70)
+    _ = pump_out(admin(), sewage, home, 60)
+    _ = admin().post("/homes/{home}/readings", `{"tank":"water","liters":50}`)
+    _ = admin().put("/homes/{home}/household", `{"residents":7}`)
+    expect events(admin().get("/trucks/{water}/log")) == ["load"]
+    expect events(admin().get("/trucks/{sewage}/log")) == ["pump_out"]
+
+    log = admin().get("/homes/{home}/log")
+    expect events(log) == ["household", "water_reading", "pump_out", "survey"]
+    expect log.int_at("items.0.residents") == 7 and log.int_at("items.1.liters") == 50
+    expect log.int_at("items.2.truck_id") == sewage and log.int_at("items.3.residents") == 4
   })
 }
 
@@ -530,6 +576,14 @@ fn steps_of(truck: Int) -> List<Text> {
   })
 }
 
+fn addresses_on(truck: Int) -> List<Text> {
+  list = admin().get("/trucks/{truck}/list")
+  List
+    .filled_by(list.int_at("steps.size"), i => i)
+    .filter(i => list.text_at("steps.{i}.place") == "home")
+    .map(i => list.text_at("steps.{i}.home.address"))
+}
+
 test "a list follows what the driver records and what residents report" {
   with_server(() => {
     (dan, truck) = (add_driver(), add_truck("W1", "water", 2_000))
@@ -548,6 +602,26 @@ test "a list follows what the driver records and what residents report" {
     expect steps_of(truck)[..3] == ["plant 1180/2000", "Full 1000/1000", "Low 900/100"]
     expect dan.get("/trucks/{truck}/list").text_at("steps.1.home.urgency") == "stopped_by_this_tank"
     expect dan.get("/trucks/99/list").status() == 404
+  })
+}
+
+test "homes that run dry with nobody reporting go to the head of the list, by longest wait" {
+  with_server(() => {
+    truck = add_truck("W1", "water", 5_000)
+    _ = add_home("Routine", water: 900, sewage: 0)
+    _ = add_home("Dry at noon", water: 50, sewage: 0)
+    first = add_home("Dry at once", water: 0, sewage: 0)
+    skip(24h)
+    _ = add_home("Found dry", water: 0, sewage: 0)
+    expect addresses_on(truck) == ["Dry at once", "Dry at noon", "Found dry", "Routine"]
+
+    // A delivery that gets its taps running, for six hours here, starts a home's wait afresh.
+    _ = load(admin(), truck, 100)
+    _ = deliver(admin(), truck, first, 100, filled: false)
+    skip(7h)
+    expect addresses_on(truck) == ["Dry at noon", "Found dry", "Dry at once", "Routine"]
+    expect admin().get("/trucks/{truck}/list").text_at("steps.3.home.taps_stop_at")
+      == "2027-03-02T15:00:00Z"
   })
 }
 
@@ -592,6 +666,20 @@ test "a dispatch shares the homes without service among the trucks" {
     expect steps_of(first) == ["D 900/3100"]
     _ = admin().put("/trucks/{second}/duty", `{"is_on_duty":false}`)
     expect steps_of(first) == ["C 1000/3000", "D 900/2100", "B 800/1300"]
+  })
+}
+
+test "a dispatch also shares sewage tanks, and those that only a blizzard makes due" {
+  with_server(() => {
+    (first, second) = (add_truck("S1", "sewage", 5_000), add_truck("S2", "sewage", 5_000))
+    for (address, sewage) in [("A", 400), ("Empty", 0), ("B", 300)] {
+      _ = add_home(address, 1_000, sewage)
+    }
+
+    _ = admin().put("/blizzard", `{"hours":60}`)
+    expect addresses_on(first).is_empty() and addresses_on(second) == ["A", "B"]
+    _ = admin().post("/dispatch", "")
+    expect addresses_on(first) == ["A"] and addresses_on(second) == ["B"]
   })
 }
 

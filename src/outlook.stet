@@ -79,6 +79,7 @@ fn Outlook.new(town: [Home], hours: Hours) -> Outlook {
 }
 
 fn show_outlook(crew: Crew, edit tx: Tx, forecast: Forecast) -> Outlook {
+  claim before homes.all(_, _, time) { last homes.now returned now and time == now }
   claim if succeeds {
     last homes.all returned town and result == Outlook(town, forecast.hours)
   }

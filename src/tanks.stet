@@ -39,7 +39,9 @@ pub spec fn Tank.drops_inside(self, kind: Kind) -> Int {
 pub fn holding(kind: Kind, capacity: Capacity, liters: Liters, known_at: Seconds) -> Tank? {
   claim (result is none) == (liters > capacity)
   claim if result is some(tank) { tank.capacity == capacity and tank.level(kind) == liters }
-  claim if result is some(tank) { tank.drops_inside(kind) == liters * 86_400 }
+  claim if result is some(tank) {
+    tank.drops_inside(kind) == liters * 86_400 and tank.known_at == known_at
+  }
 
   if liters > capacity { return none }
   reserve = match kind {
