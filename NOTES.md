@@ -5,6 +5,9 @@
   day unless the dispatcher gives a figure, and all water that's used ends up in the sewage tank.
 - **Does "ahead of routine visits" hold for the town or for each truck?** Here it holds on each
   truck's list, and a dispatch deals the homes without service evenly among the trucks.
+- **Should a few liters cost a home its place in line?** Here any partial visit that gets the taps
+  running ends the home's wait. When they stop again, even minutes later, it's behind the other homes
+  without service, though still ahead of routine visits.
 - **Is a resident's reading to be trusted?** Here it is, so a false one can jump the line. The home's
   log shows who sent it.
 - **Should lists follow the streets?** The spec has no map, so a list is ordered by need alone.
@@ -20,6 +23,8 @@
 6. If a tank of mine is due, it's on one truck's list and only one, or the dispatcher sees that no
    truck is on duty for it.
 7. My neighbors can't see or change what's recorded about my home.
+8. Every liter in a truck's books is in its log, and every liter that it delivered or pumped out is in
+   one home's log and has counted in that home's estimate.
 
 ## Other rules
 Estimates:

@@ -57,24 +57,50 @@ Homes, accounts and logs come in pages: pass a reply's `next` as `?after=`. Send
 header with a meter record, and a retry within a day won't count twice. `GET /healthz` needs no token.
 
 ## What's checked
-**Proved,** of the functions that do the calculating:
-- A home's remaining time is that of whichever tank stops it first, and its estimate shows it without
-  service exactly when that time is up. As time passes, the sewage tank gains what the water tank loses.
-- The outlook picks a home exactly if its estimate has its taps stopping within the time asked about.
-- On a truck's list, every home without service comes before every routine visit.
-- A list has just the homes that are due and fall to that truck, and each home falls to one truck that's
-  on duty, if there is one. An occupied home's tank that has stopped its taps is always due, and so is
-  one that a visit would get through the announced blizzard.
-- Starting from what's aboard, no step of a list takes a truck over its capacity or below empty.
-- A truck's liters loaded equal those delivered, drained or aboard, and a record is refused exactly if
-  it would overfill or overdraw the truck.
-- Revising a home's daily use never lowers it by more than a quarter at a time.
+**Proved,** for any homes and trucks that the database may return:
+- *A home.* Its remaining time is that of whichever tank stops it first, and it's without service exactly
+  when that time is up. As time passes, the water tank loses the household's daily use and the sewage
+  tank gains it. The levels, `seconds_left`, `limiting_tank` and `taps_stop_at` in a home's view are the
+  estimate's.
+- *Reports.* A reading or a complete visit sets its tank's level, and a partial visit moves it by the
+  metered liters, up to full or empty. The other tank is charged just its share of any use that was
+  missed. Neither waiting nor a report that leaves the taps stopped changes when they stopped.
+- *Daily use.* Of readings and visits, only a fill changes it. It becomes what was measured since an
+  earlier fill, rounded up, except that it falls by at most a quarter and never passes 10,000.
+- *The outlook.* It has a home exactly if its taps stop within the time asked about, soonest first. Its
+  `needs`, `seconds_if_served` and `lasts_if_served_now` agree with what the household would use.
+- *What's due.* A tank is due just as NOTES.md says, with "a tenth" taken to within a liter. So an
+  occupied home's tank that has stopped its taps always is, and one that's just been filled or emptied
+  never is.
+- *Who goes.* In `GET /lists`, each tank that's due is on the list of one truck of its kind that's on duty,
+  and of no other truck. If no such truck is on duty, it's among the `unserved`, and only then. No other
+  tank is in either place.
+- *A list's order.* Every home without service comes before every routine visit. Those that this truck
+  can restore lead, each group goes by longest wait, and routine visits go by how long the tank lasts.
+- *A list's loads.* Starting from what's aboard, no step takes a truck over its capacity or below empty.
+  It goes to the plant or the lagoon only if the next home needs that, or with the last of its sewage.
+  The steps that a driver is shown are the ones that were planned.
+- *A truck's books.* Its liters loaded equal those delivered, drained or aboard, and its books refuse a
+  record exactly if that would overfill or overdraw it.
+- *A visit.* Its liters are handed once each to the truck, the home's estimate and the logbook. No route
+  can log a delivery or a pump-out without giving those liters to that home's estimate in the same
+  transaction.
 
-**Checked by the database** on every write: a truck's books add up, and its load and each tank's level
-are within their capacities.
+The proofs stop at the database and at the JSON. They don't see which rows a statement reads or writes.
 
-**Only tested:** storing and loading, the replies' JSON, finding the trucks on duty, who may reach what,
-that a visit changes the truck, the home and the log together, and that retries and drivers who act at
-once count no liter twice. So are the order among homes of the same urgency, the evenness of a dispatch,
-and how well the estimates follow a simulated town. test/big_town.py runs two copies of the server
-with 5,000 homes and 20 trucks.
+**Checked by the database** on every write:
+- A truck's books add up, and its load and each tank's level are within their capacities.
+- A truck's liters loaded, delivered and drained are the sums of its entries in the logbook, and each
+  delivery or pump-out there names a home. No entry can be edited or deleted. The sums are kept in the
+  table `tally`, so someone who edits that by hand, or truncates the logbook, can get around this.
+
+**Only tested:**
+- Storing and loading rows, reading requests, writing JSON, and which handler serves which route.
+- A change of household, what a new survey keeps, and the time left of an announced blizzard.
+- Who may reach what, and that nothing a resident is sent depends on a neighbor's reports or visits.
+  How long a reply takes isn't compared.
+- That a refused visit changes nothing, and that retries and drivers who act at once count no liter twice.
+- That a dispatch deals out every home that's due, and how ties are broken, between homes or between tanks.
+- How well the estimates follow a simulated town.
+
+test/big_town.py runs two copies of the server with 5,000 homes and 20 trucks.
