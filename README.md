@@ -64,7 +64,7 @@ header with a meter record, and a retry within a day won't count twice. `GET /he
   estimate's.
 - *Reports.* A reading or a complete visit sets its tank's level, and a partial visit moves it by the
   metered liters, up to full or empty. The other tank is charged just its share of any use that was
-  missed. Neither waiting nor a report that leaves the taps stopped changes when they stopped.
+  missed. While the taps stay stopped, no reading, visit or wait changes when they stopped.
 - *Daily use.* Of readings and visits, only a fill changes it. It becomes what was measured since an
   earlier fill, rounded up, except that it falls by at most a quarter and never passes 10,000.
 - *The outlook.* It has a home exactly if its taps stop within the time asked about, soonest first. Its
