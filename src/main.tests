@@ -565,6 +565,23 @@ test "the outlook has the homes that won't last, soonest first, with what each n
   })
 }
 
+test "the outlook has a home that its meters show won't last" {
+  with_server(() => {
+    home = add_home("House 1", water: 1_000, sewage: 0)
+    (water, sewage) = (add_truck("W1", "water", 5_000), add_truck("S1", "sewage", 5_000))
+    _ = load(admin(), water, 5_000)
+
+    // The family uses a steady 700 liters a day, so 350 of those pumped out were used since the
+    // fill. Even at the 400 a day that's assumed, the 650 that are left last only 39 hours.
+    skip(24h)
+    _ = deliver(admin(), water, home, 700)
+    skip(12h)
+    _ = pump_out(admin(), sewage, home, 1_050)
+    expect admin().get("/outlook?hours=42").int_at("items.size") == 1
+    expect levels(admin().get("/homes/{home}")) == (650, 0)
+  })
+}
+
 // ## Lists
 
 // Each step's place, liters and what's then aboard, as in "House 1 500/1500".
