@@ -107,6 +107,40 @@ test "more than the tank holds is refused" {
   expect seen(home(0, 0), :sewage, 1_201) fails MoreThanTheTankHolds {}
 }
 
+// ## Against a home's true tanks
+
+type Hours = Int where 1 <= it <= 72
+type Unforeseen = Int where 0 <= it <= 500
+type Call = reading | complete_visit | half_visit
+
+// Time passes, in which the household uses more than is estimated. Then one tank gets a call.
+data Stretch { hours: Hours, extra_liters: Unforeseen, kind: Kind, call: Call }
+
+test "however much more a household uses, seeing either tank puts both right" (
+  stretches: List<Stretch>,
+) {
+  var estimate = home(1_000, 0), water = 1_000, sewage = 0
+  for stretch in stretches {
+    wanted = (estimate.rate() * stretch.hours).ceil_div(24) + stretch.extra_liters
+    used = min(wanted, min(water, 1_200 - sewage))
+    water -= used
+    sewage += used
+    estimate = estimate.at(estimate.as_of + stretch.hours * hour)
+
+    is_water = stretch.kind == :water
+    if stretch.call == :reading {
+      estimate = seen(estimate, stretch.kind, if is_water { water } else { sewage })
+    } else {
+      needed = if is_water { 1_000 - water } else { sewage }
+      liters = if stretch.call == :half_visit { needed / 2 } else { needed }
+      if is_water { water += liters } else { sewage -= liters }
+      estimate = visited(estimate, stretch.kind, liters, stretch.call == :complete_visit)
+    }
+
+    if stretch.call != :half_visit { expect levels(estimate) == (water, sewage) }
+  }
+}
+
 // ## Learning the daily use
 
 // Four people, whose water tank a driver filled at time 0.
