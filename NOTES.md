@@ -34,8 +34,9 @@ Estimates:
 - A home with no residents uses nothing, has no remaining time, and is on no list or outlook.
 - A fill, a complete pump-out or a reading sets that tank's level. A partial visit moves it by the
   metered liters, but not past full or empty.
-- If a meter or a reading shows more use than was estimated, the other tank is charged its share of
-  that, for the time since its own level was last seen. Less use leaves the other tank alone.
+- If a meter or a reading shows more use than was estimated, the other tank is charged that too, up to
+  10,000 liters a person a day since its own level was last seen. For that, a vacant home counts as one
+  person. Less use leaves the other tank alone.
 - Daily use is learned from the liters delivered between two fills, over at least one person's day of
   running taps. It rises at once, and falls by at most a quarter at each fill.
 - `PUT /homes/:id` starts the levels afresh. It keeps the daily use unless one is given, and a home

@@ -63,8 +63,8 @@ header with a meter record, and a retry within a day won't count twice. `GET /he
   tank gains it. The levels, `seconds_left`, `limiting_tank` and `taps_stop_at` in a home's view are the
   estimate's.
 - *Reports.* A reading or a complete visit sets its tank's level, and a partial visit moves it by the
-  metered liters, up to full or empty. The other tank is charged just its share of any use that was
-  missed. While the taps stay stopped, no reading, visit or wait changes when they stopped.
+  metered liters, up to full or empty. The other tank is charged any use that was missed, up to the limit
+  in NOTES.md. While the taps stay stopped, no reading, visit or wait changes when they stopped.
 - *Daily use.* Of readings and visits, only a fill changes it. It becomes what was measured since an
   earlier fill, rounded up, except that it falls by at most a quarter and never passes 10,000.
 - *The outlook.* It has a home exactly if its taps stop within the time asked about, soonest first. Its

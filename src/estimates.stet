@@ -184,18 +184,11 @@ spec fn is_same_home(before: Estimate, after: Estimate) -> Bool {
 }
 
 // The other tank, once a report has shown that this one had only `found` in reserve. It loses the
-// use that the estimate missed, or the share of that since its own level was seen, if that's later.
+// use that the estimate missed, up to the most that can have been used since it was itself seen.
 spec fn charges_other_tank(before: Estimate, after: Estimate, kind: Kind, found: Int) -> Bool {
   (seen, other) = (before.tank(kind), before.tank(tanks.other(kind)))
   missed = max(seen.reserve - found, 0)
-  charged = if other.known_at == before.as_of {
-    0
-  } else if other.known_at <= seen.known_at {
-    missed
-  } else {
-    missed * (before.as_of - other.known_at) / (before.as_of - seen.known_at)
-  }
-
+  charged = min(missed, (before.as_of - other.known_at) * max(before.residents, 1) * 10_000)
   after.tank(tanks.other(kind)).reserve == max(other.reserve - charged, 0)
     and after.tank(tanks.other(kind)).known_at == other.known_at
 }
@@ -322,12 +315,7 @@ fn Estimate.learn_from(edit self, delivery: Visit) {
 // left as it is, since a visit that's early does less harm than one that's late.
 fn Estimate.correct(edit self, kind: Kind, reserve: Drops) {
   var seen = @tank(kind), other = @tank(tanks.other(kind))
-  missed = share_since(
-    max(seen.reserve - reserve, 0),
-    used_over: @as_of - seen.known_at,
-    latest: @as_of - other.known_at,
-  )
-
+  missed = min(max(seen.reserve - reserve, 0), @most_use_since(other.known_at))
   other.reserve -= min(missed, other.reserve)
   seen = Tank { ..seen, reserve, known_at: @as_of }
   (water, sewage) = if kind == :water { (seen, other) } else { (other, seen) }
@@ -335,9 +323,8 @@ fn Estimate.correct(edit self, kind: Kind, reserve: Drops) {
   @sewage = sewage
 }
 
-// How much of `drops`, if they were used evenly over a time, was used in the latest part of it.
-fn share_since(drops: Drops, used_over: Seconds, latest: Seconds) -> Drops {
-  if latest == 0 { return 0 }
-  if latest >= used_over { return drops }
-  Int(i128(drops) * latest / used_over)
+// In drops. A larger surprise than this means that an earlier level was wrong, and says nothing
+// about a tank that was seen at `time`. A home that's vacant now may not have been then.
+fn Estimate.most_use_since(self, time: Seconds) -> Int {
+  (@as_of - time) * max(@residents, 1) * usage.max_daily_use
 }

@@ -86,11 +86,22 @@ test "use that the estimate missed is charged to the other tank too" {
   expect levels(visited(home(1_000, 700).at(day), :water, 700)) == (1_000, 1_200)
 }
 
-test "missed use is charged once, and only since the other tank was last seen" {
+test "missed use is charged once, and in full" {
   expect levels(visited(visited(home(1_000, 0).at(day), :water, 700), :sewage, 700)) == (1_000, 0)
 
   pumped = visited(home(1_000, 0).at(18 * hour), :sewage, 300)
-  expect levels(visited(pumped.at(day), :water, 600)) == (1_000, 150)
+  expect levels(visited(pumped.at(day), :water, 600)) == (1_000, 300)
+}
+
+test "a surprise in one tank doesn't undo what was just seen of the other" {
+  filled = visited(home(1_000, 0).at(day), :water, 400)
+  expect levels(visited(filled, :sewage, 1_200)) == (1_000, 0)
+  expect levels(visited(filled.at(day + 60), :sewage, 1_200)) == (971, 0)
+}
+
+test "use that was missed before a family left is still charged" {
+  vacated = Estimate { ..home(1_000, 0).at(day), residents: 0 }
+  expect levels(visited(vacated.at(2 * day), :sewage, 700)) == (300, 0)
 }
 
 test "less use than was estimated leaves the other tank as it is" {
