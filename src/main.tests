@@ -134,6 +134,15 @@ test "replacing or revoking one token leaves the others working" {
   })
 }
 
+test "the admin's token is a setting, which no route claims to replace or revoke" {
+  with_server(() => {
+    dee = add_dispatcher("dee")
+    for reply in [dee.delete("/accounts/1/token"), dee.post("/accounts/1/token", "")] {
+      expect reply.status() == 409 and reply.text_at("code") == "token_is_a_setting"
+    }
+  })
+}
+
 test "a driver can't manage accounts or survey a home" {
   with_server(() => {
     (dan, home) = (add_driver(), add_home("House 1", 0, 0))
