@@ -143,6 +143,17 @@ test "the admin's token is a setting, which no route claims to replace or revoke
   })
 }
 
+test "whoever's token it is, it stops working exactly if the dispatcher is told so" {
+  (at, is_replaced) = (each(0..4), each(true, false))
+  with_server(() => {
+    home = add_home("House 1", 0, 0)
+    holders = [admin(), add_dispatcher("dee"), add_driver(), add_resident("ann", home)]
+    path = "/accounts/{admin().get("/accounts").int_at("items.{at}.id")}/token"
+    reply = if is_replaced { admin().post(path, "") } else { admin().delete(path) }
+    expect holders[at].get("/homes").status() == if reply.status() < 300 { 401 } else { 200 }
+  })
+}
+
 test "a driver can't manage accounts or survey a home" {
   with_server(() => {
     (dan, home) = (add_driver(), add_home("House 1", 0, 0))
