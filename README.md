@@ -8,7 +8,8 @@ blizzard. NOTES.md has the open questions, and the rules behind the estimates an
 ## Running it
 It needs Postgres 14 or later. `stet run` builds it and serves it on a development database.
 `stet release` writes a program to out/, which uses the database in DATABASE_URL. HOST and PORT say
-where it listens. ADMIN_TOKEN signs in the first dispatcher.
+where it listens. ADMIN_TOKEN signs in the first dispatcher, account 1. To replace that token, change the
+setting and restart every copy of the server.
 
     export ADMIN_TOKEN=$(openssl rand -hex 16)
     stet run
@@ -51,7 +52,7 @@ whole liters, and a tank or a truck's `kind` is `water` or `sewage`.
 | | `POST /homes`, `PUT /homes/:id` | As in the example, and optionally `daily_liters_per_person` |
 | | `POST /trucks` | `name`, `kind`, `capacity` |
 | | `GET /accounts`, `POST /accounts` | `name`, `role`, and for a resident `home_id` |
-| | `POST` or `DELETE /accounts/:id/token` | Replaces or revokes the account's token |
+| | `POST` or `DELETE /accounts/:id/token` | Replaces or revokes the account's token. Account 1 gets 409 |
 
 Homes, accounts and logs come in pages: pass a reply's `next` as `?after=`. Send an `Idempotency-Key`
 header with a meter record, and a retry within a day won't count twice. `GET /healthz` needs no token.

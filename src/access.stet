@@ -38,7 +38,7 @@ pub fn as_crew(dispatcher: Dispatcher) -> Crew { Crew { caller: http.caller_of_s
 pub fn is_crew(user: SignedIn<Text>) -> Bool { user.role >= Int(Role.driver) }
 
 // The first migration adds this account, which is a dispatcher's.
-const admin_id: Str = "1"
+pub const admin_id = 1
 
 data TokenOwner is Row { id: Int, role: Role }
 
@@ -49,7 +49,7 @@ pub fn sign_in(request: http.SignInRequest, admin_token: keys.Key) -> auth.SignI
   }
 
   if proof is not none {
-    return auth.by_proof_lookup(proof, _ => :found(copy admin_id, Int(Role.dispatcher)))
+    return auth.by_proof_lookup(proof, _ => :found("{admin_id}", Int(Role.dispatcher)))
   }
 
   auth.by_hash(request.bearer(), hash => {

@@ -45,8 +45,15 @@ fn add_account(dispatcher: Dispatcher, edit tx: Tx, new: NewAccount) -> Created<
     """)))
 }
 
+fn refuse_if_admin(id: Int) {
+  if id == access.admin_id {
+    fail error.conflict("change ADMIN_TOKEN to end the admin's token", code: "token_is_a_setting")
+  }
+}
+
 // The account's last token stops working.
 fn replace_token(dispatcher: Dispatcher, edit tx: Tx, id: Int) -> http.Response {
+  refuse_if_admin(id)
   token = auth.new_token()
   tx.must_change(
     "update {access.accounts(dispatcher)} set token_hash = {token.hash} where id = {id}"
@@ -55,5 +62,6 @@ fn replace_token(dispatcher: Dispatcher, edit tx: Tx, id: Int) -> http.Response 
 }
 
 fn revoke_token(dispatcher: Dispatcher, edit tx: Tx, id: Int) {
+  refuse_if_admin(id)
   tx.must_change("update {access.accounts(dispatcher)} set token_hash = null where id = {id}")
 }

@@ -159,5 +159,13 @@ pub Migrations is db.Schema {
           and drained = coalesce((select drained from tally where truck_id = truck.id), 0)
         """,
     ),
+    // So changing ADMIN_TOKEN shuts out everyone who could sign in as the admin.
+    db.step(
+      "store_no_admin_token",
+      """
+        update account set token_hash = null where id = 1;
+        alter table account add constraint admin_has_no_token check (id <> 1 or token_hash is null)
+        """,
+    ),
   ]
 }

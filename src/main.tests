@@ -551,6 +551,18 @@ test "trucks that were at work before the logbook was tallied carry on" {
   })
 }
 
+test "a token that was stored for the admin is dropped, and no other can be" {
+  accounts: Sql = """
+    update account set token_hash = 'a' where id = 1;
+    insert into account (name, role, token_hash) values ('dan', 'driver', 'b')
+    """
+
+  test_db.run(main, database.Migrations.steps[..14], inserts: [accounts], () => {
+    expect test_db.rows("select name from account where token_hash is not null") == [["dan"]]
+    expect refusal(["update account set token_hash = 'c' where id = 1"]) == "admin_has_no_token"
+  })
+}
+
 // ## Before a blizzard
 
 test "the outlook has the homes that won't last, soonest first, with what each needs" {
