@@ -26,6 +26,7 @@ pub fn Cargo.record(edit self, movement: Movement, liters: Liters) {
   claim fails
     == if movement == :load { old @aboard + liters > @capacity } else { liters > old @aboard }
   claim if fails { identical(self, old self) }
+  claim @capacity == old @capacity
   claim if succeeds {
     @loaded == old @loaded + (if movement == :load { liters } else { 0 })
       and @delivered == old @delivered + (if movement == :deliver { liters } else { 0 })

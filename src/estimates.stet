@@ -242,6 +242,7 @@ spec fn learns_from(before: Estimate, after: Estimate, visit: Visit) -> Bool {
 pub fn Estimate.record_visit(edit self, visit: Visit) {
   claim fails == (visit.liters > (old self).tank(visit.kind).capacity)
   claim if succeeds and visit.is_complete { @tank(visit.kind).visit_liters() == 0 }
+  claim if succeeds and visit.is_complete { @tank(visit.kind).known_at == @as_of }
 
   // A partial visit moves the level by the metered liters, but not past full or empty.
   claim if succeeds and not visit.is_complete {

@@ -65,6 +65,12 @@ fn Survey.estimate(self, now: Seconds, assumed_use: DailyUse) -> Estimate {
     result.as_of == now and result.water.known_at == now and result.sewage.known_at == now
   }
 
+  claim if succeeds {
+    result.residents == @residents
+      and result.daily_use == (@daily_liters_per_person else assumed_use)
+      and result.sample is none
+  }
+
   // A home that's registered dry goes behind those that were already waiting.
   claim if succeeds and result.is_without_service() { result.stops_at() == some(now) }
 
