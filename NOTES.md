@@ -1,13 +1,29 @@
 # Notes
 
 ## Open questions
+- **Should daily use stop falling when a home may have been without service?** Here a stop that nobody
+  foresaw or reported passes for thrift, so trucks come later each time. One person whose "1,000 liter"
+  tank stops the taps after 800 is dry for 12 hours before the first refill, and 14 days before the tenth.
+  Drivers could report that they found the taps stopped, or daily use could have a floor.
+- **Should less use than was estimated be credited to the other tank?** Here it isn't, so that tank may
+  be thought to have stopped taps that still run, and what's used meanwhile is missed. After an unreported
+  trip and two days without a pump-out, a family is shown 800 liters of water and has 200. Crediting it
+  would mend that, but would let one wrong meter or reading make both tanks look safe.
+- **What's left after a partial visit that moves more than was thought possible?** Here the tank counts
+  as emptied or filled, though the driver said that it wasn't. Pump 600 liters from a tank thought to hold
+  500, and it shows 0 and leaves the list. Assuming the worst would bring more trucks back early.
+- **Should a wrong record be able to be withdrawn?** Here it can't. A sewage truck's drain that's recorded
+  too high can't be put right, so its list counts on room that it hasn't got until it's next emptied.
 - **How much water does a person use?** The spec doesn't say. A home starts at 100 liters a person a
   day unless the dispatcher gives a figure, and all water that's used ends up in the sewage tank.
 - **Does "ahead of routine visits" hold for the town or for each truck?** Here it holds on each
-  truck's list, and a dispatch deals the homes without service evenly among the trucks.
-- **Should a few liters cost a home its place in line?** Here any partial visit that gets the taps
-  running ends the home's wait. When they stop again, even minutes later, it's behind the other homes
-  without service, though still ahead of routine visits.
+  truck's list, and a dispatch deals the homes without service evenly among the trucks. Until one is
+  made, one truck may have all of them while another makes routine visits. Dealing them at once would
+  move homes between lists while drivers are on their way.
+- **Should a few liters cost a home its place in line?** Here any partial visit or reading that has the
+  taps running ends the home's wait, even a resident's reading of 5 liters. When they stop again, minutes
+  later, it's behind the other homes without service, though still ahead of routine visits. It could
+  instead keep its place until it has had, say, a day of service.
 - **Is a resident's reading to be trusted?** Here it is, so a false one can jump the line. The home's
   log shows who sent it.
 - **Should lists follow the streets?** The spec has no map, so a list is ordered by need alone.
@@ -60,7 +76,8 @@ Records:
 - Any driver may record for any truck, on duty or not, and for any home, listed or not.
 - A record gets 409 if the truck hasn't the water or the room, if the home's tank couldn't hold that
   much, or if it's for the other kind of truck. Spilled water is recorded as drained.
-- Nothing is edited or deleted. A wrong record is put right by a load, a drain or a reading.
+- Nothing is edited or deleted. After a wrong record, what's aboard is put right by a drain, or on a water
+  truck a load. A home needs a reading of each tank, or a new survey if its daily use was thrown off.
 - A home's log numbers its entries from 1, so a visit has another `id` there than in the truck's log.
 - Addresses and trucks' names are unique, as they're spelled.
 - A resident may send 100 reports in any 24 hours, and then gets 429.

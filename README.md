@@ -28,7 +28,8 @@ Then, in a shell with the same ADMIN_TOKEN:
 
 ## Routes
 Each role may also do what the ones above it may. A resident reaches only their own home. Volumes are
-whole liters, and a tank or a truck's `kind` is `water` or `sewage`.
+whole liters, and a tank or a truck's `kind` is `water` or `sewage`. Give a tank's `capacity` as the
+liters that can be used before it stops the taps, and not as its nominal size (NOTES.md says why).
 
 | Role | Route | Body, or what it shows |
 |-|-|-|
@@ -93,7 +94,8 @@ The proofs stop at the database and at the JSON. They don't see which rows a sta
 - A truck's books add up, and its load and each tank's level are within their capacities.
 - A truck's liters loaded, delivered and drained are the sums of its entries in the logbook, and each
   delivery or pump-out there names a home. No entry can be edited or deleted. The sums are kept in the
-  table `tally`, so someone who edits that by hand, or truncates the logbook, can get around this.
+  table `tally`, so someone who edits that by hand can get around this.
+- No token is stored for account 1.
 
 **Only tested:**
 - Storing and loading rows, reading requests, writing JSON, and which handler serves which route.
@@ -102,6 +104,8 @@ The proofs stop at the database and at the JSON. They don't see which rows a sta
   How long a reply takes isn't compared.
 - That a refused visit changes nothing, and that retries and drivers who act at once count no liter twice.
 - That a dispatch deals out every home that's due, and how ties are broken, between homes or between tanks.
-- How well the estimates follow a simulated town.
+- That a token stops working when a dispatcher is told that it's replaced or revoked.
+- How well the estimates follow the true tanks: in a simulated town, and in a home that uses more than
+  was estimated. No proof says that an estimate is true, and NOTES.md has cases where it's too hopeful.
 
 test/big_town.py runs two copies of the server with 5,000 homes and 20 trucks.
