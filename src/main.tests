@@ -46,14 +46,26 @@ fn add_resident(name: Str, home_id: Int) -> TestClient {
   )
 }
 
-// Its tanks hold 1,000 and 1,200 liters, and each person uses 100 a day.
-fn survey(address: Str, water: Int, sewage: Int, residents: Int = 4) -> Text {
+// The liters in a tank, and its capacity.
+type Level = (Int, Int)
+
+// Each person uses 100 liters a day.
+fn survey_of(address: Str, water: Level, sewage: Level, residents: Int) -> Text {
   json.object()
     .put("address", address)
     .put("residents", residents)
-    .object("water", json.object().put("capacity", 1_000).put("liters", water))
-    .object("sewage", json.object().put("capacity", 1_200).put("liters", sewage))
+    .object("water", json.object().put("capacity", water.1).put("liters", water.0))
+    .object("sewage", json.object().put("capacity", sewage.1).put("liters", sewage.0))
     .finish()
+}
+
+fn add_home_with(address: Str, water: Level, sewage: Level, residents: Int = 4) -> Int {
+  admin().post("/homes", survey_of(address, water, sewage, residents)).int_at("id")
+}
+
+// Its tanks hold 1,000 and 1,200 liters.
+fn survey(address: Str, water: Int, sewage: Int, residents: Int = 4) -> Text {
+  survey_of(address, (water, 1_000), (sewage, 1_200), residents)
 }
 
 fn add_home(address: Str, water: Int, sewage: Int, residents: Int = 4) -> Int {
@@ -364,6 +376,53 @@ test "a delivery that's sent again counts once, whatever fails" {
     _ = simulate(() => deliver(retrying, truck, home, 300, filled: false))
     expect deliver(retrying, truck, home, 300, filled: false).status() == 201
     expect books(truck) == [5_000, 300, 0, 4_700] and levels(dan.get("/homes/{home}")) == (300, 0)
+  })
+}
+
+// ## Taps that a driver found stopped
+
+fn add_loaded_truck() -> Int {
+  truck = add_truck("W1", "water", 9_000)
+  _ = load(admin(), truck, 9_000)
+  truck
+}
+
+// Its water tank is full, and has had the first fill, from which its use is measured.
+fn add_filled_home(address: Str, truck: Int, water: Int, sewage: Int, residents: Int = 4) -> Int {
+  home = add_home_with(address, (water, water), (0, sewage), residents)
+  _ = deliver(admin(), truck, home, 0)
+  home
+}
+
+fn fill_stopped(truck: Int, home: Int, liters: Int) -> Reply {
+  body = json.object().put("home_id", home).put("liters", liters).put("filled", true)
+  admin().post("/trucks/{truck}/deliveries", body.put("taps_stopped", true).finish())
+}
+
+fn daily_use(visit: Reply) -> Int { visit.int_at("home.daily_liters_per_person") }
+
+test "a stop that the estimate missed raises the daily use, at one fill" {
+  with_server(() => {
+    truck = add_loaded_truck()
+    reported = add_filled_home("Reported", truck, water: 1_000, sewage: 100_000, residents: 1)
+    silent = add_filled_home("Silent", truck, water: 1_000, sewage: 100_000, residents: 1)
+    skip(204h)
+    expect daily_use(deliver(admin(), truck, silent, 800)) == 95
+    expect daily_use(fill_stopped(truck, reported, 800)) == 125
+    skip(144h)
+    expect daily_use(deliver(admin(), truck, reported, 600)) == 100
+  })
+}
+
+test "a stop that the estimate foresaw keeps the daily use from falling" {
+  with_server(() => {
+    truck = add_loaded_truck()
+    reported = add_filled_home("Reported", truck, water: 1_200, sewage: 5_000)
+    silent = add_filled_home("Silent", truck, water: 1_200, sewage: 5_000)
+    skip(96h)
+    expect admin().get("/homes/{reported}").json_at("is_without_service") == "true"
+    expect daily_use(deliver(admin(), truck, silent, 900)) == 75
+    expect daily_use(fill_stopped(truck, reported, 900)) == 100
   })
 }
 
