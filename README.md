@@ -40,8 +40,8 @@ liters that can be used before it stops the taps, and not as its nominal size (N
 | driver | `GET /trucks`, `GET /trucks/:id` | Liters `loaded`, `delivered`, `drained` and `aboard` |
 | | `GET /trucks/:id/list` | `steps` at the `plant`, the `lagoon` or a `home` |
 | | `POST /trucks/:id/loads` | `liters` taken on at the plant |
-| | `POST /trucks/:id/deliveries` | `home_id`, `liters`, and whether the tank was `filled` |
-| | `POST /trucks/:id/pump-outs` | `home_id`, `liters`, and whether the tank was `emptied` |
+| | `POST /trucks/:id/deliveries` | `home_id`, `liters`, and whether the tank was `filled`. Optionally `taps_stopped` |
+| | `POST /trucks/:id/pump-outs` | `home_id`, `liters`, and whether the tank was `emptied`. Optionally `taps_stopped` |
 | | `POST /trucks/:id/drains` | `liters` left at the lagoon, or water that's dumped |
 | | `PUT /trucks/:id/duty` | `is_on_duty` |
 | | `GET /trucks/:id/log` | The truck's meter records, newest first |
@@ -54,6 +54,9 @@ liters that can be used before it stops the taps, and not as its nominal size (N
 | | `POST /trucks` | `name`, `kind`, `capacity` |
 | | `GET /accounts`, `POST /accounts` | `name`, `role`, and for a resident `home_id` |
 | | `POST` or `DELETE /accounts/:id/token` | Replaces or revokes the account's token. Account 1 gets 409 |
+
+A driver who finds a home's taps stopped on arrival sends `"taps_stopped": true` with the visit. Left
+out, it's false. The visit's entry in both logs shows it.
 
 Homes, accounts and logs come in pages: pass a reply's `next` as `?after=`. Send an `Idempotency-Key`
 header with a meter record, and a retry within a day won't count twice. `GET /healthz` needs no token.

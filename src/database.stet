@@ -167,5 +167,9 @@ pub Migrations is db.Schema {
         alter table account add constraint admin_has_no_token check (id <> 1 or token_hash is null)
         """,
     ),
+    db.step(
+      "log_stopped_taps",
+      "alter table logbook add column taps_stopped boolean not null default false",
+    ),
   ]
 }

@@ -215,8 +215,8 @@ pub fn Estimate.record_reading(edit self, kind: Kind, liters: Liters) {
 }
 
 // A metered delivery or pump-out. It's complete if it left the water tank full, or the sewage tank
-// empty.
-pub data Visit { kind: Kind, liters: Liters, is_complete: Bool }
+// empty. `taps_stopped` is true if the driver found them so on arrival.
+pub data Visit { kind: Kind, liters: Liters, is_complete: Bool, taps_stopped: Bool = false }
 
 // Only a fill changes the daily use, by all the water delivered since an earlier fill, and only
 // once the taps have run for a person's day.

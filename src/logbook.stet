@@ -1,7 +1,7 @@
 // Who reported what, and when. An entry is added in the same transaction as the change it records.
 import error
 import json { Json }
-import sql { Row }
+import sql { Row, Sql }
 import server/db { Page, Tx }
 import server/http { SignedIn }
 import server/owned
@@ -32,6 +32,7 @@ pub data Report {
   truck_id: Int? = none,
   liters: Int? = none,
   residents: Int? = none,
+  taps_stopped: Bool = false,
 }
 
 const daily_reports_per_resident = 100
@@ -46,9 +47,9 @@ pub fn add(user: SignedIn<Text>, edit tx: Tx, report: Report) {
   }
 
   tx.execute("""
-    insert into {own} (account_id, event, home_id, truck_id, liters, residents)
+    insert into {own} (account_id, event, home_id, truck_id, liters, residents, taps_stopped)
     values ({access.account_id(user)}, {report.event}, {report.home_id}, {report.truck_id},
-      {report.liters}, {report.residents})
+      {report.liters}, {report.residents}, {report.taps_stopped})
     """)
 }
 
@@ -61,7 +62,14 @@ data Entry is Json, Row {
   truck_id: Int?,
   liters: Int?,
   residents: Int?,
+  taps_stopped: Bool?,
 }
+
+// An Entry's, but for its id. Only a visit says whether the taps had stopped.
+const entry_columns: Sql = """
+  at, account_id, event, home_id, truck_id, liters, residents,
+  case when event in ('delivery', 'pump_out') then taps_stopped end as taps_stopped
+  """
 
 type Paging = owned.Wanted<200>
 
@@ -69,15 +77,13 @@ type Paging = owned.Wanted<200>
 // the neighbors had reported something or had a visit.
 fn list_for_home(user: SignedIn<Text>, edit tx: Tx, id: Int, paging: Paging) -> Page<Entry> {
   entries = access.entries_of_home(user, edit tx, id)
-  numbered: sql.Rows<Entry> = """
-    select row_number() over (order by logbook.id) as id,
-      at, account_id, event, home_id, truck_id, liters, residents
-    from {entries}
-    """
-
+  numbered: sql.Rows<Entry> =
+    "select row_number() over (order by logbook.id) as id, {entry_columns} from {entries}"
   tx.page<Entry>(numbered, "id desc", paging.page())
 }
 
 fn list_for_truck(crew: Crew, edit tx: Tx, id: Int, paging: Paging) -> Page<Entry> {
-  tx.page<Entry>(access.entries_of_truck(crew, edit tx, id), "id desc", paging.page())
+  entries = access.entries_of_truck(crew, edit tx, id)
+  shown: sql.Rows<Entry> = "select id, {entry_columns} from {entries}"
+  tx.page<Entry>(shown, "id desc", paging.page())
 }

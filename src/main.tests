@@ -399,7 +399,36 @@ fn fill_stopped(truck: Int, home: Int, liters: Int) -> Reply {
   admin().post("/trucks/{truck}/deliveries", body.put("taps_stopped", true).finish())
 }
 
+fn empty_stopped(truck: Int, home: Int, liters: Int) -> Reply {
+  body = json.object().put("home_id", home).put("liters", liters).put("emptied", true)
+  admin().post("/trucks/{truck}/pump-outs", body.put("taps_stopped", true).finish())
+}
+
 fn daily_use(visit: Reply) -> Int { visit.int_at("home.daily_liters_per_person") }
+
+test "both logs show whether a visit found the taps stopped, even at a vacant home" {
+  residents = each(0, 4)
+  with_server(() => {
+    (water, sewage) = (add_loaded_truck(), add_truck("S1", "sewage", 9_000))
+    home = add_home("House 1", 0, 1_200, residents)
+    _ = (fill_stopped(water, home, 800), deliver(admin(), water, home, 0))
+    _ = (empty_stopped(sewage, home, 800), pump_out(admin(), sewage, home, 0))
+    for (path, at) in [
+      ("homes/{home}", 0),
+      ("homes/{home}", 2),
+      ("trucks/{water}", 0),
+      ("trucks/{sewage}", 0),
+    ] {
+      log = admin().get("/{path}/log")
+      expect log.json_at("items.{at}.taps_stopped") == "false"
+      expect log.json_at("items.{at + 1}.taps_stopped") == "true"
+    }
+
+    // A survey and a load say nothing of the taps.
+    expect not admin().get("/homes/{home}/log").json_at("items.4").contains("taps_stopped")
+    expect not admin().get("/trucks/{water}/log").json_at("items.2").contains("taps_stopped")
+  })
+}
 
 test "a stop that the estimate missed raises the daily use, at one fill" {
   with_server(() => {

@@ -18,18 +18,30 @@ pub fn add_routes(edit router: http.Router<Text>) {
 }
 
 // `filled` and `emptied` have no default, since a wrong guess would show a home as safe.
-data Delivery is Json { home_id: Int, liters: Liters, filled: Bool }
-data PumpOut is Json { home_id: Int, liters: Liters, emptied: Bool }
+data Delivery is Json { home_id: Int, liters: Liters, filled: Bool, taps_stopped: Bool = false }
+data PumpOut is Json { home_id: Int, liters: Liters, emptied: Bool, taps_stopped: Bool = false }
 
 data Recorded is Json { truck: Truck, home: homes.View }
 
 fn record_delivery(crew: Crew, edit tx: Tx, id: Int, delivery: Delivery) -> Created<Recorded> {
-  visit = Visit { kind: :water, liters: delivery.liters, is_complete: delivery.filled }
+  visit = Visit {
+    kind: :water,
+    liters: delivery.liters,
+    is_complete: delivery.filled,
+    taps_stopped: delivery.taps_stopped,
+  }
+
   Created(record(crew, edit tx, id, delivery.home_id, visit))
 }
 
 fn record_pump_out(crew: Crew, edit tx: Tx, id: Int, pump_out: PumpOut) -> Created<Recorded> {
-  visit = Visit { kind: :sewage, liters: pump_out.liters, is_complete: pump_out.emptied }
+  visit = Visit {
+    kind: :sewage,
+    liters: pump_out.liters,
+    is_complete: pump_out.emptied,
+    taps_stopped: pump_out.taps_stopped,
+  }
+
   Created(record(crew, edit tx, id, pump_out.home_id, visit))
 }
 
@@ -62,6 +74,7 @@ fn record(crew: Crew, edit tx: Tx, truck_id: Int, home_id: Int, visit: Visit) ->
         home_id,
         truck_id,
         liters: visit.liters,
+        taps_stopped: visit.taps_stopped,
       }
   }
 
@@ -75,6 +88,13 @@ fn record(crew: Crew, edit tx: Tx, truck_id: Int, home_id: Int, visit: Visit) ->
     home.estimate.record_visit(visit)
   })
 
-  logbook.add(crew.caller, edit tx, Report { event, home_id, truck_id, liters: visit.liters })
+  logbook.add(crew.caller, edit tx, Report {
+    event,
+    home_id,
+    truck_id,
+    liters: visit.liters,
+    taps_stopped: visit.taps_stopped,
+  })
+
   Recorded { truck, home: visited.view() }
 }
