@@ -279,6 +279,9 @@ pub fn Estimate.record_visit(edit self, visit: Visit) {
     not @is_without_service()
   }
 
+  // A household that's found without service is never taken to need less.
+  claim if visit.taps_stopped and @residents > 0 { @daily_use >= old @daily_use }
+
   // Serving one tank never makes the other look better.
   claim @tank(tanks.other(visit.kind)).reserve <= (old self).tank(tanks.other(visit.kind)).reserve
 

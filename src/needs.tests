@@ -1,3 +1,4 @@
+import ./estimates { Visit }
 import ./samples { day, home, hour, town }
 
 fn order(estimates: [Estimate], kind: Kind, blizzard: Seconds = 0) -> List<Int> {
@@ -32,4 +33,46 @@ test "a tank that's nearly full is only topped up if that gets it through the bl
   expect order([home(901, 0, residents: 10), home(900, 0, residents: 10)], :water) == [1]
   expect order([home(950, 0)], :water, blizzard: 59 * hour) == [0]
   expect order([home(950, 0)], :water, blizzard: 60 * hour).is_empty()
+}
+
+// ## Against a tank that stops the taps before it's empty
+
+type UsableLiters = Int where 500 <= it <= 1_000
+type TrueUse = Int where 20 <= it <= 200
+type HoursLate = Int where 0 <= it <= 96
+
+// One person's 1,000 liter tank is refilled whenever it's due, by a driver who says what they find.
+test "a home that's found dry is never left dry for longer the next time" (
+  usable: UsableLiters,
+  daily_liters: TrueUse,
+  late: HoursLate,
+) {
+  var estimate = Estimate {
+    ..home(1_000, 0, residents: 1),
+    sewage: tanks.holding(:sewage, 100_000, 0, known_at: 0) else panic("it fits"),
+  }
+
+  estimate.record_visit(Visit { kind: :water, liters: 0, is_complete: true })
+  var last_dry = 0
+  for _ in 0..10 {
+    filled_at = estimate.as_of
+    while not is_due(estimate, :water, blizzard: 0) {
+      estimate = estimate.at(estimate.as_of + hour)
+    }
+
+    estimate = estimate.at(estimate.as_of + late * hour)
+
+    elapsed = estimate.as_of - filled_at
+    dry = max(elapsed - usable * day / daily_liters, 0)
+    if last_dry > 0 {
+      expect dry <= last_dry
+
+      // It gets better, unless the truck is later than the lists allow for.
+      if late < 36 { expect dry < last_dry }
+    }
+
+    liters = min(elapsed * daily_liters / day, usable)
+    estimate.record_visit(Visit { kind: :water, liters, is_complete: true, taps_stopped: dry > 0 })
+    last_dry = dry
+  }
 }
