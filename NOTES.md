@@ -1,10 +1,6 @@
 # Notes
 
 ## Open questions
-- **Should daily use stop falling when a home may have been without service?** Here a stop that nobody
-  foresaw or reported passes for thrift, so trucks come later each time. One person whose "1,000 liter"
-  tank stops the taps after 800 is dry for 12 hours before the first refill, and 14 days before the tenth.
-  Drivers could report that they found the taps stopped, or daily use could have a floor.
 - **Should less use than was estimated be credited to the other tank?** Here it isn't, so that tank may
   be thought to have stopped taps that still run, and what's used meanwhile is missed. After an unreported
   trip and two days without a pump-out, a family is shown 800 liters of water and has 200. Crediting it
@@ -41,6 +37,7 @@
 7. My neighbors can't see or change what's recorded about my home.
 8. Every liter in a truck's books is in its log, and every liter that it delivered or pumped out is in
    one home's log and has counted in that home's estimate.
+9. Reporting that my taps had stopped never makes my home look better off.
 
 ## Other rules
 Estimates:
@@ -55,6 +52,11 @@ Estimates:
   person. Less use leaves the other tank alone.
 - Daily use is learned from the liters delivered between two fills, over at least one person's day of
   running taps. It rises at once, and falls by at most a quarter at each fill.
+- A driver's report of stopped taps counts at the next fill that revises the daily use, which may be the
+  same visit, and is then used up. That fill doesn't lower the daily use. If the estimate still had the
+  taps running when a report came, the fill raises it by a quarter, rounded up, or to what was measured if
+  that's more, but never past 10,000. Several reports raise it once.
+- A report on a vacant home is only logged, and a new survey drops one that hasn't counted yet.
 - `PUT /homes/:id` starts the levels afresh. It keeps the daily use unless one is given, and a home
   that's still without service keeps its place in line.
 

@@ -29,7 +29,7 @@ Then, in a shell with the same ADMIN_TOKEN:
 ## Routes
 Each role may also do what the ones above it may. A resident reaches only their own home. Volumes are
 whole liters, and a tank or a truck's `kind` is `water` or `sewage`. Give a tank's `capacity` as the
-liters that can be used before it stops the taps, and not as its nominal size (NOTES.md says why).
+liters that can be used before it stops the taps, and not as its nominal size.
 
 | Role | Route | Body, or what it shows |
 |-|-|-|
@@ -56,7 +56,8 @@ liters that can be used before it stops the taps, and not as its nominal size (N
 | | `POST` or `DELETE /accounts/:id/token` | Replaces or revokes the account's token. Account 1 gets 409 |
 
 A driver who finds a home's taps stopped on arrival sends `"taps_stopped": true` with the visit. Left
-out, it's false. The visit's entry in both logs shows it.
+out, it's false. The visit's entry in both logs shows it. A stop that nobody foresaw or reported passes
+for thrift, so that the truck comes later the next time.
 
 Homes, accounts and logs come in pages: pass a reply's `next` as `?after=`. Send an `Idempotency-Key`
 header with a meter record, and a retry within a day won't count twice. `GET /healthz` needs no token.
@@ -71,7 +72,9 @@ header with a meter record, and a retry within a day won't count twice. `GET /he
   metered liters, up to full or empty. The other tank is charged any use that was missed, up to the limit
   in NOTES.md. While the taps stay stopped, no reading, visit or wait changes when they stopped.
 - *Daily use.* Of readings and visits, only a fill changes it. It becomes what was measured since an
-  earlier fill, rounded up, except that it falls by at most a quarter and never passes 10,000.
+  earlier fill, rounded up, except that it falls by at most a quarter and never passes 10,000. After a
+  report of stopped taps it doesn't fall, and it rises by at least a quarter if the estimate had them
+  running. A report is kept until that fill, and is then used up.
 - *The outlook.* It has a home exactly if its taps stop within the time asked about, soonest first. Its
   `needs`, `seconds_if_served` and `lasts_if_served_now` agree with what the household would use.
 - *What's due.* A tank is due just as NOTES.md says, with "a tenth" taken to within a liter. So an

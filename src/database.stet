@@ -171,5 +171,6 @@ pub Migrations is db.Schema {
       "log_stopped_taps",
       "alter table logbook add column taps_stopped boolean not null default false",
     ),
+    db.step("keep_reported_stops", "alter table home add column reported_stop text"),
   ]
 }

@@ -1,7 +1,7 @@
 // The estimate of a home's two tanks. Whatever leaves the water tank enters the sewage tank, at a
 // steady rate, until one of them stops the taps. Then both stand still.
 import ./tanks { Drops, Kind, Liters, Seconds, Tank, drops_per_liter }
-import ./usage { DailyUse, Sample }
+import ./usage { DailyUse, ReportedStop, Sample }
 
 const max_residents = 1_000
 pub type Residents = Int where 0 <= it <= max_residents
@@ -12,8 +12,9 @@ pub data Estimate {
   daily_use: DailyUse,
   water: Tank,
   sewage: Tank,
-  served_until: Seconds,   // If the home is without service, this is when its taps stopped.
+  served_until: Seconds,  // If the home is without service, this is when its taps stopped.
   sample: Sample? = none,  // It's none until a driver first fills the water tank.
+  reported_stop: ReportedStop? = none,  // It's kept until the daily use is next revised.
 }
   where water.known_at <= as_of
     and sewage.known_at <= as_of
@@ -115,7 +116,7 @@ pub fn Estimate.at(self, now: Seconds) -> Estimate {
   claim result.as_of == max(now, @as_of)
   claim @water.reserve - result.water.reserve
     == min((result.as_of - @as_of) * @residents * @daily_use, min(@water.reserve, @sewage.reserve))
-  claim result.daily_use == @daily_use
+  claim result.daily_use == @daily_use and result.reported_stop == @reported_stop
   claim result.water == Tank { ..@water, reserve: result.water.reserve }
   claim result.sewage == Tank { ..@sewage, reserve: result.sewage.reserve }
 
@@ -207,6 +208,7 @@ pub fn Estimate.record_reading(edit self, kind: Kind, liters: Liters) {
 
   claim is_same_home(old self, self)
   claim @daily_use == old @daily_use and @sample == old @sample
+  claim @reported_stop == old @reported_stop
   claim if fails { identical(self, old self) }
 
   seen = tanks.holding(kind, @tank(kind).capacity, liters, known_at: @as_of)
@@ -218,22 +220,33 @@ pub fn Estimate.record_reading(edit self, kind: Kind, liters: Liters) {
 // empty. `taps_stopped` is true if the driver found them so on arrival.
 pub data Visit { kind: Kind, liters: Liters, is_complete: Bool, taps_stopped: Bool = false }
 
+// What drivers have reported since the daily use was last revised, up to and including this visit.
+spec fn stop_reported_by(before: Estimate, visit: Visit) -> ReportedStop? {
+  if not visit.taps_stopped or before.residents == 0 { return before.reported_stop }
+  if before.water.reserve > 0 and before.sewage.reserve > 0 { return :unforeseen }
+  before.reported_stop else :foreseen
+}
+
 // Only a fill changes the daily use, by all the water delivered since an earlier fill, and only
-// once the taps have run for a person's day.
+// once the taps have run for a person's day. That uses up any report of stopped taps.
 spec fn learns_from(before: Estimate, after: Estimate, visit: Visit) -> Bool {
   is_fill = visit.kind == :water and visit.is_complete
+  stop = stop_reported_by(before, visit)
   sample = before.sample else {
     return after.daily_use == before.daily_use
+      and after.reported_stop == stop
       and after.sample == if is_fill { some(Sample {}) } else { none }
   }
 
   liters = sample.liters + if visit.kind == :water { visit.liters } else { 0 }
   next = after.sample else return false
   if is_fill and sample.person_seconds >= 24 * 3_600 {
-    usage.is_revision(before.daily_use, after.daily_use, liters, sample.person_seconds)
+    usage.is_revision(before.daily_use, after.daily_use, liters, sample.person_seconds, stop)
+      and after.reported_stop is none
       and next == Sample {}
   } else {
     after.daily_use == before.daily_use
+      and after.reported_stop == stop
       and next.liters == liters
       and next.person_seconds == sample.person_seconds
   }
@@ -287,6 +300,7 @@ pub fn Estimate.record_visit(edit self, visit: Visit) {
 
   tank = @tank(visit.kind)
   if visit.liters > tank.capacity { fail MoreThanTheTankHolds {} }
+  if visit.taps_stopped { @note_stopped_taps() }
 
   // The meter shows the most that the reserve can have been, and after a complete visit, exactly
   // what it was.
@@ -301,6 +315,12 @@ pub fn Estimate.record_visit(edit self, visit: Visit) {
   if visit.kind == :water { @learn_from(visit) }
 }
 
+// A stop that was foreseen doesn't replace an earlier one that wasn't.
+fn Estimate.note_stopped_taps(edit self) {
+  if @residents == 0 { return }
+  @reported_stop = if @is_without_service() { @reported_stop else :foreseen } else { :unforeseen }
+}
+
 // A sample ends with a full tank. One that's still too short goes on to the next.
 fn Estimate.learn_from(edit self, delivery: Visit) {
   if edit @sample is some(sample) { sample.liters += delivery.liters }
@@ -308,7 +328,7 @@ fn Estimate.learn_from(edit self, delivery: Visit) {
 
   if @sample is some(sample) {
     if not sample.is_long_enough() { return }
-    @daily_use = usage.revised(@daily_use, sample)
+    @daily_use = usage.revised(@daily_use, sample, @reported_stop.take())
   }
 
   @sample = Sample {}

@@ -188,3 +188,41 @@ test "a sample that's too short is carried over" {
   expect early.daily_use == 100
   expect visited(early.at(day), :water, 280).daily_use == 120
 }
+
+// ## Taps that a driver found stopped
+
+fn found_stopped(take estimate: Estimate, kind: Kind, liters: Liters) -> Estimate {
+  estimate.record_visit(Visit { kind, liters, is_complete: true, taps_stopped: true })
+  estimate
+}
+
+test "an unforeseen stop raises the daily use by a quarter, rounded up, to at most 10,000" {
+  for (before, after) in [(1, 2), (100, 125), (101, 127), (7_999, 9_999), (8_001, 10_000)] {
+    running = Estimate { ..just_filled().at(day), daily_use: before }
+    expect found_stopped(running, :water, 0).daily_use == after
+  }
+}
+
+test "a foreseen stop still lets the daily use rise to what was measured" {
+  backed_up = seen(just_filled().at(day), :sewage, 1_200)
+  expect found_stopped(backed_up, :water, 440).daily_use == 110
+}
+
+test "a report waits through fills that revise nothing" {
+  first = found_stopped(home(1_000, 0), :water, 0)
+  too_soon = visited(first.at(hour), :water, 10)
+  expect first.daily_use == 100 and too_soon.daily_use == 100
+  expect visited(too_soon.at(day), :water, 300).daily_use == 125
+}
+
+test "a foreseen stop doesn't undo the report of an unforeseen one" {
+  dry = found_stopped(just_filled().at(day), :sewage, 400).at(9 * day)
+  expect dry.is_without_service() and found_stopped(dry, :water, 900).daily_use == 125
+}
+
+test "a report on a vacant home counts for nothing, then or later" {
+  vacated = Estimate { ..just_filled().at(day), residents: 0 }
+  for kind in Kind.all {
+    expect found_stopped(vacated, kind, 300) == visited(vacated, kind, 300)
+  }
+}

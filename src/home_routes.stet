@@ -69,6 +69,7 @@ fn Survey.estimate(self, now: Seconds, assumed_use: DailyUse) -> Estimate {
     result.residents == @residents
       and result.daily_use == (@daily_liters_per_person else assumed_use)
       and result.sample is none
+      and result.reported_stop is none
   }
 
   // A home that's registered dry goes behind those that were already waiting.

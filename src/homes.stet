@@ -10,7 +10,7 @@ import server/row_ids { Id }
 import ./access { Homes }
 import ./estimates { Estimate, MoreThanTheTankHolds, Residents }
 import ./tanks { Capacity, Drops, Kind, Liters, Seconds, Tank }
-import ./usage { DailyUse, Sample }
+import ./usage { DailyUse, ReportedStop, Sample }
 
 pub data Home { id: Int, address: Text, estimate: Estimate }
 
@@ -32,6 +32,7 @@ pub data Columns is Row {
   served_until: Moment,
   sample_liters: Size?,
   sample_person_seconds: Size?,
+  reported_stop: ReportedStop?,
 }
 
 pub data Stored is Row { id: Int, columns: Columns }
@@ -54,6 +55,7 @@ fn Columns.new(address: Str, estimate: Estimate) -> Columns {
     served_until: Moment.from_seconds(estimate.served_until),
     sample_liters: estimate.sample?.liters,
     sample_person_seconds: estimate.sample?.person_seconds,
+    reported_stop: estimate.reported_stop,
   }
 }
 
@@ -78,6 +80,7 @@ fn Columns.estimate(self) -> Estimate {
     },
     served_until: @served_until.seconds(),
     sample: @sample(),
+    reported_stop: @reported_stop,
   }
 }
 

@@ -455,6 +455,36 @@ test "a stop that the estimate foresaw keeps the daily use from falling" {
   })
 }
 
+test "a report at a pump-out counts at the next fill, and two reports raise the daily use once" {
+  with_server(() => {
+    (water, sewage) = (add_loaded_truck(), add_truck("S1", "sewage", 9_000))
+    cases = [(800, true, 125), (1_200, true, 150), (800, false, 125)]
+    homes = List.filled_by(cases.size, i => add_filled_home("House {i}", water, 1_200, 5_000))
+    skip(48h)
+    for i, (liters, is_reported_again, learned) in cases {
+      expect daily_use(empty_stopped(sewage, homes[i], 800)) == 100
+      filled = if is_reported_again {
+        fill_stopped(water, homes[i], liters)
+      } else {
+        deliver(admin(), water, homes[i], liters)
+      }
+
+      expect daily_use(filled) == learned
+    }
+  })
+}
+
+test "a new survey drops a report that hasn't counted yet" {
+  with_server(() => {
+    (truck, home) = (add_loaded_truck(), add_home("House 1", 1_000, 0))
+    _ = fill_stopped(truck, home, 0)
+    _ = admin().put("/homes/{home}", survey("House 1", 1_000, 0))
+    _ = deliver(admin(), truck, home, 0)
+    skip(24h)
+    expect daily_use(deliver(admin(), truck, home, 360)) == 90
+  })
+}
+
 // ## The logbook
 
 fn events(log: Reply) -> List<Text> {

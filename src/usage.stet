@@ -1,5 +1,6 @@
 // Learns how much a home's people use from the water truck's meter. Between one full tank and the
 // next, the liters that were delivered are exactly the liters that were used.
+import sql { Row }
 import ./tanks { drops_per_liter }
 
 pub const max_daily_use = 10_000
@@ -13,28 +14,52 @@ pub data Sample { liters: Size = 0, person_seconds: Size = 0 }
 // In less than one person's day, a single bath would pass for a habit.
 pub fn Sample.is_long_enough(self) -> Bool { @person_seconds >= 86_400 }
 
-// `after` is the lowest daily use that's neither under what was measured nor more than a quarter
-// below `before`, or the most that's accepted if that's less.
-pub spec fn is_revision(before: Int, after: Int, liters: Int, person_seconds: Int) -> Bool {
-  after * 4 >= before * 3
-    and (after == 10_000 or after * person_seconds >= liters * 86_400)
-    and ((after - 1) * 4 < before * 3 or (after - 1) * person_seconds < liters * 86_400)
+// A driver found the taps stopped, so the meter shows less than the household would have used. The
+// stop was unforeseen if the estimate still had them running.
+pub type ReportedStop = foreseen | unforeseen
+pub ReportedStop is Row
+
+// The daily use has to be at least this many quarters of what it was.
+spec fn least_quarters(stop: ReportedStop?) -> Int {
+  if stop is none { 3 } else if stop is some(:foreseen) { 4 } else { 5 }
+}
+
+// `after` is the lowest daily use that's under neither what was measured nor its least share of
+// `before`, or the most that's accepted if that's less.
+pub spec fn is_revision(
+  before: Int,
+  after: Int,
+  liters: Int,
+  person_seconds: Int,
+  stop: ReportedStop?,
+) -> Bool {
+  least = before * least_quarters(stop)
+  (after == 10_000 or (after * 4 >= least and after * person_seconds >= liters * 86_400))
+    and ((after - 1) * 4 < least or (after - 1) * person_seconds < liters * 86_400)
 }
 
 // The estimate rises at once to what was measured, but falls by at most a quarter. So a family that
-// went out on the land without saying so isn't left dry when it comes back.
-pub fn revised(daily_use: DailyUse, sample: Sample) -> DailyUse {
+// went out on the land without saying so isn't left dry when it comes back. After a reported stop
+// it doesn't fall at all, and after an unforeseen one it rises by at least a quarter.
+pub fn revised(daily_use: DailyUse, sample: Sample, stop: ReportedStop?) -> DailyUse {
   require sample.is_long_enough()
 
   claim result * 4 >= daily_use * 3
+  claim if stop is not none { result >= daily_use }
   claim result == max_daily_use or result * sample.person_seconds >= sample.liters * 86_400
-  claim is_revision(daily_use, result, sample.liters, sample.person_seconds)
+  claim is_revision(daily_use, result, sample.liters, sample.person_seconds, stop)
 
-  // It's no higher than it has to be: a liter less would be under what was measured, or would be a
-  // fall of more than a quarter.
+  // It's no higher than it has to be: a liter less would be under what was measured, or under its
+  // least share of what it was.
   claim (result - 1) * sample.person_seconds < sample.liters * 86_400
-    or (result - 1) * 4 < daily_use * 3
+    or (result - 1) * 4 < daily_use * least_quarters(stop)
+
+  least = match stop {
+    none => daily_use - daily_use / 4
+    some(:foreseen) => daily_use
+    some(:unforeseen) => daily_use + daily_use.ceil_div(4)
+  }
 
   measured = (sample.liters * drops_per_liter).ceil_div(sample.person_seconds)
-  measured.clamp(daily_use - daily_use / 4, max_daily_use)
+  min(max(measured, least), max_daily_use)
 }
