@@ -485,6 +485,32 @@ test "a new survey drops a report that hasn't counted yet" {
   })
 }
 
+// ## Partial visits
+
+// The levels that a home shows after a partial visit that finds 600 liters estimated in each tank.
+fn after_partial_visit(kind: Str, liters: Int) -> (Int, Int) {
+  (water, sewage) = (add_loaded_truck(), add_truck("S1", "sewage", 9_000))
+  home = add_home_with("House 1", water: (700, 1_200), sewage: (500, 1_500))
+  skip(6h)
+  if kind == "water" {
+    _ = deliver(admin(), water, home, liters, filled: false)
+  } else {
+    _ = pump_out(admin(), sewage, home, liters, emptied: false)
+  }
+
+  levels(admin().get("/homes/{home}"))
+}
+
+test "a tank that wasn't emptied isn't shown as empty" {
+  (liters, shown) = each((700, (500, 400)), (599, (600, 1)))
+  with_server(() => { expect after_partial_visit("sewage", liters) == shown })
+}
+
+test "a tank that wasn't filled isn't shown as full" {
+  (liters, shown) = each((601, (900, 601)), (600, (900, 600)), (599, (1_199, 600)))
+  with_server(() => { expect after_partial_visit("water", liters) == shown })
+}
+
 // ## The logbook
 
 fn events(log: Reply) -> List<Text> {
