@@ -257,6 +257,11 @@ pub fn Estimate.record_visit(edit self, visit: Visit) {
   claim if succeeds and visit.is_complete { @tank(visit.kind).visit_liters() == 0 }
   claim if succeeds and visit.is_complete { @tank(visit.kind).known_at == @as_of }
 
+  // A driver who says that the job isn't done is believed, unless the meter shows a whole tankful.
+  claim if not visit.is_complete and 0 < visit.liters < @tank(visit.kind).capacity {
+    @tank(visit.kind).level(visit.kind) != if visit.kind == :water { @water.capacity } else { 0 }
+  }
+
   // A partial visit moves the level by the metered liters, but not past full or empty.
   claim if succeeds and not visit.is_complete {
     before = (old self).tank(visit.kind).drops_inside(visit.kind)
