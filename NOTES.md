@@ -5,9 +5,6 @@
   be thought to have stopped taps that still run, and what's used meanwhile is missed. After an unreported
   trip and two days without a pump-out, a family is shown 800 liters of water and has 200. Crediting it
   would mend that, but would let one wrong meter or reading make both tanks look safe.
-- **What's left after a partial visit that moves more than was thought possible?** Here the tank counts
-  as emptied or filled, though the driver said that it wasn't. Pump 600 liters from a tank thought to hold
-  500, and it shows 0 and leaves the list. Assuming the worst would bring more trucks back early.
 - **Should a wrong record be able to be withdrawn?** Here it can't. A sewage truck's drain that's recorded
   too high can't be put right, so its list counts on room that it hasn't got until it's next emptied.
 - **How much water does a person use?** The spec doesn't say. A home starts at 100 liters a person a
@@ -46,7 +43,8 @@ Estimates:
 - Water is shown rounded down, and sewage rounded up.
 - A home with no residents uses nothing, has no remaining time, and is on no list or outlook.
 - A fill, a complete pump-out or a reading sets that tank's level. A partial visit moves it by the
-  metered liters, but not past full or empty.
+  metered liters, unless that would reach full or empty, when the level is README.md's guess. The other
+  tank is charged by the meter, and never for the guess.
 - If a meter or a reading shows more use than was estimated, the other tank is charged that too, up to
   10,000 liters a person a day since its own level was last seen. For that, a vacant home counts as one
   person. Less use leaves the other tank alone.

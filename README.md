@@ -62,6 +62,17 @@ for thrift, so that the truck comes later the next time.
 Homes, accounts and logs come in pages: pass a reply's `next` as `?after=`. Send an `Idempotency-Key`
 header with a meter record, and a retry within a day won't count twice. `GET /healthz` needs no token.
 
+## Where the estimates guess
+The meter can't tell what a partial visit left undone. If one of at least a liter would show the tank as
+full (or empty, for sewage), it's left short of that by half of (capacity minus the metered liters),
+rounded up to a liter. So 700 liters from a 1,500 liter tank that was thought to hold 600 leave
+(1,500 - 700) / 2 = 400. A visit that meters the tank's whole capacity leaves nothing.
+
+Less use than was estimated isn't credited to the other tank. That tank may then be thought to have
+stopped taps that still run, and what's used meanwhile is missed, so a family that's back from an
+unreported trip can be shown 800 liters of water and have 200. A guess that leaves too much undone can
+likewise hide use from the other tank. A reading of each tank mends both.
+
 ## What's checked
 **Proved,** for any homes and trucks that the database may return:
 - *A home.* Its remaining time is that of whichever tank stops it first, and it's without service exactly
@@ -69,8 +80,9 @@ header with a meter record, and a retry within a day won't count twice. `GET /he
   tank gains it. The levels, `seconds_left`, `limiting_tank` and `taps_stop_at` in a home's view are the
   estimate's.
 - *Reports.* A reading or a complete visit sets its tank's level, and a partial visit moves it by the
-  metered liters, up to full or empty. The other tank is charged any use that was missed, up to the limit
-  in NOTES.md. While the taps stay stopped, no reading, visit or wait changes when they stopped.
+  metered liters, or to the guess above. So one of at least a liter, and less than a tankful, never
+  shows the tank as full (or empty, for sewage). The other tank is charged any use that was missed, up to
+  the limit in NOTES.md. While the taps stay stopped, no reading, visit or wait changes when they stopped.
 - *Daily use.* Of readings and visits, only a fill changes it. It becomes what was measured since an
   earlier fill, rounded up, except that it falls by at most a quarter and never passes 10,000. After a
   report of stopped taps it doesn't fall, and it rises by at least a quarter if the estimate had them

@@ -262,22 +262,22 @@ pub fn Estimate.record_visit(edit self, visit: Visit) {
     @tank(visit.kind).level(visit.kind) != if visit.kind == :water { @water.capacity } else { 0 }
   }
 
-  // A partial visit moves the level by the metered liters, but not past full or empty.
+  // A partial visit moves the level by the metered liters. If that would reach full or empty, it's
+  // left short by half of what the meter leaves of the capacity, rounded up to a liter.
   claim if succeeds and not visit.is_complete {
-    before = (old self).tank(visit.kind).drops_inside(visit.kind)
-    @tank(visit.kind).drops_inside(visit.kind) == match visit.kind {
-      :water => min(before + visit.liters * 86_400, @water.capacity * 86_400)
-      :sewage => max(before - visit.liters * 86_400, 0)
+    (before, after) = ((old self).tank(visit.kind), @tank(visit.kind))
+    if visit.liters > 0 and visit.liters >= before.visit_liters() {
+      after.reserve == (after.capacity - after.visit_liters()) * 86_400
+        and 0 <= after.visit_liters() * 2 - (after.capacity - visit.liters) <= 1
+    } else {
+      after.reserve == before.reserve + visit.liters * 86_400
     }
   }
 
+  // Only the meter counts against the other tank, and never that guess.
   claim if succeeds {
-    charges_other_tank(
-      old self,
-      self,
-      visit.kind,
-      @tank(visit.kind).reserve - visit.liters * 86_400,
-    )
+    room = @tank(visit.kind).capacity - visit.liters
+    charges_other_tank(old self, self, visit.kind, room * 86_400)
   }
 
   claim is_same_home(old self, self)
@@ -312,9 +312,13 @@ pub fn Estimate.record_visit(edit self, visit: Visit) {
   most = (tank.capacity - visit.liters) * drops_per_liter
   if visit.is_complete or most < tank.reserve { @correct(visit.kind, most) }
 
-  match visit.kind {
-    :water => @water.reserve += visit.liters * drops_per_liter
-    :sewage => @sewage.reserve += visit.liters * drops_per_liter
+  edit served = if visit.kind == :water { @water } else { @sewage }
+  served.reserve += visit.liters * drops_per_liter
+
+  // The driver says that there's more to do, and the meter can't tell how much. So guess halfway
+  // between none and the most that there can be.
+  if not visit.is_complete and visit.liters > 0 and served.visit_liters() == 0 {
+    served.reserve -= (served.capacity - visit.liters).ceil_div(2) * drops_per_liter
   }
 
   if visit.kind == :water { @learn_from(visit) }

@@ -63,6 +63,30 @@ test "a complete visit resets its tank, and a partial one moves it by the metere
   expect levels(visited(later, :sewage, 300, is_complete: false)) == (200, 500)
 }
 
+test "a partial visit that would finish its tank leaves half of what the meter allows" {
+  for (water, liters, shown) in [(600, 400, 700), (600, 401, 700), (0, 999, 999), (999, 1, 500)] {
+    expect levels(visited(home(water, 0), :water, liters, is_complete: false)) == (shown, 0)
+  }
+
+  expect levels(visited(home(500, 0), :sewage, 1_199, is_complete: false)) == (500, 1)
+}
+
+test "a partial visit of no liters, or of a whole tankful, leaves nothing to guess" {
+  for kind in Kind.all {
+    expect visited(home(1_000, 0), kind, 0, is_complete: false) == home(1_000, 0)
+  }
+
+  expect levels(visited(home(0, 0), :water, 1_000, is_complete: false)) == (1_000, 0)
+  expect levels(visited(home(0, 1_200), :sewage, 1_200, is_complete: false)) == (0, 0)
+}
+
+test "a reading of each tank mends use that was overestimated" {
+  later = home(1_000, 0).at(2 * day)
+  expect levels(seen(later, :water, 900)) == (900, 800)
+  expect levels(seen(seen(later, :water, 900), :sewage, 100)) == (900, 100)
+  expect levels(seen(seen(later, :sewage, 100), :water, 900)) == (900, 100)
+}
+
 test "water doesn't restore a home whose sewage tank is full" {
   filled = visited(home(1_000, 1_100).at(day), :water, 100)
   expect filled.is_without_service() and filled.at(2 * day).served_until == 6 * hour
@@ -81,7 +105,7 @@ test "use that the estimate missed is charged to the other tank too" {
   later = home(1_000, 0).at(day)
   expect levels(visited(later, :water, 700)) == (1_000, 700)
   expect levels(visited(later, :sewage, 700)) == (300, 0)
-  expect levels(visited(later, :water, 700, is_complete: false)) == (1_000, 700)
+  expect levels(visited(later, :water, 700, is_complete: false)) == (850, 700)
   expect levels(seen(later, :water, 300)) == (300, 700)
   expect levels(visited(home(1_000, 700).at(day), :water, 700)) == (1_000, 1_200)
 }
@@ -127,10 +151,11 @@ type Call = reading | complete_visit | half_visit
 // Time passes, in which the household uses more than is estimated. Then one tank gets a call.
 data Stretch { hours: Hours, extra_liters: Unforeseen, kind: Kind, call: Call }
 
+// After a level has had to be guessed, it takes a reading of the other tank as well.
 test "however much more a household uses, seeing either tank puts both right" (
   stretches: List<Stretch>,
 ) {
-  var estimate = home(1_000, 0), water = 1_000, sewage = 0
+  var estimate = home(1_000, 0), water = 1_000, sewage = 0, is_guessed = false
   for stretch in stretches {
     wanted = (estimate.rate() * stretch.hours).ceil_div(24) + stretch.extra_liters
     used = min(wanted, min(water, 1_200 - sewage))
@@ -145,10 +170,20 @@ test "however much more a household uses, seeing either tank puts both right" (
       needed = if is_water { 1_000 - water } else { sewage }
       liters = if stretch.call == :half_visit { needed / 2 } else { needed }
       if is_water { water += liters } else { sewage -= liters }
+      if stretch.call == :half_visit
+          and liters >= max(estimate.tank(stretch.kind).visit_liters(), 1) {
+        is_guessed = true
+      }
+
       estimate = visited(estimate, stretch.kind, liters, stretch.call == :complete_visit)
     }
 
-    if stretch.call != :half_visit { expect levels(estimate) == (water, sewage) }
+    if stretch.call == :half_visit { continue }
+    if replace(edit is_guessed, false) {
+      estimate = seen(estimate, tanks.other(stretch.kind), if is_water { sewage } else { water })
+    }
+
+    expect levels(estimate) == (water, sewage)
   }
 }
 
