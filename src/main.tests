@@ -818,6 +818,49 @@ test "homes that run dry with nobody reporting go to the head of the list, by lo
   })
 }
 
+// A has been dry for two days, and B for one. Then A gets some water, at 09:00 on March 3.
+fn give_a_little(liters: Int) -> Int {
+  truck = add_loaded_truck()
+  _ = add_home_with("B", water: (400, 1_200), sewage: (0, 1_500))
+  home = add_home_with("A", water: (0, 1_200), sewage: (0, 1_500))
+  skip(48h)
+  _ = deliver(admin(), truck, home, liters, filled: false)
+  truck
+}
+
+test "a few liters don't cost a home its place" {
+  with_server(() => {
+    truck = give_a_little(50)
+    running = admin().get("/trucks/{truck}/list")
+    expect addresses_on(truck) == ["B", "A"]
+      and running.text_at("steps.1.home.urgency") == "routine"
+    expect not running.json_at("steps.1.home").contains("waiting_since")
+
+    skip(4h)
+    expect addresses_on(truck) == ["A", "B"]
+    first = admin().get("/trucks/{truck}/list")
+    expect first.text_at("steps.0.home.waiting_since") == "2027-03-01T09:00:00Z"
+    expect first.text_at("steps.0.home.taps_stop_at") == "2027-03-03T12:00:00Z"
+    expect admin().get("/outlook?hours=0").text_at("items.0.home.address") == "B"
+
+    _ = admin().put("/trucks/{truck}/duty", `{"is_on_duty":false}`)
+    expect admin().get("/lists").json_at("unserved.water.0") == first.json_at("steps.0.home")
+  })
+}
+
+test "twelve hours of service end a wait, and a little less doesn't" {
+  is_enough = each(true, false)
+  with_server(() => {
+    truck = give_a_little(if is_enough { 200 } else { 199 })
+    skip(13h)
+    expect addresses_on(truck) == if is_enough { ["B", "A"] } else { ["A", "B"] }
+    if is_enough {
+      expect admin().get("/trucks/{truck}/list").text_at("steps.1.home.waiting_since")
+        == "2027-03-03T21:00:00Z"
+    }
+  })
+}
+
 test "a truck that goes off duty hands its homes on, or they're shown as unserved" {
   with_server(() => {
     (first, second) = (add_truck("S1", "sewage", 5_000), add_truck("S2", "sewage", 5_000))
