@@ -76,3 +76,61 @@ test "a home that's found dry is never left dry for longer the next time" (
     last_dry = dry
   }
 }
+
+// ## Against a stopwatch
+
+type Hours = Int where 0 <= it <= 14
+type FewLiters = Int where 0 <= it <= 250
+type Household = Int where 0 <= it <= 4
+
+type News =
+  | nothing
+  | reading(kind: Kind, reserve: FewLiters)
+  | partial_visit(kind: Kind, liters: FewLiters, taps_stopped: Bool)
+  | household(Household)
+
+data Stretch { hours: Hours, news: News }
+
+// When a home's wait began, and how long its taps have run on end.
+data Stopwatch { waiting_since: Seconds? = none, running: Int = 0 }
+
+fn Stopwatch.look_at(edit self, estimate: Estimate) {
+  if estimate.residents == 0 or @running >= 12 * hour { @waiting_since = none }
+  if not estimate.is_without_service() { return }
+  @waiting_since = @waiting_since else estimate.served_until
+  @running = 0
+}
+
+// Ties keep their order, so a home only stays between two such neighbors if its wait is theirs.
+fn has_waited_since(estimate: Estimate, time: Seconds) -> Bool {
+  neighbor = Estimate { ..home(0, 1_200), as_of: estimate.as_of, served_until: time }
+  kind: Kind = if estimate.water.reserve == 0 { :water } else { :sewage }
+  order([neighbor, estimate, neighbor], kind) == [0, 1, 2]
+}
+
+test "whatever is reported, a home keeps its place until it's vacant or has had 12 hours on end" (
+  stretches: List<Stretch>,
+) {
+  var estimate = home(0, 1_000), watch = Stopwatch { waiting_since: 0 }
+  for stretch in stretches {
+    watch.running += min(stretch.hours * hour, estimate.remaining()?.seconds else 0)
+    estimate = estimate.at(estimate.as_of + stretch.hours * hour)
+    watch.look_at(estimate)
+
+    match stretch.news {
+      :nothing => {}
+      :reading(kind, reserve) =>
+        estimate.record_reading(kind, if kind == :water { reserve } else { 1_200 - reserve })
+      :partial_visit(kind, liters, taps_stopped) => {
+        estimate.record_visit(Visit { kind, liters, is_complete: false, taps_stopped })
+        if taps_stopped { watch.running = 0 }
+      }
+      :household(residents) => estimate.residents = residents
+    }
+
+    watch.look_at(estimate)
+    if estimate.is_without_service() {
+      expect watch.waiting_since is some(time) and has_waited_since(estimate, time)
+    }
+  }
+}
