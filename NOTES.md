@@ -1,6 +1,9 @@
 # Notes
 
 ## Open questions
+- **Does a driver's report of stopped taps count toward a home's wait?** Here, if the estimate had them
+  running and the wait isn't over, its 12 hours start again from that visit, since they didn't run on end.
+  A report doesn't begin a wait, or bring back one that's over, since it doesn't say when they stopped.
 - **Should less use than was estimated be credited to the other tank?** Here it isn't, so that tank may
   be thought to have stopped taps that still run, and what's used meanwhile is missed. After an unreported
   trip and two days without a pump-out, a family is shown 800 liters of water and has 200. Crediting it
@@ -13,10 +16,6 @@
   truck's list, and a dispatch deals the homes without service evenly among the trucks. Until one is
   made, one truck may have all of them while another makes routine visits. Dealing them at once would
   move homes between lists while drivers are on their way.
-- **Should a few liters cost a home its place in line?** Here any partial visit or reading that has the
-  taps running ends the home's wait, even a resident's reading of 5 liters. When they stop again, minutes
-  later, it's behind the other homes without service, though still ahead of routine visits. It could
-  instead keep its place until it has had, say, a day of service.
 - **Is a resident's reading to be trusted?** Here it is, so a false one can jump the line. The home's
   log shows who sent it.
 - **Should lists follow the streets?** The spec has no map, so a list is ordered by need alone.
@@ -35,6 +34,7 @@
 8. Every liter in a truck's books is in its log, and every liter that it delivered or pumped out is in
    one home's log and has counted in that home's estimate.
 9. Reporting that my taps had stopped never makes my home look better off.
+10. Less than 12 hours of service never costs me my place among the homes without service.
 
 ## Other rules
 Estimates:
@@ -56,13 +56,16 @@ Estimates:
   that's more, but never past 10,000. Several reports raise it once.
 - A report on a vacant home is only logged, and a new survey drops one that hasn't counted yet.
 - `PUT /homes/:id` starts the levels afresh. It keeps the daily use unless one is given, and a home
-  that's still without service keeps its place in line.
+  that's waiting keeps its place in line.
 
 Lists:
 - A tank is due if it won't last 36 hours, or until the announced blizzard ends. One that's within a
   tenth of full (or of empty, for sewage) is only due if a visit would get it through the blizzard.
 - Homes that this truck's tank has stopped come first, then those that the other tank has stopped,
   each by longest wait. Routine visits follow, by how long the tank lasts. Ties go to the lower id.
+- A wait ends only once the taps have run for 12 hours on end, or the home is vacant. If they stop
+  sooner, it counts from when it first began, whichever tank stops them and whatever had restarted them.
+  While they run, the home is a routine visit.
 - A home that one tank has stopped is only on the other kind of truck's list if that tank is due too.
 - A list is worked out each time it's read, and plans the liters that each tank needs at that moment.
 - A water truck tops up to its capacity, and a sewage truck drains completely, when the next home needs

@@ -59,6 +59,9 @@ A driver who finds a home's taps stopped on arrival sends `"taps_stopped": true`
 out, it's false. The visit's entry in both logs shows it. A stop that nobody foresaw or reported passes
 for thrift, so that the truck comes later the next time.
 
+In the lists and among the `unserved`, a home without service has `waiting_since`, by which it's ordered
+within its group. That's earlier than `taps_stop_at` if its taps have since run for under 12 hours.
+
 Homes, accounts and logs come in pages: pass a reply's `next` as `?after=`. Send an `Idempotency-Key`
 header with a meter record, and a retry within a day won't count twice. `GET /healthz` needs no token.
 

@@ -172,5 +172,16 @@ pub Migrations is db.Schema {
       "alter table logbook add column taps_stopped boolean not null default false",
     ),
     db.step("keep_reported_stops", "alter table home add column reported_stop text"),
+    // A home whose `served_until` is before its last report was without service until that report.
+    db.step(
+      "keep_waits",
+      """
+        alter table home
+          add column waiting_since timestamptz,
+          add column last_stopped_at timestamptz;
+        update home set waiting_since = served_until, last_stopped_at = as_of
+          where served_until < as_of
+        """,
+    ),
   ]
 }

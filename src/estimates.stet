@@ -6,6 +6,12 @@ import ./usage { DailyUse, ReportedStop, Sample }
 const max_residents = 1_000
 pub type Residents = Int where 0 <= it <= max_residents
 
+// A home's wait for service, which goes on through any shorter run of its taps than this.
+const service_that_ends_a_wait = 12 * 3_600
+
+// If the taps are running, they have been since `last_stopped_at`.
+pub data Wait { since: Seconds, last_stopped_at: Seconds }
+
 pub data Estimate {
   as_of: Seconds,
   residents: Residents,
@@ -15,6 +21,7 @@ pub data Estimate {
   served_until: Seconds,  // If the home is without service, this is when its taps stopped.
   sample: Sample? = none,  // It's none until a driver first fills the water tank.
   reported_stop: ReportedStop? = none,  // It's kept until the daily use is next revised.
+  wait: Wait? = none,  // `at` begins and ends it, so every report finds it up to date.
 }
   where water.known_at <= as_of
     and sewage.known_at <= as_of
@@ -104,6 +111,15 @@ pub fn Estimate.stops_at(self) -> Int? {
   @as_of + (try @remaining()).seconds
 }
 
+// When the home's wait first began, or none unless it's without service now.
+pub fn Estimate.waiting_since(self) -> Seconds? {
+  claim (result is not none) == @is_without_service()
+  claim if result is some(time) { some(time) == (@wait?.since else @stops_at()) }
+
+  if not @is_without_service() { return none }
+  @wait?.since else @served_until
+}
+
 // The estimate at a later time, if nothing is reported until then. One server's clock may be behind
 // another's, so an earlier time counts as no time having passed.
 pub fn Estimate.at(self, now: Seconds) -> Estimate {
@@ -125,6 +141,26 @@ pub fn Estimate.at(self, now: Seconds) -> Estimate {
   claim result.stops_at() == @stops_at()
   claim result.is_without_service() or result.served_until == result.as_of
 
+  // A home is waiting for as long as it's without service.
+  claim if @is_without_service() { result.waiting_since() == @waiting_since() }
+  claim if result.is_without_service() {
+    result.wait is some(wait) and wait.last_stopped_at == result.as_of
+  }
+
+  // While its taps run, its wait goes on until they've done so for 12 hours, or it's vacant. If
+  // they stop after that, a new one begins.
+  claim if not @is_without_service() {
+    if @wait is some(wait)
+        and @stops_at() is some(stop)
+        and min(stop, result.as_of) - wait.last_stopped_at < 12 * 3_600 {
+      result.wait == @wait or result.waiting_since() == some(wait.since)
+    } else if result.is_without_service() {
+      result.waiting_since() is some(since) and @stops_at() is some(stop) and since == stop
+    } else {
+      result.wait is none
+    }
+  }
+
   // A sample counts each resident, for just the time that the taps ran.
   claim (result.sample is none) == (@sample is none)
   claim if @sample is some(before) and result.sample is some(after) {
@@ -141,7 +177,15 @@ pub fn Estimate.at(self, now: Seconds) -> Estimate {
   later.as_of += elapsed
   later.water.reserve -= used
   later.sewage.reserve -= used
-  if not @is_without_service() { later.served_until = @as_of + running }
+  if not @is_without_service() {
+    later.served_until = @as_of + running
+    if later.is_wait_over() { later.wait = none }
+  }
+
+  if later.waiting_since() is some(since) {
+    later.wait = Wait { since, last_stopped_at: later.as_of }
+  }
+
   if edit later.sample is some(sample) { sample.person_seconds += running * @residents }
   spec (before, after) = (@remaining()?.seconds else 0, later.remaining()?.seconds else 0)
   prove if @residents > 0 { after == before - running } by {
@@ -149,6 +193,11 @@ pub fn Estimate.at(self, now: Seconds) -> Estimate {
   }
 
   later
+}
+
+fn Estimate.is_wait_over(self) -> Bool {
+  @residents == 0
+    or (@wait is some(wait) and @served_until - wait.last_stopped_at >= service_that_ends_a_wait)
 }
 
 // `before` and `after` are the seconds that some drops last, rounded up, at each end of `elapsed`.
@@ -175,9 +224,10 @@ pub proof fn taps_stop_when_the_time_is_up(home: Estimate, now: Seconds) {
 pub data MoreThanTheTankHolds {}
 
 // What no reading or visit changes. So a home that's still without service after one keeps the time
-// that its taps stopped, and with it its place in line.
+// that its taps stopped, and any home that was waiting keeps its place in line.
 spec fn is_same_home(before: Estimate, after: Estimate) -> Bool {
   after.served_until == before.served_until
+    and after.wait?.since == before.wait?.since
     and after.as_of == before.as_of
     and after.residents == before.residents
     and after.water.capacity == before.water.capacity
@@ -208,7 +258,7 @@ pub fn Estimate.record_reading(edit self, kind: Kind, liters: Liters) {
 
   claim is_same_home(old self, self)
   claim @daily_use == old @daily_use and @sample == old @sample
-  claim @reported_stop == old @reported_stop
+  claim @reported_stop == old @reported_stop and @wait == old @wait
   claim if fails { identical(self, old self) }
 
   seen = tanks.holding(kind, @tank(kind).capacity, liters, known_at: @as_of)
@@ -284,8 +334,15 @@ pub fn Estimate.record_visit(edit self, visit: Visit) {
   claim if succeeds { learns_from(old self, self, visit) }
   claim if fails { identical(self, old self) }
 
-  // A visit never costs a waiting home its place in line, unless the taps run again. And they do,
-  // after a single liter, if only this tank had stopped them.
+  // Taps that were found stopped haven't run on end since before this visit.
+  claim if succeeds and visit.taps_stopped and @residents > 0 {
+    if @wait is some(wait) { wait.last_stopped_at == @as_of }
+  } else {
+    @wait == old @wait
+  }
+
+  // A visit never changes when the taps stopped, unless they run again. And they do, after a single
+  // liter, if only this tank had stopped them.
   claim if (old self).is_without_service() and @is_without_service() {
     @stops_at() == (old self).stops_at()
   }
@@ -324,9 +381,11 @@ pub fn Estimate.record_visit(edit self, visit: Visit) {
   if visit.kind == :water { @learn_from(visit) }
 }
 
-// A stop that was foreseen doesn't replace an earlier one that wasn't.
 fn Estimate.note_stopped_taps(edit self) {
   if @residents == 0 { return }
+  if edit @wait is some(wait) { wait.last_stopped_at = @as_of }
+
+  // A stop that was foreseen doesn't replace an earlier one that wasn't.
   @reported_stop = if @is_without_service() { @reported_stop else :foreseen } else { :unforeseen }
 }
 

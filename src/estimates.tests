@@ -94,7 +94,7 @@ test "water doesn't restore a home whose sewage tank is full" {
     == Remaining { seconds: 60 * hour, tank: :water }
 }
 
-test "a partial visit restarts a home's wait only if it got the taps running" {
+test "a partial visit changes when the taps stop only if it got them running" {
   dry = home(100, 0).at(2 * day)
   expect visited(dry, :water, 0, is_complete: false).at(3 * day).stops_at() == 6 * hour
   expect visited(dry, :sewage, 50, is_complete: false).at(3 * day).stops_at() == 6 * hour

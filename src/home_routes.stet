@@ -73,7 +73,9 @@ fn Survey.estimate(self, now: Seconds, assumed_use: DailyUse) -> Estimate {
   }
 
   // A home that's registered dry goes behind those that were already waiting.
-  claim if succeeds and result.is_without_service() { result.stops_at() == some(now) }
+  claim if succeeds and result.is_without_service() {
+    result.stops_at() == some(now) and result.waiting_since() == some(now)
+  }
 
   Estimate {
     as_of: now,
@@ -97,14 +99,15 @@ fn add_home(dispatcher: Dispatcher, edit tx: Tx, survey: Survey) -> Created<View
   Created(home.view())
 }
 
-// The levels start afresh, as after a tank is replaced. A home that's still without service keeps
-// its place in line.
+// The levels start afresh, as after a tank is replaced. A home that's waiting keeps its place in
+// line.
 fn survey_again(dispatcher: Dispatcher, edit tx: Tx, id: Int, survey: Survey) -> View {
   updated = homes.update(edit tx, access.homes_for_dispatcher(dispatcher), id, home => {
     home.address = survey.address
     home.estimate = Estimate {
       ..survey.estimate(home.estimate.as_of, assumed_use: home.estimate.daily_use),
       served_until: home.estimate.served_until,
+      wait: home.estimate.wait,
     }
   })
 

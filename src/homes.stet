@@ -8,7 +8,7 @@ import server/db { Tx }
 import server/row
 import server/row_ids { Id }
 import ./access { Homes }
-import ./estimates { Estimate, MoreThanTheTankHolds, Residents }
+import ./estimates { Estimate, MoreThanTheTankHolds, Residents, Wait }
 import ./tanks { Capacity, Drops, Kind, Liters, Seconds, Tank }
 import ./usage { DailyUse, ReportedStop, Sample }
 
@@ -33,6 +33,8 @@ pub data Columns is Row {
   sample_liters: Size?,
   sample_person_seconds: Size?,
   reported_stop: ReportedStop?,
+  waiting_since: Moment?,
+  last_stopped_at: Moment?,
 }
 
 pub data Stored is Row { id: Int, columns: Columns }
@@ -56,11 +58,17 @@ fn Columns.new(address: Str, estimate: Estimate) -> Columns {
     sample_liters: estimate.sample?.liters,
     sample_person_seconds: estimate.sample?.person_seconds,
     reported_stop: estimate.reported_stop,
+    waiting_since: estimate.wait.map(wait => Moment.from_seconds(wait.since)),
+    last_stopped_at: estimate.wait.map(wait => Moment.from_seconds(wait.last_stopped_at)),
   }
 }
 
 fn Columns.sample(self) -> Sample? {
   Sample { liters: try @sample_liters, person_seconds: try @sample_person_seconds }
+}
+
+fn Columns.wait(self) -> Wait? {
+  Wait { since: (try @waiting_since).seconds(), last_stopped_at: (try @last_stopped_at).seconds() }
 }
 
 fn Columns.estimate(self) -> Estimate {
@@ -81,6 +89,7 @@ fn Columns.estimate(self) -> Estimate {
     served_until: @served_until.seconds(),
     sample: @sample(),
     reported_stop: @reported_stop,
+    wait: @wait(),
   }
 }
 

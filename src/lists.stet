@@ -119,13 +119,24 @@ fn dispatch(dispatcher: Dispatcher, edit tx: Tx) {
 
 // ## Replies
 
-data HomeInLine is Json { id: Int, address: Text, urgency: Urgency, taps_stop_at: Timestamp? }
+data HomeInLine is Json {
+  id: Int,
+  address: Text,
+  urgency: Urgency,
+  taps_stop_at: Timestamp?,
+  waiting_since: Timestamp?,  // It's left out for a routine visit.
+}
 
 spec fn HomeInLine.shows(self, home: Home, kind: Kind) -> Bool {
   @id == home.id
     and @address == home.address
     and @urgency == needs.urgency(home.estimate, kind)
     and homes.is_stop_time(@taps_stop_at, home.estimate)
+    and if home.estimate.waiting_since() is some(time) {
+      @waiting_since is some(shown) and homes.is_time(shown, time)
+    } else {
+      @waiting_since is none
+    }
 }
 
 fn in_line(home: Home, kind: Kind) -> HomeInLine {
@@ -136,6 +147,7 @@ fn in_line(home: Home, kind: Kind) -> HomeInLine {
     address: home.address,
     urgency: needs.urgency(home.estimate, kind),
     taps_stop_at: home.estimate.stops_at().map(time => homes.timestamp(time)),
+    waiting_since: home.estimate.waiting_since().map(time => homes.timestamp(time)),
   }
 }
 

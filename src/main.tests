@@ -777,6 +777,11 @@ fn addresses_on(truck: Int) -> List<Text> {
     .map(i => list.text_at("steps.{i}.home.address"))
 }
 
+// Of the home that a list starts with.
+fn waiting_since(truck: Int) -> Text {
+  admin().get("/trucks/{truck}/list").text_at("steps.0.home.waiting_since")
+}
+
 test "a list follows what the driver records and what residents report" {
   with_server(() => {
     (dan, truck) = (add_driver(), add_truck("W1", "water", 2_000))
@@ -808,12 +813,12 @@ test "homes that run dry with nobody reporting go to the head of the list, by lo
     _ = add_home("Found dry", water: 0, sewage: 0)
     expect addresses_on(truck) == ["Dry at once", "Dry at noon", "Found dry", "Routine"]
 
-    // A delivery that gets its taps running, for six hours here, starts a home's wait afresh.
+    // A delivery that gets its taps running, for six hours here, doesn't end a home's wait.
     _ = load(admin(), truck, 100)
     _ = deliver(admin(), truck, first, 100, filled: false)
     skip(7h)
-    expect addresses_on(truck) == ["Dry at noon", "Found dry", "Dry at once", "Routine"]
-    expect admin().get("/trucks/{truck}/list").text_at("steps.3.home.taps_stop_at")
+    expect addresses_on(truck) == ["Dry at once", "Dry at noon", "Found dry", "Routine"]
+    expect admin().get("/trucks/{truck}/list").text_at("steps.1.home.taps_stop_at")
       == "2027-03-02T15:00:00Z"
   })
 }
@@ -858,6 +863,84 @@ test "twelve hours of service end a wait, and a little less doesn't" {
       expect admin().get("/trucks/{truck}/list").text_at("steps.1.home.waiting_since")
         == "2027-03-03T21:00:00Z"
     }
+  })
+}
+
+test "a wait outlasts a reading or a survey, and goes on if the other tank stops the taps" {
+  is_survey = each(true, false)
+  with_server(() => {
+    (truck, home) = (add_truck("S1", "sewage", 5_000), add_home("House 1", 0, 1_150))
+    skip(24h)
+    restarted = if is_survey {
+      admin().put("/homes/{home}", survey("House 1", 900, 1_150))
+    } else {
+      admin().post("/homes/{home}/readings", `{"tank":"water","liters":900}`)
+    }
+
+    expect restarted.int_at("seconds_left") == 3 * 3_600
+    skip(48h)
+    expect waiting_since(truck) == "2027-03-01T09:00:00Z"
+  })
+}
+
+test "a wait ends if the home is vacant, even for a moment" {
+  is_survey = each(true, false)
+  with_server(() => {
+    (truck, home) = (add_loaded_truck(), add_home("House 1", 0, 0))
+    skip(24h)
+    for residents in [0, 4] {
+      _ = if is_survey {
+        admin().put("/homes/{home}", survey("House 1", 0, 0, residents))
+      } else {
+        admin().put("/homes/{home}/household", json.object().put("residents", residents).finish())
+      }
+    }
+
+    expect waiting_since(truck) == "2027-03-02T09:00:00Z"
+  })
+}
+
+test "taps that a driver found stopped haven't run on end" {
+  is_reported = each(true, false)
+  with_server(() => {
+    (truck, home) = (add_loaded_truck(), add_home("House 1", 0, 0))
+    sewage = add_truck("S1", "sewage", 5_000)
+    _ = deliver(admin(), truck, home, 250, filled: false)
+    skip(6h)
+    _ = if is_reported {
+      empty_stopped(sewage, home, 100)
+    } else {
+      pump_out(admin(), sewage, home, 100)
+    }
+
+    skip(24h)
+    expect waiting_since(truck)
+      == if is_reported { "2027-03-01T09:00:00Z" } else { "2027-03-02T00:00:00Z" }
+  })
+}
+
+test "homes and visits from before waits were kept carry on" {
+  // It's 08:00. The first home has just had 50 liters, after two days dry.
+  history: Sql = """
+    insert into home values
+      (1, 'Topped up', now(), 4, 100, 1000, 50 * 86400, now(), 1200, 1200 * 86400, now(),
+        now() - interval '48 hours'),
+      (2, 'Running low', now(), 4, 100, 1000, 25 * 86400, now(), 1200, 1200 * 86400, now(), now());
+    with added as (insert into truck (name, kind, capacity, loaded, delivered, aboard)
+      values ('W1', 'water', 5000, 5000, 50, 4950))
+    insert into logbook (account_id, event, truck_id, home_id, liters)
+      values (1, 'load', 1, null, 5000), (1, 'delivery', 1, 1, 50)
+    """
+
+  test_db.run(main, database.Migrations.steps[..15], inserts: [history], () => {
+    skip(3h)
+    expect addresses_on(1) == ["Topped up", "Running low"]
+    expect waiting_since(1).starts_with("2027-02-27T08:00:")
+    expect admin()
+      .get("/trucks/1/list")
+      .text_at("steps.1.home.waiting_since")
+      .starts_with("2027-03-01T09:30:")
+    expect admin().get("/homes/1/log").json_at("items.0.taps_stopped") == "false"
   })
 }
 

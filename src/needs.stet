@@ -64,11 +64,8 @@ pub fn urgency(estimate: Estimate, kind: Kind) -> Urgency {
 
 // Homes without service go by how long they've waited, and the others by how long the tank lasts.
 fn place_in_line(estimate: Estimate, kind: Kind) -> (Int, Int) {
-  time = if estimate.is_without_service() {
-    estimate.served_until
-  } else {
-    estimate.tank_lasts(kind) else panic("a vacant home is never due")
-  }
+  time =
+    estimate.waiting_since() else estimate.tank_lasts(kind) else panic("a vacant home is never due")
 
   (Int(urgency(estimate, kind)), time)
 }
@@ -92,7 +89,7 @@ pub spec fn may_precede(first: Estimate, second: Estimate, kind: Kind) -> Bool {
   (is_first_spent, is_second_spent) =
     (first.tank(kind).reserve == 0, second.tank(kind).reserve == 0)
   if is_first_spent != is_second_spent { return is_first_spent }
-  (first.stops_at() else 0) <= (second.stops_at() else 0)
+  (first.waiting_since() else 0) <= (second.waiting_since() else 0)
 }
 
 pub spec fn is_in_order_of_need(line: [Home], kind: Kind) -> Bool {
