@@ -288,6 +288,24 @@ test "a truck can't load more than it holds, or drain more than it has" {
   })
 }
 
+test "a sewage truck's overstated drain is put right by a load" {
+  with_server(() => {
+    (dan, truck) = (add_driver(), add_truck("S1", "sewage", 9_000))
+    home = add_home_with("School", water: (1_000, 1_000), sewage: (7_500, 7_500))
+    _ = pump_out(dan, truck, add_home_with("Hotel", (1_000, 1_000), (6_000, 6_000)), 6_000)
+    _ = drain(dan, truck, 6_000)
+    expect steps_of(truck) == ["School 7500/7500", "lagoon 7500/0"]
+
+    expect load(dan, truck, 2_000).status() == 201
+    expect steps_of(truck) == ["lagoon 2000/0", "School 7500/7500", "lagoon 7500/0"]
+    refused = load(dan, truck, 7_001)
+    expect refused.status() == 409 and refused.text_at("code") == "over_truck_capacity"
+    expect books(truck) == [8_000, 0, 6_000, 2_000]
+    expect events(dan.get("/trucks/{truck}/log")) == ["load", "drain", "pump_out"]
+    expect events(dan.get("/homes/{home}/log")) == ["survey"]
+  })
+}
+
 test "only a dispatcher adds a truck, and a driver can take one off duty" {
   with_server(() => {
     (dan, truck) = (add_driver(), add_truck("W1", "water", 5_000))
