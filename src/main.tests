@@ -306,6 +306,23 @@ test "a sewage truck's overstated drain is put right by a load" {
   })
 }
 
+test "whatever a truck's books say is aboard, one record makes it what's really there" {
+  (kind, booked, found) = (each("water", "sewage"), each(0, 400, 900), each(0, 400, 900))
+  with_server(() => {
+    (dan, truck, home) = (add_driver(), add_truck("T1", kind, 900), add_home("House 1", 0, 1_200))
+    _ = if kind == "water" { load(dan, truck, booked) } else { pump_out(dan, truck, home, booked) }
+    before = dan.get("/homes/{home}").body
+    correction = if found > booked {
+      load(dan, truck, found - booked)
+    } else {
+      drain(dan, truck, booked - found)
+    }
+
+    expect correction.status() == 201
+    expect correction.int_at("cargo.aboard") == found and dan.get("/homes/{home}").body == before
+  })
+}
+
 test "only a dispatcher adds a truck, and a driver can take one off duty" {
   with_server(() => {
     (dan, truck) = (add_driver(), add_truck("W1", "water", 5_000))
