@@ -8,8 +8,6 @@
   be thought to have stopped taps that still run, and what's used meanwhile is missed. After an unreported
   trip and two days without a pump-out, a family is shown 800 liters of water and has 200. Crediting it
   would mend that, but would let one wrong meter or reading make both tanks look safe.
-- **Should a wrong record be able to be withdrawn?** Here it can't. A sewage truck's drain that's recorded
-  too high can't be put right, so its list counts on room that it hasn't got until it's next emptied.
 - **How much water does a person use?** The spec doesn't say. A home starts at 100 liters a person a
   day unless the dispatcher gives a figure, and all water that's used ends up in the sewage tank.
 - **Does "ahead of routine visits" hold for the town or for each truck?** Here it holds on each
@@ -78,9 +76,9 @@ Lists:
 Records:
 - Any driver may record for any truck, on duty or not, and for any home, listed or not.
 - A record gets 409 if the truck hasn't the water or the room, if the home's tank couldn't hold that
-  much, or if it's for the other kind of truck. Spilled water is recorded as drained.
-- Nothing is edited or deleted. After a wrong record, what's aboard is put right by a drain, or on a water
-  truck a load. A home needs a reading of each tank, or a new survey if its daily use was thrown off.
+  much, or if it's a visit by the other kind of truck. Spilled water is recorded as drained.
+- Nothing is edited or deleted. After a wrong record, what's aboard is put right by a drain or a load,
+  which touch no home. A home needs a reading of each tank, or a new survey if its daily use was thrown off.
 - A home's log numbers its entries from 1, so a visit has another `id` there than in the truck's log.
 - Addresses and trucks' names are unique, as they're spelled.
 - A resident may send 100 reports in any 24 hours, and then gets 429.

@@ -39,7 +39,7 @@ liters that can be used before it stops the taps, and not as its nominal size.
 | | `GET /homes/:id/log` | Who reported what, newest first |
 | driver | `GET /trucks`, `GET /trucks/:id` | Liters `loaded`, `delivered`, `drained` and `aboard` |
 | | `GET /trucks/:id/list` | `steps` at the `plant`, the `lagoon` or a `home` |
-| | `POST /trucks/:id/loads` | `liters` taken on at the plant |
+| | `POST /trucks/:id/loads` | `liters` taken on at the plant, or sewage that's found still aboard |
 | | `POST /trucks/:id/deliveries` | `home_id`, `liters`, and whether the tank was `filled`. Optionally `taps_stopped` |
 | | `POST /trucks/:id/pump-outs` | `home_id`, `liters`, and whether the tank was `emptied`. Optionally `taps_stopped` |
 | | `POST /trucks/:id/drains` | `liters` left at the lagoon, or water that's dumped |

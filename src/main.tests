@@ -284,7 +284,7 @@ test "a truck can't load more than it holds, or drain more than it has" {
     expect drain(dan, truck, -1).status() == 400
     expect drain(dan, truck, 300).status() == 201
     expect books(truck) == [5_000, 0, 300, 4_700]
-    expect load(dan, add_truck("S1", "sewage", 5_000), 1).text_at("code") == "wrong_kind_of_truck"
+    expect load(dan, add_truck("S1", "sewage", 5_000), 1).status() == 201
   })
 }
 

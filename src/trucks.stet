@@ -93,8 +93,9 @@ fn as_error(refusal: Refusal) -> error.Error {
 
 data Metered is Json { liters: Liters }
 
+// A sewage truck's load is for liters found still aboard, as after a drain that was overstated.
 fn record_load(crew: Crew, edit tx: Tx, id: Int, metered: Metered) -> Created<Truck> {
-  truck = move(crew, edit tx, id, :load, metered.liters, only: :water)
+  truck = move(crew, edit tx, id, :load, metered.liters, only: none)
   logbook.add(crew.caller, edit tx, Report { event: :load, truck_id: id, liters: metered.liters })
   Created(truck)
 }
