@@ -4,6 +4,9 @@
 - **Does a driver's report of stopped taps count toward a home's wait?** Here, if the estimate had them
   running and the wait isn't over, its 12 hours start again from that visit, since they didn't run on end.
   A report doesn't begin a wait, or bring back one that's over, since it doesn't say when they stopped.
+- **How far ahead does rule 9 reach?** Here it holds through the fill at which the report counts, and until
+  the next news of the home. After that, the higher daily use can leave a home just short of a partial
+  visit's guess, or make its next stop a foreseen one, so that it looks better than if nobody had reported.
 - **Should less use than was estimated be credited to the other tank?** Here it isn't, so that tank may
   be thought to have stopped taps that still run, and what's used meanwhile is missed. After an unreported
   trip and two days without a pump-out, a family is shown 800 liters of water and has 200. Crediting it

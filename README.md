@@ -90,6 +90,12 @@ likewise hide use from the other tank. A reading of each tank mends both.
   earlier fill, rounded up, except that it falls by at most a quarter and never passes 10,000. After a
   report of stopped taps it doesn't fall, and it rises by at least a quarter if the estimate had them
   running. A report is kept until that fill, and is then used up.
+- *Reporting stopped taps.* With the report, a visit leaves the same levels as without it, and no lower
+  daily use. So does the later fill at which it counts. From then until its next reading, visit, survey or
+  change of household, the home never has more water, less sewage or more time.
+- *A wait.* No reading or visit changes when it began. As time passes, it ends only if the taps have run
+  for 12 hours on end or the home is vacant. So a home that's given less has the same `waiting_since` when
+  its taps stop again.
 - *The outlook.* It has a home exactly if its taps stop within the time asked about, soonest first. Its
   `needs`, `seconds_if_served` and `lasts_if_served_now` agree with what the household would use.
 - *What's due.* A tank is due just as NOTES.md says, with "a tenth" taken to within a liter. So an
@@ -99,7 +105,8 @@ likewise hide use from the other tank. A reading of each tank mends both.
   and of no other truck. If no such truck is on duty, it's among the `unserved`, and only then. No other
   tank is in either place.
 - *A list's order.* Every home without service comes before every routine visit. Those that this truck
-  can restore lead, each group goes by longest wait, and routine visits go by how long the tank lasts.
+  can restore lead, each group goes by the `waiting_since` that's shown, and routine visits go by how long
+  the tank lasts.
 - *A list's loads.* Starting from what's aboard, no step takes a truck over its capacity or below empty.
   It goes to the plant or the lagoon only if the next home needs that, or with the last of its sewage.
   The steps that a driver is shown are the ones that were planned.
@@ -120,13 +127,16 @@ The proofs stop at the database and at the JSON. They don't see which rows a sta
 
 **Only tested:**
 - Storing and loading rows, reading requests, writing JSON, and which handler serves which route.
-- A change of household, what a new survey keeps, and the time left of an announced blizzard.
+- A change of household, what a new survey keeps (such as a home's wait) or drops (a report of stopped
+  taps), and the time left of an announced blizzard.
+- That a load or a drain puts right what's aboard either kind of truck.
 - Who may reach what, and that nothing a resident is sent depends on a neighbor's reports or visits.
   How long a reply takes isn't compared.
 - That a refused visit changes nothing, and that retries and drivers who act at once count no liter twice.
 - That a dispatch deals out every home that's due, and how ties are broken, between homes or between tanks.
 - That a token stops working when a dispatcher is told that it's replaced or revoked.
-- How well the estimates follow the true tanks: in a simulated town, and in a home that uses more than
-  was estimated. No proof says that an estimate is true, and NOTES.md has cases where it's too hopeful.
+- How well the estimates follow the true tanks: in a simulated town, in a home that uses more than was
+  estimated, and in one whose tank stops the taps early. No proof says that an estimate is true, and it's
+  too hopeful in the cases under "Where the estimates guess".
 
 test/big_town.py runs two copies of the server with 5,000 homes and 20 trucks.

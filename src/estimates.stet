@@ -420,3 +420,65 @@ fn Estimate.correct(edit self, kind: Kind, reserve: Drops) {
 fn Estimate.most_use_since(self, time: Seconds) -> Int {
   (@as_of - time) * max(@residents, 1) * usage.max_daily_use
 }
+
+// ## What a report can't cost a household
+
+// Of two homes that are otherwise alike, the first is thought to use at least as much, and has at
+// least as much reported that will raise that.
+spec fn is_no_better_off(home: Estimate, other: Estimate) -> Bool {
+  home.water == other.water
+    and home.sewage == other.sewage
+    and home.as_of == other.as_of
+    and home.residents == other.residents
+    and home.daily_use >= other.daily_use
+    and usage.least_quarters(home.reported_stop) >= usage.least_quarters(other.reported_stop)
+}
+
+// Compares a visit with and without the report. The other home may lack an earlier report too, so
+// this also covers the later fill at which one counts.
+pub fn reporting_a_stop_never_flatters(
+  home: Estimate,
+  visit: Visit,
+  lacks_earlier_report: Bool,
+) -> ProofOnly<Bool> {
+  claim if succeeds { result }
+
+  var reported = copy home, silent = copy home
+  if lacks_earlier_report { silent.reported_stop = none }
+  reported.record_visit(visit)
+  silent.record_visit(Visit { ..visit, taps_stopped: false })
+  proof_only(is_no_better_off(reported, silent))
+}
+
+// Until its next report, such a home never has more water, less sewage or more time.
+pub proof fn more_use_never_looks_better(
+  home: Estimate,
+  other: Estimate,
+  now: Seconds,
+  seconds: Seconds,
+) {
+  require is_no_better_off(home, other)
+
+  claim every kind: Kind {
+    home.at(now).tank(kind).reserve <= other.at(now).tank(kind).reserve
+  }
+
+  claim if other.at(now).stops_within(seconds) { home.at(now).stops_within(seconds) }
+}
+
+// `helped` is a home without service, after any report that has left it occupied and with under 12
+// hours of water or of room. Whenever its taps have stopped again, it has the place that it had.
+pub proof fn a_little_service_costs_no_place(
+  home: Estimate,
+  helped_at: Seconds,
+  helped: Estimate,
+  now: Seconds,
+) {
+  require home.at(helped_at).is_without_service()
+  require helped.as_of == home.at(helped_at).as_of and helped.wait == home.at(helped_at).wait
+  require helped.remaining() is some(left) and left.seconds < 12 * 3_600
+
+  claim if helped.at(now).is_without_service() {
+    helped.at(now).waiting_since() == home.at(helped_at).waiting_since()
+  }
+}

@@ -20,7 +20,7 @@ pub type ReportedStop = foreseen | unforeseen
 pub ReportedStop is Row
 
 // The daily use has to be at least this many quarters of what it was.
-spec fn least_quarters(stop: ReportedStop?) -> Int {
+pub spec fn least_quarters(stop: ReportedStop?) -> Int {
   if stop is none { 3 } else if stop is some(:foreseen) { 4 } else { 5 }
 }
 
