@@ -7,21 +7,8 @@
 - **How far ahead does rule 9 reach?** Here it holds through the fill at which the report counts, and until
   the next news of the home. After that, the higher daily use can leave a home just short of a partial
   visit's guess, or make its next stop a foreseen one, so that it looks better than if nobody had reported.
-- **Should less use than was estimated be credited to the other tank?** Here it isn't, so that tank may
-  be thought to have stopped taps that still run, and what's used meanwhile is missed. After an unreported
-  trip and two days without a pump-out, a family is shown 800 liters of water and has 200. Crediting it
-  would mend that, but would let one wrong meter or reading make both tanks look safe.
-- **How much water does a person use?** The spec doesn't say. A home starts at 100 liters a person a
-  day unless the dispatcher gives a figure, and all water that's used ends up in the sewage tank.
-- **Does "ahead of routine visits" hold for the town or for each truck?** Here it holds on each
-  truck's list, and a dispatch deals the homes without service evenly among the trucks. Until one is
-  made, one truck may have all of them while another makes routine visits. Dealing them at once would
-  move homes between lists while drivers are on their way.
-- **Is a resident's reading to be trusted?** Here it is, so a false one can jump the line. The home's
-  log shows who sent it.
-- **Should lists follow the streets?** The spec has no map, so a list is ordered by need alone.
-- **Can a report be dated earlier than it arrives?** Here it can't. A delivery that's recorded hours
-  late makes the home look better off by those hours, until its next visit or reading.
+- **What's left after a partial visit that meters a whole tankful?** Half of nothing, so here the tank
+  shows as full or empty, though the driver said that it wasn't. Its capacity is then probably wrong.
 
 ## Rules that must always hold
 1. My home's remaining time is set by whichever tank will stop my taps first.
@@ -39,6 +26,8 @@
 
 ## Other rules
 Estimates:
+- A home starts at 100 liters a person a day unless the dispatcher gives a figure, and all water that's
+  used ends up in the sewage tank.
 - Once either tank stops the taps, both levels stand still. If both stop them together, the water tank
   is named.
 - Water is shown rounded down, and sewage rounded up.
@@ -67,6 +56,8 @@ Lists:
 - A wait ends only once the taps have run for 12 hours on end, or the home is vacant. If they stop
   sooner, it counts from when it first began, whichever tank stops them and whatever had restarted them.
   While they run, the home is a routine visit.
+- "Ahead of routine visits" holds on each truck's list, and lists ignore streets. A dispatch deals the homes
+  without service evenly among the trucks, and until one is made, one truck may have all of them.
 - A home that one tank has stopped is only on the other kind of truck's list if that tank is due too.
 - A list is worked out each time it's read, and plans the liters that each tank needs at that moment.
 - A water truck tops up to its capacity, and a sewage truck drains completely, when the next home needs
@@ -78,9 +69,12 @@ Lists:
 
 Records:
 - Any driver may record for any truck, on duty or not, and for any home, listed or not.
+- A resident's reading is trusted. The home's log shows who sent it.
+- A record counts from when it arrives, and can't be back-dated. So a delivery that's recorded hours late
+  makes the home look better off by those hours, until its next visit or reading.
 - A record gets 409 if the truck hasn't the water or the room, if the home's tank couldn't hold that
   much, or if it's a visit by the other kind of truck. Spilled water is recorded as drained.
-- Nothing is edited or deleted. After a wrong record, what's aboard is put right by a drain or a load,
+- Nothing is edited or withdrawn. After a wrong record, what's aboard is put right by a drain or a load,
   which touch no home. A home needs a reading of each tank, or a new survey if its daily use was thrown off.
 - A home's log numbers its entries from 1, so a visit has another `id` there than in the truck's log.
 - Addresses and trucks' names are unique, as they're spelled.

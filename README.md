@@ -74,7 +74,7 @@ rounded up to a liter. So 700 liters from a 1,500 liter tank that was thought to
 Less use than was estimated isn't credited to the other tank. That tank may then be thought to have
 stopped taps that still run, and what's used meanwhile is missed, so a family that's back from an
 unreported trip can be shown 800 liters of water and have 200. A guess that leaves too much undone can
-likewise hide use from the other tank. A reading of each tank mends both.
+likewise hide use from the other tank. In either case, a reading of each tank mends it.
 
 ## What's checked
 **Proved,** for any homes and trucks that the database may return:
@@ -136,7 +136,7 @@ The proofs stop at the database and at the JSON. They don't see which rows a sta
 - That a dispatch deals out every home that's due, and how ties are broken, between homes or between tanks.
 - That a token stops working when a dispatcher is told that it's replaced or revoked.
 - How well the estimates follow the true tanks: in a simulated town, in a home that uses more than was
-  estimated, and in one whose tank stops the taps early. No proof says that an estimate is true, and it's
-  too hopeful in the cases under "Where the estimates guess".
+  estimated, and in one whose tank stops the taps early. No proof says that an estimate is true, and it can
+  be too hopeful, as "Where the estimates guess" says.
 
 test/big_town.py runs two copies of the server with 5,000 homes and 20 trucks.
