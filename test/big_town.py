@@ -75,6 +75,10 @@ def check_lists(reply):
         homes = [step["home"] for step in entry["steps"] if step["place"] == "home"]
         is_routine = [home["urgency"] == "routine" for home in homes]
         assert is_routine == sorted(is_routine)
+        assert is_routine == ["waiting_since" not in home for home in homes]
+        for urgency in ["stopped_by_this_tank", "stopped_by_other_tank"]:
+            waits = [home["waiting_since"] for home in homes if home["urgency"] == urgency]
+            assert waits == sorted(waits)
         seen[kind] += [home["id"] for home in homes]
 
     for ids in seen.values():
@@ -93,10 +97,10 @@ def drive(truck):
             route, total = "drains", "drained"
         elif truck["kind"] == "water":
             route, total = "deliveries", "delivered"
-            body |= {"home_id": step["home"]["id"], "filled": True}
+            body |= {"home_id": step["home"]["id"], "filled": True, "taps_stopped": True}
         else:
             route, total = "pump-outs", "loaded"
-            body |= {"home_id": step["home"]["id"], "emptied": True}
+            body |= {"home_id": step["home"]["id"], "emptied": True, "taps_stopped": True}
         call("POST", f"{path}/{route}", body)
         totals[total] += step["liters"]
 
@@ -105,6 +109,12 @@ def drive(truck):
 
 
 def try_the_limits():
+    water, sewage = [
+        call("POST", "/trucks", {"name": f"Huge {kind}", "kind": kind, "capacity": 1_000_000})["id"]
+        for kind in ["water", "sewage"]
+    ]
+    assert call("POST", f"/trucks/{sewage}/loads", {"liters": 1_000_000})["cargo"]["aboard"] == 1_000_000
+
     for residents, daily_use in [(1, 1), (1_000, 10_000)]:
         home = call("POST", "/homes", {
             "address": f"Extreme {residents}",
@@ -116,6 +126,11 @@ def try_the_limits():
         assert home["seconds_left"] == 1_000_000 * 86_400 // (residents * daily_use)
         dry = call("POST", f"/homes/{home['id']}/readings", {"tank": "water", "liters": 0})
         assert dry["is_without_service"]
+
+        call("POST", f"/homes/{home['id']}/readings", {"tank": "water", "liters": 500_000})
+        call("POST", f"/trucks/{water}/loads", {"liters": 999_996})
+        visit = {"home_id": home["id"], "liters": 999_996, "filled": False, "taps_stopped": True}
+        assert call("POST", f"/trucks/{water}/deliveries", visit)["home"]["water"]["liters"] == 999_998
 
 
 def run():
