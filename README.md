@@ -69,7 +69,7 @@ header with a meter record, and a retry within a day won't count twice. `GET /he
 The meter can't tell what a partial visit left undone. If one of at least a liter would show the tank as
 full (or empty, for sewage), it's left short of that by half of (capacity minus the metered liters),
 rounded up to a liter. So 700 liters from a 1,500 liter tank that was thought to hold 600 leave
-(1,500 - 700) / 2 = 400. A visit that meters the tank's whole capacity leaves nothing.
+(1,500 - 700) / 2 = 400. A visit that meters the tank's whole capacity leaves nothing undone.
 
 Less use than was estimated isn't credited to the other tank. That tank may then be thought to have
 stopped taps that still run, and what's used meanwhile is missed, so a family that's back from an
@@ -85,11 +85,12 @@ likewise hide use from the other tank. In either case, a reading of each tank me
 - *Reports.* A reading or a complete visit sets its tank's level, and a partial visit moves it by the
   metered liters, or to the guess above. So one of at least a liter, and less than a tankful, never
   shows the tank as full (or empty, for sewage). The other tank is charged any use that was missed, up to
-  the limit in NOTES.md. While the taps stay stopped, no reading, visit or wait changes when they stopped.
+  the limit in NOTES.md. While the taps stay stopped, neither a reading, a visit nor time changes
+  when they stopped.
 - *Daily use.* Of readings and visits, only a fill changes it. It becomes what was measured since an
   earlier fill, rounded up, except that it falls by at most a quarter and never passes 10,000. After a
-  report of stopped taps it doesn't fall, and it rises by at least a quarter if the estimate had them
-  running. A report is kept until that fill, and is then used up.
+  report of stopped taps at an occupied home it doesn't fall, and it rises by at least a quarter, up to
+  that limit, if the estimate had them running. A report is kept until that fill, and is then used up.
 - *Reporting stopped taps.* With the report, a visit leaves the same levels as without it, and no lower
   daily use. So does the later fill at which it counts. From then until its next reading, visit, survey or
   change of household, the home never has more water, less sewage or more time.

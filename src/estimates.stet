@@ -434,11 +434,12 @@ spec fn is_no_better_off(home: Estimate, other: Estimate) -> Bool {
     and usage.least_quarters(home.reported_stop) >= usage.least_quarters(other.reported_stop)
 }
 
-// Compares a visit with and without the report. The other home may lack an earlier report too, so
-// this also covers the later fill at which one counts.
+// Compares a home with one that lacks this visit's report, or an earlier one, or both. So it also
+// covers the later fill at which a report counts.
 pub fn reporting_a_stop_never_flatters(
   home: Estimate,
   visit: Visit,
+  lacks_this_report: Bool,
   lacks_earlier_report: Bool,
 ) -> ProofOnly<Bool> {
   claim if succeeds { result }
@@ -446,7 +447,7 @@ pub fn reporting_a_stop_never_flatters(
   var reported = copy home, silent = copy home
   if lacks_earlier_report { silent.reported_stop = none }
   reported.record_visit(visit)
-  silent.record_visit(Visit { ..visit, taps_stopped: false })
+  silent.record_visit(Visit { ..visit, taps_stopped: visit.taps_stopped and not lacks_this_report })
   proof_only(is_no_better_off(reported, silent))
 }
 
