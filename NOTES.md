@@ -1,14 +1,11 @@
 # Notes
 
 ## Open questions
-- **Does a driver's report of stopped taps count toward a home's wait?** Here, if the estimate had them
-  running and the wait isn't over, its 12 hours start again from that visit, since they didn't run on end.
-  A report doesn't begin a wait, or bring back one that's over, since it doesn't say when they stopped.
-- **How far ahead does rule 9 reach?** Here it holds through the fill at which the report counts, and until
-  the next news of the home. After that, the higher daily use can leave a home just short of a partial
-  visit's guess, or make its next stop a foreseen one, so that it looks better than if nobody had reported.
-- **What's left after a partial visit that meters a whole tankful?** Half of nothing, so here the tank
-  shows as full or empty, though the driver said that it wasn't. Its capacity is then probably wrong.
+- **Does a shift count if the roads closed partway through it, and stay closed for the rest?** Here it
+  does, even once they've closed, since they weren't closed throughout. Not counting it would look one
+  shift further ahead. A new announcement replaces the old one, so the roads count as open until its start.
+- **Should a truck without a schedule be kept off closed roads?** Here it plans as before, with no times, so
+  rule 12 says nothing of it. All of its homes are in the shortfall.
 
 ## Rules that must always hold
 1. My home's remaining time is set by whichever tank will stop my taps first.
@@ -23,6 +20,8 @@
    one home's log and has counted in that home's estimate.
 9. Reporting that my taps had stopped never makes my home look better off.
 10. Less than 12 hours of service never costs me my place among the homes without service.
+11. If a tank of mine that's due will run out before its planned visit, the dispatcher sees it.
+12. My truck is never planned to work outside its shift or on closed roads.
 
 ## Other rules
 Estimates:
@@ -34,7 +33,8 @@ Estimates:
 - A home with no residents uses nothing, has no remaining time, and is on no list or outlook.
 - A fill, a complete pump-out or a reading sets that tank's level. A partial visit moves it by the
   metered liters, unless that would reach full or empty, when the level is README.md's guess. The other
-  tank is charged by the meter, and never for the guess.
+  tank is charged by the meter, and never for the guess. One that meters a whole tankful shows the tank as
+  full or empty.
 - If a meter or a reading shows more use than was estimated, the other tank is charged that too, up to
   10,000 liters a person a day since its own level was last seen. For that, a vacant home counts as one
   person. Less use leaves the other tank alone.
@@ -44,6 +44,9 @@ Estimates:
   same visit, and is then used up. That fill doesn't lower the daily use. If the estimate still had the
   taps running when a report came, the fill raises it by a quarter, rounded up, or to what was measured if
   that's more, but never past 10,000. Several reports raise it once.
+- Rule 9 holds through the fill at which the report counts, and until the next news of the home. After
+  that, the higher daily use can leave it just short of a partial visit's guess, or make its next stop a
+  foreseen one.
 - A report on a vacant home is only logged, and a new survey drops one that hasn't counted yet.
 - `PUT /homes/:id` starts the levels afresh. It keeps the daily use unless one is given, and a home
   that's waiting keeps its place in line.
@@ -51,24 +54,47 @@ Estimates:
 Lists:
 - A tank is due if it won't last 36 hours, or until the announced blizzard ends. One that's within a
   tenth of full (or of empty, for sewage) is only due if a visit would get it through the blizzard.
+- If some trucks of a kind are on duty and all of those have schedules, the 36 hours stretch to the soonest
+  end of any one's second shift from now. A shift under way is the first, and one with closed roads
+  throughout isn't counted.
 - Homes that this truck's tank has stopped come first, then those that the other tank has stopped,
   each by longest wait. Routine visits follow, by how long the tank lasts. Ties go to the lower id.
 - A wait ends only once the taps have run for 12 hours on end, or the home is vacant. If they stop
   sooner, it counts from when it first began, whichever tank stops them and whatever had restarted them.
   While they run, the home is a routine visit.
-- "Ahead of routine visits" holds on each truck's list, and lists ignore streets. A dispatch deals the homes
-  without service evenly among the trucks, and until one is made, one truck may have all of them.
+- If a driver reports stopped taps that the estimate had running, and the wait isn't over, its 12 hours
+  start again from that visit. A report doesn't begin a wait, or bring back one that's over.
+- "Ahead of routine visits" holds on each truck's list, and lists ignore streets. Until a dispatch is made,
+  one truck may have all of the homes without service.
+- A dispatch takes the due homes in order of need. If all the trucks of that kind on duty have schedules,
+  each home goes to the one whose step there would start soonest, after the homes that it has been given
+  and any trip that it needs. Ties go to the lower id. Otherwise they're dealt evenly among those on duty.
 - A home that one tank has stopped is only on the other kind of truck's list if that tank is due too.
-- A list is worked out each time it's read, and plans the liters that each tank needs at that moment.
+- A list is worked out each time it's read. It plans the liters that each tank will need when its step
+  starts, if no other visit comes first, or without a schedule, those that it needs now.
+- On a scheduled truck's list, each step starts as early as it can, from now and after the one before has
+  ended. It fits wholly within one shift, even if the next follows at once, and with the roads open. It may
+  end just as the shift ends or the roads close.
 - A water truck tops up to its capacity, and a sewage truck drains completely, when the next home needs
-  more than it has left. A sewage list ends at the lagoon.
+  more than it has left. That home's liters then go by its later start. A sewage list ends at the lagoon.
 - A tank that needs more than a whole truckload gets one, and is listed again if it's still due.
 - A home stays with the truck that the last dispatch gave it, while that's on duty. Others are shared
-  out by their ids, so a dispatch or a change of duty can move a home to another list.
+  out by their ids among the trucks on duty that are within a shift or have no schedule, or if there are
+  none, among all on duty. So a dispatch, a change of duty or a shift's start or end can move a home to
+  another list.
 - Taps that would stop at the very end of a blizzard count as not lasting.
 
+Schedules and the shortfall:
+- A shift is under way from its start until just before its end, whether or not the roads are open.
+- A schedule's `start` is written `HH:MM+HH:MM` or `HH:MM-HH:MM`, each part up to 23:59. A day that's named
+  twice has one shift. Deleting a schedule that a truck doesn't have gets 204.
+- The shortfall has each due tank whose visit starts at or after the time it runs out, or has no time.
+  The soonest to run out come first, then the lower home id, then water.
+- A tank that has stopped the taps ran out when they stopped. Any other runs out when it would with the
+  taps running from now, even if the other tank would stop them first.
+
 Records:
-- Any driver may record for any truck, on duty or not, and for any home, listed or not.
+- Any driver may record for any truck, on duty or not, at any hour, and for any home, listed or not.
 - A resident's reading is trusted. The home's log shows who sent it.
 - A record counts from when it arrives, and can't be back-dated. So a delivery that's recorded hours late
   makes the home look better off by those hours, until its next visit or reading.
