@@ -44,6 +44,7 @@ liters that can be used before it stops the taps, and not as its nominal size.
 | | `POST /trucks/:id/pump-outs` | `home_id`, `liters`, and whether the tank was `emptied`. Optionally `taps_stopped` |
 | | `POST /trucks/:id/drains` | `liters` left at the lagoon, or water that's dumped |
 | | `PUT /trucks/:id/duty` | `is_on_duty` |
+| | `GET /trucks/:id/schedule` | Its schedule, or 404 if it has none |
 | | `GET /trucks/:id/log` | The truck's meter records, newest first |
 | | `GET /lists` | Every list, and homes that are `unserved` since no truck is on duty |
 | | `GET /outlook?hours=72` | Homes that won't last, the tanks each `needs`, and `lasts_if_served_now` |
@@ -52,6 +53,7 @@ liters that can be used before it stops the taps, and not as its nominal size.
 | | `POST /dispatch` | No body. Shares the homes that are due evenly among the trucks |
 | | `POST /homes`, `PUT /homes/:id` | As in the example, and optionally `daily_liters_per_person` |
 | | `POST /trucks` | `name`, `kind`, `capacity` |
+| | `PUT` or `DELETE /trucks/:id/schedule` | `days`, `start`, `hours`, `minutes_per_home`, `minutes_per_trip` |
 | | `GET /accounts`, `POST /accounts` | `name`, `role`, and for a resident `home_id` |
 | | `POST` or `DELETE /accounts/:id/token` | Replaces or revokes the account's token. Account 1 gets 409 |
 
@@ -64,6 +66,14 @@ within its group. That's earlier than `taps_stop_at` if its taps have since run 
 
 Homes, accounts and logs come in pages: pass a reply's `next` as `?after=`. Send an `Idempotency-Key`
 header with a meter record, and a retry within a day won't count twice. `GET /healthz` needs no token.
+
+## Schedules
+    api /trucks/1/schedule -X PUT --json '{"days": ["mon", "tue", "wed", "thu", "fri", "sat"],
+      "start": "08:00-05:00", "hours": 10, "minutes_per_home": 12, "minutes_per_trip": 36}'
+
+A shift of 1 to 24 `hours` starts on each of the `days`, which are in the UTC offset of `start`. **The offset
+must be changed by hand for summer time,** and back again, on every truck. A visit to a home, or a trip to
+the plant or the lagoon, takes from a minute to a whole shift.
 
 ## Where the estimates guess
 The meter can't tell what a partial visit left undone. If one of at least a liter would show the tank as

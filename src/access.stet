@@ -108,6 +108,16 @@ pub fn trucks(_: Crew) -> TruckRows { Trucks.rows() }
 
 pub fn trucks_for_dispatcher(_: Dispatcher) -> TruckRows { Trucks.rows() }
 
+pub type Schedules {}
+
+Schedules is tables.Shared { name = "schedule" }
+
+pub fn schedules(_: Crew) -> sql.Rows<Schedules> { Schedules.rows().read_only() }
+
+pub fn schedules_for_dispatcher(_: Dispatcher) -> sql.Writable<Schedules, sql.Everyone> {
+  Schedules.rows()
+}
+
 pub type Entries {}
 
 Entries is tables.Shared { name = "logbook" }

@@ -183,5 +183,17 @@ pub Migrations is db.Schema {
           where served_until < as_of
         """,
     ),
+    db.step(
+      "create_schedule",
+      """
+        create table schedule (
+          truck_id bigint primary key references truck,
+          days text[] not null check (cardinality(days) > 0),
+          start text not null,
+          hours bigint not null check (hours between 1 and 24),
+          minutes_per_home bigint not null check (minutes_per_home between 1 and hours * 60),
+          minutes_per_trip bigint not null check (minutes_per_trip between 1 and hours * 60))
+        """,
+    ),
   ]
 }

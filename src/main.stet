@@ -19,6 +19,7 @@ import ./homes
 import ./lists
 import ./logbook
 import ./outlook
+import ./schedules
 import ./trucks
 import ./visits
 
@@ -41,6 +42,7 @@ fn add_routes(edit router: http.Router<Text>) {
   accounts.add_routes(edit router)
   home_routes.add_routes(edit router)
   trucks.add_routes(edit router)
+  schedules.add_routes(edit router)
   visits.add_routes(edit router)
   logbook.add_routes(edit router)
   blizzards.add_routes(edit router)

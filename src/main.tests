@@ -1059,6 +1059,85 @@ test "an announced blizzard lengthens the lists, until it's called off or over" 
   })
 }
 
+// ## Schedules
+
+fn schedule(
+  days: [Str] = ["mon", "tue", "wed", "thu", "fri", "sat"],
+  start: Str = "08:00-05:00",
+  hours: Int = 10,
+  per_home: Int = 12,
+  per_trip: Int = 36,
+) -> Text {
+  json.object()
+    .put("days", days)
+    .put("start", start)
+    .put("hours", hours)
+    .put("minutes_per_home", per_home)
+    .put("minutes_per_trip", per_trip)
+    .finish()
+}
+
+fn set_schedule(truck: Int, body: Str) {
+  expect admin().put("/trucks/{truck}/schedule", body).status() == 200
+}
+
+test "a dispatcher sets, replaces and deletes a truck's schedule, and a driver reads it" {
+  with_server(() => {
+    (dan, other) = (add_driver(), add_truck("W1", "water", 5_000))
+    path = "/trucks/{add_truck("W2", "water", 5_000)}/schedule"
+    set_schedule(other, schedule(["wed"]))
+    expect dan.get(path).status() == 404
+    for body in [schedule(), schedule(["sun", "mon"], "23:59+05:45", 24, 1_440, 1)] {
+      expect admin().put(path, body).body == body and dan.get(path).body == body
+    }
+
+    for _ in 0..2 { expect admin().delete(path).status() == 204 }
+    expect dan.get(path).status() == 404
+    expect dan.get("/trucks/{other}/schedule").body == schedule(["wed"])
+    expect admin().put("/trucks/9/schedule", schedule()).status() == 404
+    expect admin().delete("/trucks/9/schedule").status() == 404
+  })
+}
+
+test "a schedule that's refused changes nothing" {
+  with_server(() => {
+    (dan, ann) = (add_driver(), add_resident("ann", add_home("House 1", 0, 0)))
+    truck = add_truck("W1", "water", 5_000)
+    path = "/trucks/{truck}/schedule"
+    set_schedule(truck, schedule())
+    for body in [
+      schedule(days: []),
+      schedule(days: ["monday"]),
+      schedule(start: "08:00"),
+      schedule(start: "24:00-05:00"),
+      schedule(hours: 0),
+      schedule(hours: 25),
+      schedule(hours: 1, per_trip: 61),
+      schedule(hours: 1, per_home: 61),
+      schedule(per_home: 0),
+      schedule(per_trip: 0),
+      schedule().replace(`:12`, `:12.5`),
+      schedule().replace(`"hours":10,`, ""),
+    ] {
+      expect admin().put(path, body).status() == 400
+    }
+
+    expect dan.put(path, schedule(hours: 9)).status() == 403 and dan.delete(path).status() == 403
+    expect ann.get(path).status() == 403
+    expect dan.get(path).body == schedule()
+  })
+}
+
+test "dispatchers who set a truck's first schedule at once both succeed, and one schedule stands" {
+  with_server(() => {
+    path = "/trucks/{add_truck("W1", "water", 5_000)}/schedule"
+    dispatchers = [admin(), add_dispatcher("dee")]
+    bodies = [schedule(["mon"], hours: 8), schedule(["tue"], hours: 9)]
+    expect tasks.map_index(2, i => dispatchers[i].put(path, bodies[i]).status()) == [200, 200]
+    expect bodies.has(admin().get(path).body)
+  })
+}
+
 // ## Every route
 
 fn set_up_household(name: Str) -> Customer {
@@ -1068,6 +1147,7 @@ fn set_up_household(name: Str) -> Customer {
   _ = resident.post("/homes/{id}/readings", `{"tank":"water","liters":400}`)
 
   truck = add_truck("{name}'s truck", "water", 5_000)
+  set_schedule(truck, schedule())
   _ = load(admin(), truck, 1_000)
   _ = drain(admin(), truck, 1)
   _ = deliver(admin(), truck, id, 10)
