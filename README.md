@@ -48,8 +48,8 @@ liters that can be used before it stops the taps, and not as its nominal size.
 | | `GET /trucks/:id/log` | The truck's meter records, newest first |
 | | `GET /lists` | Every list, and homes that are `unserved` since no truck is on duty |
 | | `GET /outlook?hours=72` | Homes that won't last, the tanks each `needs`, and `lasts_if_served_now` |
-| | `GET /blizzard` | When the announced blizzard ends |
-| dispatcher | `PUT /blizzard` | `hours` until trucks can drive again, or 0 to call it off |
+| | `GET /blizzard` | When the announced blizzard closes the roads (`starts_at`), and when it ends |
+| dispatcher | `PUT /blizzard` | `hours` until trucks can drive again, or 0 to call it off. Optionally `starts_in_hours`, when the roads close |
 | | `POST /dispatch` | No body. Shares the homes that are due evenly among the trucks |
 | | `POST /homes`, `PUT /homes/:id` | As in the example, and optionally `daily_liters_per_person` |
 | | `POST /trucks` | `name`, `kind`, `capacity` |

@@ -1,5 +1,6 @@
 // The dispatcher announces a blizzard, and the lists then take in every tank that won't outlast it.
 import json { Json }
+import sql { Row }
 import time { Timestamp }
 import server/db { Tx }
 import server/http
@@ -17,31 +18,50 @@ pub fn add_routes(edit router: http.Router<Text>) {
 // From now until the trucks can drive again.
 pub type Hours = Int where 0 <= it <= 24 * 365
 
+// The last one that was announced. If it has no start, the roads stay open.
+pub data Blizzard { starts_at: Seconds? = none, ends_at: Seconds = 0 }
+
+data Stored is Row { starts_at: Moment?, ends_at: Moment }
+
+pub fn announced(crew: Crew, edit tx: Tx) -> Blizzard {
+  stored = row.required(tx.one<Stored>("select * from {access.blizzard(crew)}"))
+  Blizzard {
+    starts_at: stored.starts_at.map(moment => moment.seconds()),
+    ends_at: stored.ends_at.seconds(),
+  }
+}
+
 // It's 0 if there's no blizzard to prepare for.
-pub fn seconds_until_over(crew: Crew, edit tx: Tx, now: Seconds) -> Seconds {
-  ends_at = row.required(tx.one<Moment>("select ends_at from {access.blizzard(crew)}"))
-  max(ends_at.seconds() - now, 0)
+pub fn Blizzard.seconds_until_over(self, now: Seconds) -> Seconds { max(@ends_at - now, 0) }
+
+data View { starts_at: Timestamp? = none, ends_at: Timestamp? = none }
+View is Json { writes_null = true }
+
+fn Blizzard.view(self, now: Seconds) -> View {
+  if @seconds_until_over(now) == 0 { return View {} }
+  View {
+    starts_at: @starts_at.map(time => homes.timestamp(time)),
+    ends_at: homes.timestamp(@ends_at),
+  }
 }
 
-data Blizzard { ends_at: Timestamp? }
-Blizzard is Json { writes_null = true }
+fn show_blizzard(crew: Crew, edit tx: Tx) -> View { announced(crew, edit tx).view(homes.now()) }
 
-fn ending_in(seconds: Seconds, now: Seconds) -> Blizzard {
-  Blizzard { ends_at: if seconds > 0 { homes.timestamp(now + seconds) } else { none } }
-}
+data Announcement is Json { hours: Hours, starts_in_hours: Hours? = none }
+  where if starts_in_hours is some(wait) { wait < hours } else { true },
+    "starts_in_hours must be less than hours"
 
-fn show_blizzard(crew: Crew, edit tx: Tx) -> Blizzard {
+fn announce(dispatcher: Dispatcher, edit tx: Tx, announcement: Announcement) -> View {
   now = homes.now()
-  ending_in(seconds_until_over(crew, edit tx, now), now)
-}
+  blizzard = Blizzard {
+    starts_at: announcement.starts_in_hours.map(hours => now + hours * 3_600),
+    ends_at: now + announcement.hours * 3_600,
+  }
 
-data Announcement is Json { hours: Hours }
-
-fn announce(dispatcher: Dispatcher, edit tx: Tx, announcement: Announcement) -> Blizzard {
-  (now, seconds) = (homes.now(), announcement.hours * 3_600)
-  ends_at = Moment.from_seconds(now + seconds)
-  tx.must_change(
-    "update {access.blizzard_for_dispatcher(dispatcher)} set ends_at = {ends_at} where is_only"
-  )
-  ending_in(seconds, now)
+  starts_at = blizzard.starts_at.map(time => Moment.from_seconds(time))
+  tx.must_change("""
+    update {access.blizzard_for_dispatcher(dispatcher)}
+    set starts_at = {starts_at}, ends_at = {Moment.from_seconds(blizzard.ends_at)} where is_only
+    """)
+  blizzard.view(now)
 }

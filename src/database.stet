@@ -195,5 +195,6 @@ pub Migrations is db.Schema {
           minutes_per_trip bigint not null check (minutes_per_trip between 1 and hours * 60))
         """,
     ),
+    db.step("close_roads", "alter table blizzard add column starts_at timestamptz"),
   ]
 }

@@ -39,7 +39,7 @@ fn load_town(crew: Crew, edit tx: Tx) -> Town {
     homes: homes.all(edit tx, access.homes(crew.caller), now),
     fleet: trucks.all(crew, edit tx),
     assignments: tx.all<Assignment>("select * from {access.assignments(crew)}"),
-    blizzard: blizzards.seconds_until_over(crew, edit tx, now),
+    blizzard: blizzards.announced(crew, edit tx).seconds_until_over(now),
   }
 }
 

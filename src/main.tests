@@ -1138,6 +1138,38 @@ test "dispatchers who set a truck's first schedule at once both succeed, and one
   })
 }
 
+// ## Closed roads
+
+test "a blizzard shows when the roads close, until it's over or announced again without that" {
+  with_server(() => {
+    (dan, over) = (add_driver(), `{"starts_at":null,"ends_at":null}`)
+    closing = `{"starts_at":"2027-03-01T10:00:00Z","ends_at":"2027-03-04T09:00:00Z"}`
+    expect dan.get("/blizzard").body == over
+    expect admin().put("/blizzard", `{"hours":72,"starts_in_hours":1}`).body == closing
+    for (hours, start) in [(72, 72), (72, -1), (0, 0)] {
+      body = json.object().put("hours", hours).put("starts_in_hours", start).finish()
+      expect admin().put("/blizzard", body).status() == 400
+    }
+
+    skip(71h)
+    expect dan.get("/blizzard").body == closing
+    skip(1h)
+    expect dan.get("/blizzard").body == over
+
+    expect admin().put("/blizzard", `{"hours":1,"starts_in_hours":0}`).text_at("starts_at")
+      == "2027-03-04T09:00:00Z"
+    _ = admin().put("/blizzard", `{"hours":1}`)
+    expect dan.get("/blizzard").body == `{"starts_at":null,"ends_at":"2027-03-04T10:00:00Z"}`
+  })
+}
+
+test "a blizzard from before roads could close leaves them open" {
+  history: Sql = "update blizzard set ends_at = '2027-03-04T09:00:00Z'"
+  test_db.run(main, database.Migrations.steps[..18], inserts: [history], () => {
+    expect admin().get("/blizzard").body == `{"starts_at":null,"ends_at":"2027-03-04T09:00:00Z"}`
+  })
+}
+
 // ## Every route
 
 fn set_up_household(name: Str) -> Customer {
@@ -1148,6 +1180,7 @@ fn set_up_household(name: Str) -> Customer {
 
   truck = add_truck("{name}'s truck", "water", 5_000)
   set_schedule(truck, schedule())
+  _ = admin().put("/blizzard", `{"hours":12,"starts_in_hours":6}`)
   _ = load(admin(), truck, 1_000)
   _ = drain(admin(), truck, 1)
   _ = deliver(admin(), truck, id, 10)
