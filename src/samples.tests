@@ -1,6 +1,7 @@
-// Homes for the tests of the rules.
+// Homes and schedules for the tests of the rules.
 import ./estimates { Estimate, Residents }
 import ./homes { Home }
+import ./shifts { Days, Schedule, ShiftHours, StartTime }
 import ./tanks { Liters }
 
 pub const hour = 3_600
@@ -26,4 +27,15 @@ pub fn levels(estimate: Estimate) -> (Int, Int) {
 // Each home's id is its position.
 pub fn town(estimates: [Estimate]) -> List<Home> {
   List.filled_by(estimates.size, id => Home { id, address: "House {id}", estimate: estimates[id] })
+}
+
+// Time 0 is midnight UTC on a Thursday. A visit takes 12 minutes, and a trip 36.
+pub fn shifts_on(days: Days, start: Str, hours: ShiftHours) -> Schedule {
+  Schedule {
+    days,
+    start: StartTime.read(start) else panic("that's no start time"),
+    hours,
+    minutes_per_home: 12,
+    minutes_per_trip: 36,
+  }
 }

@@ -2,6 +2,7 @@
 import json { Json }
 import sql { Row }
 import time { Offset, TimeOfDay }
+import ./tanks { Seconds }
 
 pub type Day = mon | tue | wed | thu | fri | sat | sun
 pub Day is Json
@@ -52,3 +53,77 @@ pub data Schedule is Json, Row {
   minutes_per_home: Minutes,
   minutes_per_trip: Minutes,
 } where max(minutes_per_home, minutes_per_trip) <= hours * 60, "a step can't be longer than a shift"
+
+// ## Shifts
+
+// From one time until just before another. Shifts go back past 1970, so these aren't Seconds.
+pub data Span { from: Int, until: Int }
+
+// Days are numbered from 1970-01-01, which was a Thursday.
+fn weekday(day: Int) -> Day { Day.all[(day + 3).floor_mod(7)] }
+
+pub spec fn Schedule.starts_shift_at(self, time: Int) -> Bool {
+  local = time + @start.offset * 60
+  local.floor_mod(86_400) == @start.minute * 60
+    and @days.has(Day.all[(local.floor_div(86_400) + 3).floor_mod(7)])
+}
+
+// Whether one shift takes in all of these seconds.
+pub spec fn Schedule.has_shift_for(self, from: Int, seconds: Int) -> Bool {
+  any start: Int {
+    @starts_shift_at(start) and start <= from and from + seconds <= start + @hours * 3_600
+  }
+}
+
+// The shift that's under way at `time`, or else the next one.
+fn Schedule.shift_from(self, time: Seconds) -> Span {
+  claim @starts_shift_at(result.from) and result.until == result.from + @hours * 3_600
+  claim time < result.until
+  claim every start: Int {
+    if @starts_shift_at(start) and time < start + @hours * 3_600 { result.from <= start }
+  }
+
+  (start, length) = ((@start.minute - @start.offset) * 60, @hours * 3_600)
+  first = (time - start - length).floor_div(86_400) + 1
+  for day in first..first + 7 {
+    if @days.has(weekday(day)) {
+      return Span { from: day * 86_400 + start, until: day * 86_400 + start + length }
+    }
+  }
+
+  panic("a schedule has at least one day")
+}
+
+fn Schedule.earliest_start(self, from: Seconds, seconds: Seconds) -> Seconds {
+  require 1 <= seconds <= @hours * 3_600
+
+  claim result >= from and @has_shift_for(result, seconds)
+  claim every time in from..result { not @has_shift_for(time, seconds) }
+
+  max(from, @shift_from(from + seconds - 1).from)
+}
+
+// ## Closed roads
+
+// A truck's schedule, and the time that a blizzard closes the roads.
+pub data Timetable { schedule: Schedule, closure: Span? = none }
+
+pub spec fn Timetable.allows(self, from: Int, seconds: Int) -> Bool {
+  @schedule.has_shift_for(from, seconds)
+    and if @closure is some(closed) { from + seconds <= closed.from or closed.until <= from }
+}
+
+// When a step that takes this long can start, if the truck is free at `from`.
+pub fn Timetable.earliest_start(self, from: Seconds, seconds: Seconds) -> Seconds {
+  require 1 <= seconds <= @schedule.hours * 3_600
+
+  claim result >= from and @allows(result, seconds)
+  claim every time in from..result { not @allows(time, seconds) }
+
+  start = @schedule.earliest_start(from, seconds)
+  if @closure is some(closed) and start + seconds > closed.from and start < closed.until {
+    return @schedule.earliest_start(closed.until, seconds)
+  }
+
+  start
+}

@@ -1,3 +1,6 @@
+import time
+import ./samples { day, hour, shifts_on }
+
 test "a start time reads back as it's written" (start: StartTime) {
   expect StartTime.read("{start}") == start
 }
@@ -11,4 +14,34 @@ test "a start time is a time of day and an offset, and nothing else" {
   ] {
     expect StartTime.read(text) is none
   }
+}
+
+test "a day's name is the calendar's" (date: time.Date) {
+  expect Int(weekday(date.day_number())) + 1 == date.weekday()
+}
+
+test "a shift's day is in its own offset" {
+  expect shifts_on([:thu], "22:00-05:00", 8).shift_from(0).from == day + 3 * hour
+  expect shifts_on([:fri], "01:00+12:00", 8).shift_from(0).from == 13 * hour
+  expect shifts_on([:wed], "18:00-05:00", 8).shift_from(0) == Span { from: -hour, until: 7 * hour }
+}
+
+test "a step may end just as its shift does, but can't run on into the next" {
+  always_on = Timetable { schedule: shifts_on(Day.all, "00:00+00:00", 24) }
+  expect always_on.earliest_start(23 * hour, hour) == 23 * hour
+  expect always_on.earliest_start(23 * hour + 1, hour) == day
+
+  weekly = Timetable { schedule: shifts_on([:thu], "00:00+00:00", 1) }
+  expect weekly.earliest_start(0, hour) == 0 and weekly.earliest_start(1, hour) == 7 * day
+}
+
+test "a step may end just as the roads close, and start just as they open" {
+  timetable = Timetable {
+    schedule: shifts_on(Day.all, "08:00+00:00", 10),
+    closure: Span { from: 10 * hour, until: 17 * hour },
+  }
+
+  expect timetable.earliest_start(9 * hour, hour) == 9 * hour
+  expect timetable.earliest_start(9 * hour + 1, hour) == 17 * hour
+  expect timetable.earliest_start(9 * hour, hour + 1) == day + 8 * hour
 }
