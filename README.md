@@ -75,6 +75,9 @@ A shift of 1 to 24 `hours` starts on each of the `days`, which are in the UTC of
 must be changed by hand for summer time,** and back again, on every truck. A visit to a home, or a trip to
 the plant or the lagoon, takes from a minute to a whole shift.
 
+Every step on a scheduled truck's list has `starts_at`, in UTC like all times in replies. The roads are closed
+from a blizzard's `starts_at` until it ends. Without `starts_in_hours`, they stay open.
+
 ## Where the estimates guess
 The meter can't tell what a partial visit left undone. If one of at least a liter would show the tank as
 full (or empty, for sewage), it's left short of that by half of (capacity minus the metered liters),

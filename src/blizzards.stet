@@ -8,6 +8,7 @@ import server/row
 import server/verbs { Verbs }
 import ./access { Crew, Dispatcher }
 import ./homes
+import ./shifts { Span }
 import ./tanks { Seconds }
 
 pub fn add_routes(edit router: http.Router<Text>) {
@@ -33,6 +34,8 @@ pub fn announced(crew: Crew, edit tx: Tx) -> Blizzard {
 
 // It's 0 if there's no blizzard to prepare for.
 pub fn Blizzard.seconds_until_over(self, now: Seconds) -> Seconds { max(@ends_at - now, 0) }
+
+pub fn Blizzard.closure(self) -> Span? { Span { from: try @starts_at, until: @ends_at } }
 
 data View { starts_at: Timestamp? = none, ends_at: Timestamp? = none }
 View is Json { writes_null = true }

@@ -169,6 +169,11 @@ pub fn timestamp(time: Int) -> Timestamp {
   Timestamp.of(Moment.from_seconds(time))
 }
 
+pub spec fn shows_time(shown: Timestamp?, time: Seconds?) -> Bool {
+  seconds = time else return shown is none
+  shown is some(stamp) and is_time(stamp, seconds)
+}
+
 pub spec fn is_stop_time(shown: Timestamp?, estimate: Estimate) -> Bool {
   time = estimate.stops_at() else return shown is none
   shown is some(stamp) and is_time(stamp, time)

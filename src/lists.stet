@@ -6,12 +6,14 @@ import server/db { Tx }
 import server/http
 import server/verbs { Verbs }
 import ./access { Crew, Dispatcher }
-import ./blizzards
+import ./blizzards { Blizzard }
 import ./homes { Home }
 import ./needs { Urgency }
 import ./rosters { Assignment, Roster }
+import ./schedules
+import ./shifts { Schedule, Timetable }
 import ./tanks { Kind, Liters, Seconds }
-import ./trips { Step }
+import ./trips { Planner, Step }
 import ./trucks { Truck }
 
 pub fn add_routes(edit router: http.Router<Text>) {
@@ -22,24 +24,30 @@ pub fn add_routes(edit router: http.Router<Text>) {
 
 // All that the lists depend on, at one moment.
 data Town {
+  now: Seconds,
   homes: List<Home>,
   fleet: List<Truck>,
+  schedules: Map<Int, Schedule>,
   assignments: List<Assignment>,
-  blizzard: Seconds,
+  blizzard: Blizzard,
 }
 
 fn load_town(crew: Crew, edit tx: Tx) -> Town {
   // A home whose taps have stopped since its last report is known to be without service.
   claim if succeeds {
-    last homes.now returned time and every home in result.homes { home.estimate.as_of >= time }
+    last homes.now returned time
+      and result.now == time
+      and every home in result.homes { home.estimate.as_of >= time }
   }
 
   now = homes.now()
   Town {
+    now,
     homes: homes.all(edit tx, access.homes(crew.caller), now),
     fleet: trucks.all(crew, edit tx),
+    schedules: schedules.all(crew, edit tx),
     assignments: tx.all<Assignment>("select * from {access.assignments(crew)}"),
-    blizzard: blizzards.announced(crew, edit tx).seconds_until_over(now),
+    blizzard: blizzards.announced(crew, edit tx),
   }
 }
 
@@ -75,13 +83,15 @@ fn Town.roster(self, kind: Kind) -> Roster {
   }
 }
 
+fn Town.horizon(self) -> Seconds { @blizzard.seconds_until_over(@now) }
+
 // The homes that are due and fall to this truck, or with none, to no truck at all.
 fn Town.queue(self, kind: Kind, truck_id: Int?) -> List<Home> {
   claim needs.puts_stopped_homes_first(result)
   claim needs.is_in_order_of_need(result, kind)
   claim every home in @homes {
     result.has(home)
-      == (needs.is_due(home.estimate, kind, @blizzard)
+      == (needs.is_due(home.estimate, kind, @horizon())
         and @roster(kind).truck_for(home.id) == truck_id)
   }
 
@@ -89,21 +99,30 @@ fn Town.queue(self, kind: Kind, truck_id: Int?) -> List<Home> {
   claim if @homes.all_distinct(home => home.id) { result.all_distinct(home => home.id) }
 
   roster = @roster(kind)
-  needs.queue(@homes.filter(home => roster.truck_for(home.id) == truck_id), kind, @blizzard)
+  needs.queue(@homes.filter(home => roster.truck_for(home.id) == truck_id), kind, @horizon())
+}
+
+fn Town.timetable(self, truck: Truck) -> Timetable? {
+  Timetable { schedule: try @schedules.get(truck.id.value), closure: @blizzard.closure() }
+}
+
+fn Town.planner(self, truck: Truck) -> Planner {
+  Planner { kind: truck.kind, cargo: truck.cargo, timetable: @timetable(truck), now: @now }
 }
 
 fn Town.steps(self, truck: Truck) -> List<Step> {
+  claim @planner(truck).keeps_time(result)
   claim trips.loads_fit(truck.kind, truck.cargo, result)
   claim trips.wastes_no_trip(truck.cargo, result)
   claim result.filter_map(step => step.home()) == @queue(truck.kind, truck.id.value)
   claim needs.puts_stopped_homes_first(result.filter_map(step => step.home()))
   claim every home in @homes {
     result.filter_map(step => step.home()).has(home)
-      == (needs.is_due(home.estimate, truck.kind, @blizzard)
+      == (needs.is_due(home.estimate, truck.kind, @horizon())
         and @roster(truck.kind).truck_for(home.id) == some(truck.id.value))
   }
 
-  trips.plan(truck.kind, truck.cargo, @queue(truck.kind, truck.id.value))
+  @planner(truck).plan(@queue(truck.kind, truck.id.value))
 }
 
 // Shares the homes that are due among the trucks that are on duty, in place of the last dispatch.
@@ -112,7 +131,7 @@ fn dispatch(dispatcher: Dispatcher, edit tx: Tx) {
   rows = access.assignments_for_dispatcher(dispatcher)
   tx.execute("delete from {rows} where true")
   for kind in Kind.all {
-    queue = needs.queue(town.homes, kind, town.blizzard).map(home => home.id)
+    queue = needs.queue(town.homes, kind, town.horizon()).map(home => home.id)
     _ = tx.insert_all(rows, town.roster(kind).deal(kind, queue))
   }
 }
@@ -151,14 +170,23 @@ fn in_line(home: Home, kind: Kind) -> HomeInLine {
   }
 }
 
-data StepView is Json { place: Text, home: HomeInLine?, liters: Liters, aboard: Liters }
+data StepView is Json {
+  place: Text,
+  home: HomeInLine?,
+  liters: Liters,
+  aboard: Liters,
+  starts_at: Timestamp?,  // It's left out if the truck has no schedule.
+}
 
 spec fn StepView.shows(self, step: Step, kind: Kind) -> Bool {
-  @liters == step.liters and @aboard == step.aboard and match step.place {
-    :plant => @place == "plant" and @home is none
-    :lagoon => @place == "lagoon" and @home is none
-    :home(home) => @place == "home" and @home is some(shown) and shown.shows(home, kind)
-  }
+  homes.shows_time(@starts_at, step.starts_at)
+    and @liters == step.liters
+    and @aboard == step.aboard
+    and match step.place {
+      :plant => @place == "plant" and @home is none
+      :lagoon => @place == "lagoon" and @home is none
+      :home(home) => @place == "home" and @home is some(shown) and shown.shows(home, kind)
+    }
 }
 
 fn step_view(step: Step, kind: Kind) -> StepView {
@@ -175,6 +203,7 @@ fn step_view(step: Step, kind: Kind) -> StepView {
     home: step.home().map(home => in_line(home, kind)),
     liters: step.liters,
     aboard: step.aboard,
+    starts_at: step.starts_at.map(time => homes.timestamp(time)),
   }
 }
 
@@ -189,7 +218,7 @@ fn Town.list(self, truck: Truck) -> TruckList {
   claim result.steps.size == @steps(truck).size
   claim every at, step in @steps(truck) { result.steps[at].shows(step, truck.kind) }
   claim every home in @homes {
-    if needs.is_due(home.estimate, truck.kind, @blizzard)
+    if needs.is_due(home.estimate, truck.kind, @horizon())
         and @roster(truck.kind).truck_for(home.id) == some(truck.id.value) {
       result.calls_at(home.id)
     }
@@ -225,7 +254,7 @@ fn Town.unserved(self, kind: Kind) -> List<HomeInLine> {
     result.is_empty()
   } else {
     every home in @homes {
-      if needs.is_due(home.estimate, kind, @blizzard) {
+      if needs.is_due(home.estimate, kind, @horizon()) {
         any shown in result { shown.shows(home, kind) }
       }
     }
@@ -233,7 +262,7 @@ fn Town.unserved(self, kind: Kind) -> List<HomeInLine> {
 
   claim every shown in result {
     any home in @homes {
-      needs.is_due(home.estimate, kind, @blizzard) and shown.shows(home, kind)
+      needs.is_due(home.estimate, kind, @horizon()) and shown.shows(home, kind)
     }
   }
 
@@ -260,7 +289,7 @@ fn Town.lists(self) -> Lists {
   // No tank that's due is forgotten.
   claim every kind: Kind {
     every home in @homes {
-      if needs.is_due(home.estimate, kind, @blizzard) {
+      if needs.is_due(home.estimate, kind, @horizon()) {
         if @has_truck_on_duty(kind) {
           result.sends_truck(kind, home.id)
         } else {
@@ -285,7 +314,7 @@ fn Town.lists(self) -> Lists {
   unserved = Unserved { water: @unserved(:water), sewage: @unserved(:sewage) }
   prove every kind: Kind {
     every home in @homes {
-      if @has_truck_on_duty(kind) and needs.is_due(home.estimate, kind, @blizzard) {
+      if @has_truck_on_duty(kind) and needs.is_due(home.estimate, kind, @horizon()) {
         any list in lists {
           list.truck.kind == kind and list.truck.is_on_duty and list.calls_at(home.id)
         }

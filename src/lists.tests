@@ -46,7 +46,14 @@ fn World.new() -> World {
   })
 
   World {
-    town: Town { homes: samples.town(estimates), fleet, assignments: [], blizzard: 0 },
+    town: Town {
+      now: 0,
+      homes: samples.town(estimates),
+      fleet,
+      schedules: Map(),
+      assignments: [],
+      blizzard: Blizzard {},
+    },
     truths,
   }
 }
@@ -69,6 +76,7 @@ fn World.drive_the_lists(edit self) {
 // Returns the homes whose taps really stopped.
 fn World.pass_a_day(edit self) -> List<Int> {
   @today += 1
+  @town.now = @today * day
   for edit home in @town.homes { home.estimate = home.estimate.at(@today * day) }
 
   var stopped = List<Int>()
@@ -104,7 +112,7 @@ test "once the meters have taught it, no home runs out, and trucks don't call mo
 
 test "in an announced blizzard, only the homes that full tanks can't save run out" {
   var world = after_three_months()
-  world.town.blizzard = 3 * day
+  world.town.blizzard.ends_at = world.town.now + 3 * day
   world.drive_the_lists()
   for _ in 0..2 { _ = world.pass_a_day() }
   stopped = world.pass_a_day()

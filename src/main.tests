@@ -3,6 +3,7 @@ import json
 import keys { FakeKeys }
 import sql { Sql, Statement }
 import tasks
+import time
 import server/access_test { Customer }
 import server/db { Schema }
 import server/request_search
@@ -1167,6 +1168,118 @@ test "a blizzard from before roads could close leaves them open" {
   history: Sql = "update blizzard set ends_at = '2027-03-04T09:00:00Z'"
   test_db.run(main, database.Migrations.steps[..18], inserts: [history], () => {
     expect admin().get("/blizzard").body == `{"starts_at":null,"ends_at":"2027-03-04T09:00:00Z"}`
+  })
+}
+
+// ## Times on the lists
+// These are in the town's own time, which is UTC-05:00. Each scene begins on a Monday at 04:00.
+
+const day_names: [Str] = ["Mon", "Tue", "Wed", "Thu", "Fri", "Sat", "Sun"]
+
+// As in "Mon 08:00", or "Mon+1 08:00" in the week after.
+fn local(stamp: Str) -> Text {
+  moment = (time.parse(stamp) else panic("that's no time")) - 5h
+  days = time.days_between(time.Date { year: 2027, month: 3, day: 1 }, time.date(moment))
+  week = if days >= 7 { "+{days / 7}" } else { "" }
+  "{day_names[days % 7]}{week} {time.format(moment)[11..19].trim_suffix(":00")}"
+}
+
+fn skip_to(day: Str, since_midnight: Duration) {
+  monday = time.parse("2027-03-01T00:00:00-05:00") else panic("it's a time")
+  days = day_names.find(day) else panic("that's no day")
+  skip(monday + 24h * days + since_midnight - Clock.now())
+}
+
+// It's full, with 20,000 liters.
+fn add_scheduled_truck(name: Str = "W1", body: Str = schedule()) -> Int {
+  truck = add_truck(name, "water", 20_000)
+  _ = load(admin(), truck, 20_000)
+  set_schedule(truck, body)
+  truck
+}
+
+// Homes named A, B and so on, each with this much water, and six people who use 25 liters an hour.
+fn add_families(water: [Int], capacity: Int = 1_200) {
+  for liters in water {
+    letter = Char(u8('A' + admin().get("/homes").int_at("items.size")))
+    _ = add_home_with("{letter}", (liters, capacity), (0, 100_000), residents: 6)
+  }
+}
+
+// Each step's place, start and liters, as in "A Mon 08:36 1140".
+fn timed_steps(truck: Int) -> List<Text> {
+  list = admin().get("/trucks/{truck}/list")
+  List.filled_by(list.int_at("steps.size"), i => {
+    field = if list.text_at("steps.{i}.place") == "home" { "home.address" } else { "place" }
+    start = local(list.text_at("steps.{i}.starts_at"))
+    "{list.text_at("steps.{i}.{field}")} {start} {list.int_at("steps.{i}.liters")}"
+  })
+}
+
+test "a scheduled truck's steps have times, and plan the liters that will be needed by then" {
+  with_server(() => {
+    skip_to("Mon", 7h)
+    truck = add_truck("W1", "water", 2_000)
+    set_schedule(truck, schedule())
+    add_families([100, 200, 300])
+    expect timed_steps(truck) == [
+      "plant Mon 08:00 2000",
+      "A Mon 08:36 1140",
+      "plant Mon 08:48 1140",
+      "B Mon 09:24 1060",
+      "plant Mon 09:36 1060",
+      "C Mon 10:12 980",
+    ]
+    expect admin().get("/lists").json_at("lists.0") == admin().get("/trucks/{truck}/list").body
+
+    _ = admin().delete("/trucks/{truck}/schedule")
+    expect steps_of(truck)
+      == ["plant 2000/2000", "A 1100/900", "plant 1100/2000", "B 1000/1000", "C 900/100"]
+    expect not admin().get("/lists").contains("starts_at")
+  })
+}
+
+test "a visit that wouldn't end by the end of the shift waits for the next" {
+  with_server(() => {
+    skip_to("Sat", 17h + 36m)
+    truck = add_scheduled_truck()
+    add_families([100, 200, 300])
+    expect timed_steps(truck) == ["A Sat 17:36 1100", "B Sat 17:48 1005", "C Mon+1 08:00 1200"]
+
+    skip(1s)
+    expect timed_steps(truck) == ["A Sat 17:36:01 1101", "B Mon+1 08:00 1200", "C Mon+1 08:12 1200"]
+
+    // A record is accepted at any hour.
+    skip(6h)
+    expect deliver(admin(), truck, 1, 1_200).status() == 201
+  })
+}
+
+test "a night shift runs past midnight, and the last trip to the lagoon has to fit in one too" {
+  with_server(() => {
+    skip_to("Mon", 5h)
+    truck = add_truck("S1", "sewage", 9_000)
+    set_schedule(truck, schedule(["sun", "mon"], "22:00-05:00", hours: 8, per_home: 30))
+    _ = add_home_with("A", (100_000, 100_000), (1_000, 1_500), residents: 6)
+    expect timed_steps(truck) == ["A Mon 05:00 1000", "lagoon Mon 22:00 1000"]
+  })
+}
+
+test "no step is planned while the roads are closed" {
+  with_server(() => {
+    skip_to("Mon", 8h)
+    truck = add_scheduled_truck()
+    closing = admin().put("/blizzard", `{"hours":72,"starts_in_hours":1}`)
+    expect local(closing.text_at("starts_at")) == "Mon 09:00"
+    add_families([100, 200, 300, 400, 500, 600])
+    first_five = [
+      "A Mon 08:00 1100", "B Mon 08:12 1005", "C Mon 08:24 910", "D Mon 08:36 815",
+      "E Mon 08:48 720",
+    ].map(step => Text(step))
+    expect timed_steps(truck) == first_five + ["F Thu 08:00 1200"]
+
+    _ = admin().put("/blizzard", `{"hours":72}`)
+    expect timed_steps(truck) == first_five + ["F Mon 09:00 625"]
   })
 }
 

@@ -16,6 +16,12 @@ pub fn add_routes(edit router: http.Router<Text>) {
 
 data Stored is Row { truck_id: Int, schedule: Schedule }
 
+// By the truck's id.
+pub fn all(crew: Crew, edit tx: Tx) -> Map<Int, Schedule> {
+  rows = tx.all<Stored>("select * from {access.schedules(crew)}")
+  Map.of(rows, stored => (stored.truck_id, stored.schedule))
+}
+
 fn show_schedule(crew: Crew, edit tx: Tx, id: Int) -> Schedule {
   error.found(tx.one<Schedule>("select * from {access.schedules(crew)} where truck_id = {id}"))
 }

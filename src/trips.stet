@@ -2,12 +2,13 @@
 // next home needs one. The order of the homes never changes to fit a load.
 import ./cargo { Cargo }
 import ./homes { Home }
-import ./tanks { Kind, Liters }
+import ./shifts { Schedule, Timetable }
+import ./tanks { Kind, Liters, Seconds }
 
 pub type Place = plant | lagoon | home(Home)
 
 // `aboard` is what the truck carries once the step's liters have been pumped.
-pub data Step { place: Place, liters: Liters, aboard: Liters }
+pub data Step { place: Place, liters: Liters, aboard: Liters, starts_at: Seconds? }
 
 pub fn Step.home(self) -> Home? {
   if @place is :home(home) { home } else { none }
@@ -53,59 +54,129 @@ pub spec fn wastes_no_trip(cargo: Cargo, steps: [Step]) -> Bool {
   every at, step in steps { is_needed(cargo, step, steps.get(at + 1)) }
 }
 
+// A truck as it is at `now`. Without a timetable, its steps have no times.
+pub data Planner { kind: Kind, cargo: Cargo, timetable: Timetable? = none, now: Seconds = 0 }
+
+// ## Times
+
+pub spec fn minutes_at(schedule: Schedule, place: Place) -> Int {
+  if place is :home(_) { schedule.minutes_per_home } else { schedule.minutes_per_trip }
+}
+
+// The step fits within one shift with the roads open, as early as it can after the one before it.
+pub spec fn Planner.is_on_time(self, before: Step?, step: Step) -> Bool {
+  timetable = @timetable else return step.starts_at is none
+  start = step.starts_at else return false
+  seconds = minutes_at(timetable.schedule, step.place) * 60
+  free_at = if before is some(last) and last.starts_at is some(time) {
+    time + minutes_at(timetable.schedule, last.place) * 60
+  } else {
+    @now
+  }
+
+  start >= free_at
+    and timetable.allows(start, seconds)
+    and every time in free_at..start { not timetable.allows(time, seconds) }
+}
+
+pub spec fn Planner.keeps_time(self, steps: [Step]) -> Bool {
+  every at, step in steps { @is_on_time(steps.get(at - 1), step) }
+}
+
+fn seconds_at(schedule: Schedule, place: Place) -> Seconds {
+  match place {
+    :home(_) => schedule.minutes_per_home * 60
+    :plant | :lagoon => schedule.minutes_per_trip * 60
+  }
+}
+
+fn Planner.start_after(self, before: Step?, place: Place) -> Seconds? {
+  timetable = try @timetable
+  free_at = if before is some(last) and last.starts_at is some(time) {
+    time + seconds_at(timetable.schedule, last.place)
+  } else {
+    @now
+  }
+
+  timetable.earliest_start(free_at, seconds_at(timetable.schedule, place))
+}
+
+// ## Steps
+
 // A tank that's larger than the truck gets a whole load, and is queued again if it needs more.
-pub fn plan(kind: Kind, cargo: Cargo, queue: [Home]) -> List<Step> {
-  claim loads_fit(kind, cargo, result)
-  claim wastes_no_trip(cargo, result)
-  claim if kind == :sewage { (result.last()?.aboard else cargo.aboard) == 0 }
+pub spec fn Planner.liters_for(self, home: Home, start: Seconds?) -> Int {
+  estimate = if start is some(time) { home.estimate.at(time) } else { home.estimate }
+  min(estimate.tank(@kind).visit_liters(), @cargo.capacity)
+}
+
+fn Planner.aboard_after(self, before: Step?) -> Liters { before?.aboard else @cargo.aboard }
+
+fn Planner.trip(self, before: Step?) -> Step {
+  aboard = @aboard_after(before)
+  match @kind {
+    :water => Step {
+      place: :plant,
+      liters: @cargo.capacity - aboard,
+      aboard: @cargo.capacity,
+      starts_at: @start_after(before, :plant),
+    }
+    :sewage => Step {
+      place: :lagoon,
+      liters: aboard,
+      aboard: 0,
+      starts_at: @start_after(before, :lagoon),
+    }
+  }
+}
+
+// Returns none if the truck hasn't the water, or the room, for what the tank will need by then.
+fn Planner.visit(self, before: Step?, home: Home) -> Step? {
+  place = Place.home(home)
+  starts_at = @start_after(before, place)
+  estimate = if starts_at is some(time) { home.estimate.at(time) } else { home.estimate }
+  liters = min(estimate.tank(@kind).visit_liters(), @cargo.capacity)
+  aboard = @aboard_after(before) + if @kind == :water { -liters } else { liters }
+  if not (0 <= aboard <= @cargo.capacity) { return none }
+  Step { place, liters, aboard, starts_at }
+}
+
+// The step at a home, and any trip that has to come first.
+pub data Call { trip: Step?, visit: Step }
+
+pub fn Planner.call_at(self, before: Step?, home: Home) -> Call {
+  if @visit(before, home) is some(visit) { return Call { trip: none, visit } }
+  trip = @trip(before)
+  visit = @visit(trip, home) else panic("after a trip, a whole truckload fits")
+  Call { trip, visit }
+}
+
+pub fn Planner.plan(self, queue: [Home]) -> List<Step> {
+  claim loads_fit(@kind, @cargo, result)
+  claim wastes_no_trip(@cargo, result)
+  claim @keeps_time(result)
+  claim if @kind == :sewage { (result.last()?.aboard else @cargo.aboard) == 0 }
   claim result.filter_map(step => step.home()) == queue
   claim every step in result {
     match step.place {
-      :plant => kind == :water
-      :lagoon => kind == :sewage
-      :home(home) => step.liters == min(home.estimate.tank(kind).visit_liters(), cargo.capacity)
+      :plant => @kind == :water
+      :lagoon => @kind == :sewage
+      :home(home) => step.liters == @liters_for(home, step.starts_at)
     }
   }
 
-  var steps = List<Step>(), aboard = cargo.aboard
+  var steps = List<Step>()
   for at, home in queue {
-    invariant aboard == (steps.last()?.aboard else cargo.aboard)
     invariant steps.filter_map(step => step.home()) == queue[..at]
-    invariant wastes_no_trip(cargo, steps)
+    invariant wastes_no_trip(@cargo, steps)
     invariant if steps.last() is some(last) { last.place is :home(_) }
 
-    liters = min(home.estimate.tank(kind).visit_liters(), cargo.capacity)
-    match kind {
-      :water => {
-        if liters > aboard {
-          steps.push(Step {
-            place: :plant,
-            liters: cargo.capacity - aboard,
-            aboard: cargo.capacity,
-          })
-
-          aboard = cargo.capacity
-        }
-
-        aboard -= liters
-      }
-      :sewage => {
-        if liters > cargo.capacity - aboard {
-          steps.push(Step { place: :lagoon, liters: aboard, aboard: 0 })
-          aboard = 0
-        }
-
-        aboard += liters
-      }
-    }
-
-    steps.push(Step { place: :home(home), liters, aboard })
+    call = @call_at(steps.last(), home)
+    if call.trip is some(trip) { steps.push(trip) }
+    steps.push(call.visit)
   }
 
   // Sewage that's left aboard would freeze.
-  if kind == :sewage and aboard > 0 {
-    steps.push(Step { place: :lagoon, liters: aboard, aboard: 0 })
-  }
+  if @kind == :sewage and @aboard_after(steps.last()) > 0 { steps.push(@trip(steps.last())) }
 
   steps
 }

@@ -5,7 +5,7 @@ import ./tanks { Capacity }
 fn planned(kind: Kind, capacity: Capacity, aboard: Liters, queue: [Estimate]) -> Text {
   var truck = Cargo(capacity)
   truck.record(:load, aboard)
-  plan(kind, truck, town(queue))
+  Planner { kind, cargo: truck }.plan(town(queue))
     .map(step => match step.place {
       :plant => "plant {step.liters}"
       :lagoon => "lagoon {step.liters}"
