@@ -8,7 +8,7 @@ import server/verbs { Verbs }
 import ./access { Crew, Dispatcher }
 import ./blizzards { Blizzard }
 import ./homes { Home }
-import ./needs { Urgency }
+import ./needs { Horizon, Urgency }
 import ./rosters { Assignment, Roster }
 import ./schedules
 import ./shifts { Schedule, Timetable }
@@ -55,6 +55,10 @@ spec fn Town.has_truck_on_duty(self, kind: Kind) -> Bool {
   any truck in @fleet { truck.kind == kind and truck.is_on_duty }
 }
 
+fn Town.on_duty(self, kind: Kind) -> List<Truck> {
+  @fleet.filter(truck => truck.kind == kind and truck.is_on_duty)
+}
+
 fn Town.roster(self, kind: Kind) -> Roster {
   claim every truck in @fleet {
     if truck.kind == kind and truck.is_on_duty { result.on_duty.has(truck.id.value) }
@@ -75,7 +79,7 @@ fn Town.roster(self, kind: Kind) -> Roster {
     @assignments.has(Assignment { kind, home_id, truck_id })
   }
 
-  on_duty = @fleet.filter(truck => truck.kind == kind and truck.is_on_duty)
+  on_duty = @on_duty(kind)
   assigned = @assignments.filter(assignment => assignment.kind == kind)
   Roster {
     on_duty: on_duty.map(truck => truck.id.value),
@@ -83,7 +87,44 @@ fn Town.roster(self, kind: Kind) -> Roster {
   }
 }
 
-fn Town.horizon(self) -> Seconds { @blizzard.seconds_until_over(@now) }
+fn Town.timetable(self, truck: Truck) -> Timetable? {
+  Timetable { schedule: try @schedules.get(truck.id.value), closure: @blizzard.closure() }
+}
+
+// Whether schedules decide what's due, and who goes.
+fn Town.goes_by_schedules(self, kind: Kind) -> Bool {
+  claim result
+    == (@has_truck_on_duty(kind) and every truck in @fleet {
+      if truck.kind == kind and truck.is_on_duty { @schedules.has(truck.id.value) }
+    })
+
+  on_duty = @on_duty(kind)
+  not on_duty.is_empty() and on_duty.all(truck => @schedules.has(truck.id.value))
+}
+
+fn Town.horizon(self, kind: Kind) -> Horizon {
+  claim result.blizzard == max(@blizzard.ends_at - @now, 0)
+  claim if not @goes_by_schedules(kind) { result.second_shift == 0 }
+
+  // It's the end of one truck's second shift, and no other's ends sooner.
+  claim if @goes_by_schedules(kind) {
+    any truck in @on_duty(kind) {
+      @timetable(truck) is some(timetable)
+        and timetable.second_shift_end(@now) == @now + result.second_shift
+    }
+  }
+
+  claim every truck in @on_duty(kind) {
+    if @timetable(truck) is some(timetable) {
+      @now + result.second_shift <= timetable.second_shift_end(@now)
+    }
+  }
+
+  blizzard = @blizzard.seconds_until_over(@now)
+  if not @goes_by_schedules(kind) { return Horizon { blizzard } }
+  ends = @on_duty(kind).filter_map(truck => @timetable(truck)?.second_shift_end(@now))
+  Horizon { blizzard, second_shift: (ends.min() else panic("a scheduled truck is on duty")) - @now }
+}
 
 // The homes that are due and fall to this truck, or with none, to no truck at all.
 fn Town.queue(self, kind: Kind, truck_id: Int?) -> List<Home> {
@@ -91,7 +132,7 @@ fn Town.queue(self, kind: Kind, truck_id: Int?) -> List<Home> {
   claim needs.is_in_order_of_need(result, kind)
   claim every home in @homes {
     result.has(home)
-      == (needs.is_due(home.estimate, kind, @horizon())
+      == (needs.is_due(home.estimate, kind, @horizon(kind))
         and @roster(kind).truck_for(home.id) == truck_id)
   }
 
@@ -99,11 +140,7 @@ fn Town.queue(self, kind: Kind, truck_id: Int?) -> List<Home> {
   claim if @homes.all_distinct(home => home.id) { result.all_distinct(home => home.id) }
 
   roster = @roster(kind)
-  needs.queue(@homes.filter(home => roster.truck_for(home.id) == truck_id), kind, @horizon())
-}
-
-fn Town.timetable(self, truck: Truck) -> Timetable? {
-  Timetable { schedule: try @schedules.get(truck.id.value), closure: @blizzard.closure() }
+  needs.queue(@homes.filter(home => roster.truck_for(home.id) == truck_id), kind, @horizon(kind))
 }
 
 fn Town.planner(self, truck: Truck) -> Planner {
@@ -118,7 +155,7 @@ fn Town.steps(self, truck: Truck) -> List<Step> {
   claim needs.puts_stopped_homes_first(result.filter_map(step => step.home()))
   claim every home in @homes {
     result.filter_map(step => step.home()).has(home)
-      == (needs.is_due(home.estimate, truck.kind, @horizon())
+      == (needs.is_due(home.estimate, truck.kind, @horizon(truck.kind))
         and @roster(truck.kind).truck_for(home.id) == some(truck.id.value))
   }
 
@@ -131,7 +168,7 @@ fn dispatch(dispatcher: Dispatcher, edit tx: Tx) {
   rows = access.assignments_for_dispatcher(dispatcher)
   tx.execute("delete from {rows} where true")
   for kind in Kind.all {
-    queue = needs.queue(town.homes, kind, town.horizon()).map(home => home.id)
+    queue = needs.queue(town.homes, kind, town.horizon(kind)).map(home => home.id)
     _ = tx.insert_all(rows, town.roster(kind).deal(kind, queue))
   }
 }
@@ -218,7 +255,7 @@ fn Town.list(self, truck: Truck) -> TruckList {
   claim result.steps.size == @steps(truck).size
   claim every at, step in @steps(truck) { result.steps[at].shows(step, truck.kind) }
   claim every home in @homes {
-    if needs.is_due(home.estimate, truck.kind, @horizon())
+    if needs.is_due(home.estimate, truck.kind, @horizon(truck.kind))
         and @roster(truck.kind).truck_for(home.id) == some(truck.id.value) {
       result.calls_at(home.id)
     }
@@ -254,7 +291,7 @@ fn Town.unserved(self, kind: Kind) -> List<HomeInLine> {
     result.is_empty()
   } else {
     every home in @homes {
-      if needs.is_due(home.estimate, kind, @horizon()) {
+      if needs.is_due(home.estimate, kind, @horizon(kind)) {
         any shown in result { shown.shows(home, kind) }
       }
     }
@@ -262,7 +299,7 @@ fn Town.unserved(self, kind: Kind) -> List<HomeInLine> {
 
   claim every shown in result {
     any home in @homes {
-      needs.is_due(home.estimate, kind, @horizon()) and shown.shows(home, kind)
+      needs.is_due(home.estimate, kind, @horizon(kind)) and shown.shows(home, kind)
     }
   }
 
@@ -289,7 +326,7 @@ fn Town.lists(self) -> Lists {
   // No tank that's due is forgotten.
   claim every kind: Kind {
     every home in @homes {
-      if needs.is_due(home.estimate, kind, @horizon()) {
+      if needs.is_due(home.estimate, kind, @horizon(kind)) {
         if @has_truck_on_duty(kind) {
           result.sends_truck(kind, home.id)
         } else {
@@ -314,7 +351,7 @@ fn Town.lists(self) -> Lists {
   unserved = Unserved { water: @unserved(:water), sewage: @unserved(:sewage) }
   prove every kind: Kind {
     every home in @homes {
-      if @has_truck_on_duty(kind) and needs.is_due(home.estimate, kind, @horizon()) {
+      if @has_truck_on_duty(kind) and needs.is_due(home.estimate, kind, @horizon(kind)) {
         any list in lists {
           list.truck.kind == kind and list.truck.is_on_duty and list.calls_at(home.id)
         }

@@ -1265,21 +1265,56 @@ test "a night shift runs past midnight, and the last trip to the lagoon has to f
   })
 }
 
-test "no step is planned while the roads are closed" {
+test "no step is planned on closed roads, and the list looks past the shifts that they take" {
   with_server(() => {
     skip_to("Mon", 8h)
     truck = add_scheduled_truck()
     closing = admin().put("/blizzard", `{"hours":72,"starts_in_hours":1}`)
     expect local(closing.text_at("starts_at")) == "Mon 09:00"
     add_families([100, 200, 300, 400, 500, 600])
+    add_families([2_050, 2_051], capacity: 3_000)
     first_five = [
       "A Mon 08:00 1100", "B Mon 08:12 1005", "C Mon 08:24 910", "D Mon 08:36 815",
       "E Mon 08:48 720",
     ].map(step => Text(step))
-    expect timed_steps(truck) == first_five + ["F Thu 08:00 1200"]
+    expect timed_steps(truck) == first_five + ["F Thu 08:00 1200", "G Thu 08:12 2755"]
 
     _ = admin().put("/blizzard", `{"hours":72}`)
     expect timed_steps(truck) == first_five + ["F Mon 09:00 625"]
+  })
+}
+
+// ## What's due, and who goes
+
+test "on Saturday, a tank is due if it won't outlast Monday's shift" {
+  with_server(() => {
+    skip_to("Sat", 8h)
+    truck = add_scheduled_truck()
+    add_families([1_450, 1_451], capacity: 3_000)
+    _ = add_truck("S1", "sewage", 9_000)
+    expect addresses_on(truck) == ["A"]
+
+    // That takes a schedule for every water truck on duty, and then the soonest one counts.
+    other = add_truck("W2", "water", 20_000)
+    expect addresses_on(truck).is_empty() and addresses_on(other).is_empty()
+    set_schedule(other, schedule(["tue"]))
+    expect addresses_on(truck) + addresses_on(other) == ["A"]
+    set_schedule(other, schedule(["sat", "sun"]))
+    expect addresses_on(truck).is_empty() and addresses_on(other).is_empty()
+
+    _ = admin().put("/trucks/{other}/duty", `{"is_on_duty":false}`)
+    expect addresses_on(truck) == ["A"]
+    _ = admin().put("/trucks/{truck}/duty", `{"is_on_duty":false}`)
+    expect admin().get("/lists").int_at("unserved.water.size") == 0
+  })
+}
+
+test "shifts never shorten the 36 hours of looking ahead" {
+  with_server(() => {
+    skip_to("Tue", 8h)
+    truck = add_scheduled_truck()
+    add_families([900, 901], capacity: 3_000)
+    expect addresses_on(truck) == ["A"]
   })
 }
 

@@ -7,23 +7,28 @@ import ./tanks { Kind, Seconds, drops_per_liter }
 // From the start of one day's shift to the end of the next.
 const routine_lookahead = 36 * 3_600
 
-// `blizzard` is the time until trucks can drive again after a coming blizzard, or 0.
-pub fn is_due(estimate: Estimate, kind: Kind, blizzard: Seconds) -> Bool {
+// What else a tank has to outlast. Each is a time from now, or 0.
+pub data Horizon {
+  blizzard: Seconds = 0,      // Until trucks can drive again after a coming blizzard.
+  second_shift: Seconds = 0,  // Until the soonest end of a truck's second shift.
+}
+
+pub fn is_due(estimate: Estimate, kind: Kind, horizon: Horizon) -> Bool {
   // A tank that has stopped the taps is never passed over.
   claim if estimate.residents > 0 and estimate.tank(kind).reserve == 0 { result }
 
   // Nor is one that will stop them soon, unless it's within a tenth of full, or of empty for
   // sewage.
   claim if estimate.tank_lasts(kind) is some(lasts)
-      and (lasts <= 36 * 3_600 or lasts <= blizzard)
+      and (lasts <= 36 * 3_600 or lasts <= horizon.second_shift or lasts <= horizon.blizzard)
       and estimate.tank(kind).reserve * 10 <= estimate.tank(kind).capacity * drops_per_liter * 9 {
     result
   }
 
   // Nor one that a visit would get through the blizzard.
   claim if estimate.tank_lasts(kind) is some(lasts)
-      and lasts <= blizzard
-      and blizzard < estimate.served_tank_lasts(kind) {
+      and lasts <= horizon.blizzard
+      and horizon.blizzard < estimate.served_tank_lasts(kind) {
     result
   }
 
@@ -31,21 +36,21 @@ pub fn is_due(estimate: Estimate, kind: Kind, blizzard: Seconds) -> Bool {
   // that's nearly full for no gain.
   claim if result {
     estimate.tank_lasts(kind) is some(lasts)
-      and (lasts <= 36 * 3_600 or lasts <= blizzard)
+      and (lasts <= 36 * 3_600 or lasts <= horizon.second_shift or lasts <= horizon.blizzard)
       and (estimate.tank(kind).visit_liters() * 10 >= estimate.tank(kind).capacity
-        or lasts <= blizzard < estimate.served_tank_lasts(kind))
+        or lasts <= horizon.blizzard < estimate.served_tank_lasts(kind))
   }
 
   // A tank that has just been filled or emptied isn't due again.
   claim if result { estimate.tank(kind).visit_liters() > 0 }
 
   lasts = estimate.tank_lasts(kind) else return false
-  if lasts <= blizzard < estimate.served_tank_lasts(kind) { return true }
+  if lasts <= horizon.blizzard < estimate.served_tank_lasts(kind) { return true }
 
   // Without this, a small tank would be back on the list as soon as the truck had left it.
   tank = estimate.tank(kind)
   is_worth_a_stop = tank.visit_liters() * 10 >= tank.capacity
-  is_worth_a_stop and lasts <= max(routine_lookahead, blizzard)
+  is_worth_a_stop and lasts <= max(routine_lookahead, max(horizon.second_shift, horizon.blizzard))
 }
 
 // The most urgent is first. A home that only its other tank has stopped is also without service,
@@ -101,12 +106,12 @@ pub spec fn is_in_order_of_need(line: [Home], kind: Kind) -> Bool {
 }
 
 // The homes whose tank of this kind is due, in the order to visit them. Ties keep their order.
-pub fn queue(town: [Home], kind: Kind, blizzard: Seconds) -> List<Home> {
-  claim is_permutation(result, town.filter(home => is_due(home.estimate, kind, blizzard)))
+pub fn queue(town: [Home], kind: Kind, horizon: Horizon) -> List<Home> {
+  claim is_permutation(result, town.filter(home => is_due(home.estimate, kind, horizon)))
   claim puts_stopped_homes_first(result)
   claim is_in_order_of_need(result, kind)
 
   town
-    .filter(home => is_due(home.estimate, kind, blizzard))
+    .filter(home => is_due(home.estimate, kind, horizon))
     .sorted_by(home => place_in_line(home.estimate, kind))
 }

@@ -2,7 +2,7 @@ import ./estimates { Visit }
 import ./samples { day, home, hour, town }
 
 fn order(estimates: [Estimate], kind: Kind, blizzard: Seconds = 0) -> List<Int> {
-  queue(town(estimates), kind, blizzard).map(due => due.id)
+  queue(town(estimates), kind, Horizon { blizzard }).map(due => due.id)
 }
 
 test "routine visits go by how long the truck's own tank lasts" {
@@ -35,6 +35,11 @@ test "a tank that's nearly full is only topped up if that gets it through the bl
   expect order([home(950, 0)], :water, blizzard: 60 * hour).is_empty()
 }
 
+test "waiting for a second shift doesn't make a tank that's nearly full due" {
+  homes = town([home(901, 0), home(900, 0)])
+  expect queue(homes, :water, Horizon { second_shift: 58 * hour }).map(due => due.id) == [1]
+}
+
 // ## Against a tank that stops the taps before it's empty
 
 type UsableLiters = Int where 500 <= it <= 1_000
@@ -56,9 +61,7 @@ test "a home that's found dry is never left dry for longer the next time" (
   var last_dry = 0
   for _ in 0..10 {
     filled_at = estimate.as_of
-    while not is_due(estimate, :water, blizzard: 0) {
-      estimate = estimate.at(estimate.as_of + hour)
-    }
+    while not is_due(estimate, :water, Horizon {}) { estimate = estimate.at(estimate.as_of + hour) }
 
     estimate = estimate.at(estimate.as_of + late * hour)
 

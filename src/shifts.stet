@@ -127,3 +127,34 @@ pub fn Timetable.earliest_start(self, from: Seconds, seconds: Seconds) -> Second
 
   start
 }
+
+// ## Looking ahead
+
+// Whether a shift ends at this time, and doesn't have closed roads throughout.
+pub spec fn Timetable.ends_open_shift_at(self, end: Int) -> Bool {
+  start = end - @schedule.hours * 3_600
+  @schedule.starts_shift_at(start)
+    and if @closure is some(closed) { start < closed.from or closed.until < end }
+}
+
+fn Timetable.next_shift_end(self, time: Seconds) -> Seconds {
+  claim time < result and @ends_open_shift_at(result)
+  claim every end in time + 1..result { not @ends_open_shift_at(end) }
+
+  shift = @schedule.shift_from(time)
+  if @closure is some(closed) and closed.from <= shift.from and shift.until <= closed.until {
+    return @schedule.shift_from(closed.until).until
+  }
+
+  shift.until
+}
+
+// A shift that's under way is the first, and one with closed roads throughout isn't counted.
+pub fn Timetable.second_shift_end(self, now: Seconds) -> Seconds {
+  claim @ends_open_shift_at(result)
+  claim any first in now + 1..result {
+    every end in now + 1..result { @ends_open_shift_at(end) == (end == first) }
+  }
+
+  @next_shift_end(@next_shift_end(now))
+}

@@ -45,3 +45,19 @@ test "a step may end just as the roads close, and start just as they open" {
   expect timetable.earliest_start(9 * hour + 1, hour) == 17 * hour
   expect timetable.earliest_start(9 * hour, hour + 1) == day + 8 * hour
 }
+
+test "a shift isn't counted if the roads are closed for all of it, even if it's under way" {
+  schedule = shifts_on(Day.all, "08:00+00:00", 10)
+  expect Timetable { schedule }.second_shift_end(18 * hour - 1) == day + 18 * hour
+  expect Timetable { schedule }.second_shift_end(18 * hour) == 2 * day + 18 * hour
+  for (from, until, last_day) in [
+    (8 * hour, 18 * hour, 2),
+    (8 * hour + 1, 18 * hour, 1),
+    (8 * hour, 18 * hour - 1, 1),
+    (9 * hour, 365 * day, 365),
+    (0, 365 * day, 366),
+  ] {
+    expect Timetable { schedule, closure: Span { from, until } }.second_shift_end(12 * hour)
+      == last_day * day + 18 * hour
+  }
+}
