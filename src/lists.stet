@@ -59,6 +59,11 @@ fn Town.on_duty(self, kind: Kind) -> List<Truck> {
   @fleet.filter(truck => truck.kind == kind and truck.is_on_duty)
 }
 
+fn Town.is_at_work(self, truck: Truck) -> Bool {
+  schedule = @schedules.get(truck.id.value) else return true
+  schedule.is_in_shift(@now)
+}
+
 fn Town.roster(self, kind: Kind) -> Roster {
   claim every truck in @fleet {
     if truck.kind == kind and truck.is_on_duty { result.on_duty.has(truck.id.value) }
@@ -70,6 +75,7 @@ fn Town.roster(self, kind: Kind) -> Roster {
     }
   }
 
+  claim every id in result.at_work { result.on_duty.has(id) }
   claim result.on_duty.is_empty() == not @has_truck_on_duty(kind)
   claim every assignment in @assignments {
     if assignment.kind == kind { result.assigned.has(assignment.home_id) }
@@ -83,6 +89,7 @@ fn Town.roster(self, kind: Kind) -> Roster {
   assigned = @assignments.filter(assignment => assignment.kind == kind)
   Roster {
     on_duty: on_duty.map(truck => truck.id.value),
+    at_work: on_duty.filter(truck => @is_at_work(truck)).map(truck => truck.id.value),
     assigned: Map.of(assigned, assignment => (assignment.home_id, assignment.truck_id)),
   }
 }

@@ -1318,6 +1318,27 @@ test "shifts never shorten the 36 hours of looking ahead" {
   })
 }
 
+test "homes that weren't dispatched go to the trucks at work, or to all on duty if none is" {
+  with_server(() => {
+    (first, second) = (add_scheduled_truck(), add_scheduled_truck("W2", schedule(["tue"])))
+    skip_to("Mon", 8h - 1s)
+    add_families([100, 200, 300, 400, 500, 600])
+    expect addresses_on(first) == ["B", "D", "F"] and addresses_on(second) == ["A", "C", "E"]
+    skip(1s)
+    expect addresses_on(first).size == 6 and addresses_on(second).is_empty()
+
+    unscheduled = add_truck("W3", "water", 20_000)
+    expect addresses_on(first) == ["B", "D", "F"] and addresses_on(unscheduled) == ["A", "C", "E"]
+    skip_to("Mon", 18h)
+    expect addresses_on(unscheduled).size == 6
+
+    // With a truck that has no schedule, a dispatch deals evenly among all on duty.
+    _ = admin().post("/dispatch", "")
+    expect addresses_on(first) == ["A", "D"] and addresses_on(second) == ["B", "E"]
+    expect addresses_on(unscheduled) == ["C", "F"]
+  })
+}
+
 // ## Every route
 
 fn set_up_household(name: Str) -> Customer {

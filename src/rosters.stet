@@ -1,25 +1,32 @@
-// Which truck serves which home. That doesn't depend on the estimates, so between dispatches a home
-// doesn't jump to another driver's list while one is on the way to it.
+// Which truck serves which home. Between dispatches that doesn't depend on the estimates, so a home
+// doesn't jump to another driver's list during a shift, while one is on the way to it.
 import sql { Row }
 import ./tanks { Kind }
 
 pub data Assignment is Row { kind: Kind, home_id: Int, truck_id: Int }
 
-// The trucks of one kind that are on duty, and the one that the last dispatch gave each home.
-pub data Roster { on_duty: List<Int>, assigned: Map<Int, Int> }
+// The trucks of one kind, by their ids.
+pub data Roster {
+  on_duty: List<Int>,
+  at_work: List<Int>,       // Those on duty that are within a shift, or have no schedule.
+  assigned: Map<Int, Int>,  // The one that the last dispatch gave each home.
+}
 
 // A home that has no truck, or whose truck is off duty, gets one by its id. So no home waits for a
 // dispatch to be on a list.
 pub fn Roster.truck_for(self, home_id: Int) -> Int? {
   claim (result is none) == @on_duty.is_empty()
-  claim if result is some(truck_id) { @on_duty.has(truck_id) }
+  claim if result is some(truck_id) { @on_duty.has(truck_id) or @at_work.has(truck_id) }
   claim if @assigned.get(home_id) is some(truck_id) and @on_duty.has(truck_id) {
     result == some(truck_id)
+  } else if result is some(shared) {
+    @at_work.is_empty() or @at_work.has(shared)
   }
 
   if @on_duty.is_empty() { return none }
   if @assigned.get(home_id) is some(truck_id) and @on_duty.has(truck_id) { return truck_id }
-  @on_duty[home_id.floor_mod(@on_duty.size)]
+  sharing = if @at_work.is_empty() { @on_duty } else { @at_work }
+  sharing[home_id.floor_mod(sharing.size)]
 }
 
 // Deals a queue of homes out like cards, so that every truck starts on the most urgent ones.

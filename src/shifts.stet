@@ -94,6 +94,12 @@ fn Schedule.shift_from(self, time: Seconds) -> Span {
   panic("a schedule has at least one day")
 }
 
+pub fn Schedule.is_in_shift(self, time: Seconds) -> Bool {
+  claim result == @has_shift_for(time, 1)
+
+  @shift_from(time).from <= time
+}
+
 fn Schedule.earliest_start(self, from: Seconds, seconds: Seconds) -> Seconds {
   require 1 <= seconds <= @hours * 3_600
 
