@@ -50,7 +50,7 @@ liters that can be used before it stops the taps, and not as its nominal size.
 | | `GET /outlook?hours=72` | Homes that won't last, the tanks each `needs`, and `lasts_if_served_now` |
 | | `GET /blizzard` | When the announced blizzard closes the roads (`starts_at`), and when it ends |
 | dispatcher | `PUT /blizzard` | `hours` until trucks can drive again, or 0 to call it off. Optionally `starts_in_hours`, when the roads close |
-| | `POST /dispatch` | No body. Shares the homes that are due evenly among the trucks |
+| | `POST /dispatch` | No body. Shares the homes that are due among the trucks: by who would get there soonest if all have schedules, or else evenly |
 | | `POST /homes`, `PUT /homes/:id` | As in the example, and optionally `daily_liters_per_person` |
 | | `POST /trucks` | `name`, `kind`, `capacity` |
 | | `PUT` or `DELETE /trucks/:id/schedule` | `days`, `start`, `hours`, `minutes_per_home`, `minutes_per_trip` |

@@ -9,7 +9,7 @@ import ./access { Crew, Dispatcher }
 import ./blizzards { Blizzard }
 import ./homes { Home }
 import ./needs { Horizon, Urgency }
-import ./rosters { Assignment, Roster }
+import ./rosters { Assignment, Roster, Runner }
 import ./schedules
 import ./shifts { Schedule, Timetable }
 import ./tanks { Kind, Liters, Seconds }
@@ -169,15 +169,21 @@ fn Town.steps(self, truck: Truck) -> List<Step> {
   @planner(truck).plan(@queue(truck.kind, truck.id.value))
 }
 
+fn Town.deal(self, kind: Kind) -> List<Assignment> {
+  queue = needs.queue(@homes, kind, @horizon(kind))
+  if not @goes_by_schedules(kind) { return @roster(kind).deal(kind, queue.map(home => home.id)) }
+
+  runners =
+    @on_duty(kind).map(truck => Runner { truck_id: truck.id.value, planner: @planner(truck) })
+  rosters.deal_by_time(runners, kind, queue)
+}
+
 // Shares the homes that are due among the trucks that are on duty, in place of the last dispatch.
 fn dispatch(dispatcher: Dispatcher, edit tx: Tx) {
   town = load_town(access.as_crew(dispatcher), edit tx)
   rows = access.assignments_for_dispatcher(dispatcher)
   tx.execute("delete from {rows} where true")
-  for kind in Kind.all {
-    queue = needs.queue(town.homes, kind, town.horizon(kind)).map(home => home.id)
-    _ = tx.insert_all(rows, town.roster(kind).deal(kind, queue))
-  }
+  for kind in Kind.all { _ = tx.insert_all(rows, town.deal(kind)) }
 }
 
 // ## Replies

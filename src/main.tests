@@ -1339,6 +1339,34 @@ test "homes that weren't dispatched go to the trucks at work, or to all on duty 
   })
 }
 
+test "a dispatch gives each home to the truck that would get there soonest" {
+  with_server(() => {
+    skip_to("Mon", 8h)
+    (first, second) = (add_scheduled_truck(), add_scheduled_truck("W2", schedule(per_home: 24)))
+    add_families([100, 200, 300, 400, 500, 600])
+    _ = admin().post("/dispatch", "")
+    expect addresses_on(first) == ["A", "C", "D", "F"] and addresses_on(second) == ["B", "E"]
+
+    // A home stays with its truck until the next dispatch, even outside that truck's shifts.
+    set_schedule(second, schedule(["tue"], per_home: 24))
+    expect timed_steps(second) == ["B Tue 08:00 1200", "E Tue 08:24 1200"]
+    _ = admin().post("/dispatch", "")
+    expect addresses_on(first).size == 6 and addresses_on(second).is_empty()
+  })
+}
+
+test "a dispatch counts the trip that a truck would have to make first" {
+  with_server(() => {
+    skip_to("Mon", 8h)
+    (empty, full) = (add_scheduled_truck(), add_scheduled_truck("W2"))
+    _ = drain(admin(), empty, 20_000)
+    add_families([100, 200, 300, 400, 500])
+    _ = admin().post("/dispatch", "")
+    expect timed_steps(empty) == ["plant Mon 08:00 20000", "D Mon 08:36 815"]
+    expect addresses_on(full) == ["A", "B", "C", "E"]
+  })
+}
+
 // ## Every route
 
 fn set_up_household(name: Str) -> Customer {

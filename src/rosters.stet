@@ -1,7 +1,9 @@
 // Which truck serves which home. Between dispatches that doesn't depend on the estimates, so a home
 // doesn't jump to another driver's list during a shift, while one is on the way to it.
 import sql { Row }
+import ./homes { Home }
 import ./tanks { Kind }
+import ./trips { Planner, Step }
 
 pub data Assignment is Row { kind: Kind, home_id: Int, truck_id: Int }
 
@@ -42,4 +44,31 @@ pub fn Roster.deal(self, kind: Kind, queue: [Int]) -> List<Assignment> {
   List.filled_by(queue.size, at => {
     Assignment { kind, home_id: queue[at], truck_id: @on_duty[at % @on_duty.size] }
   })
+}
+
+// A scheduled truck, and the last step of those that a dispatch has given it so far.
+pub data Runner { truck_id: Int, planner: Planner, last: Step? = none }
+
+fn Runner.visit_to(self, home: Home) -> Step { @planner.call_at(@last, home).visit }
+
+// Gives each home in turn to the truck whose step there would start soonest.
+pub fn deal_by_time(take runners: List<Runner>, kind: Kind, queue: [Home]) -> List<Assignment> {
+  claim result.size == queue.size
+  claim every at, dealt in result {
+    dealt.kind == kind
+      and dealt.home_id == queue[at].id
+      and any runner in old runners { runner.truck_id == dealt.truck_id }
+  }
+
+  var dealt = List<Assignment>()
+  for home in queue {
+    edit soonest = runners.min_by(runner => {
+      (runner.visit_to(home).starts_at else panic("it has a schedule"), runner.truck_id)
+    }) else panic("a truck is on duty")
+
+    soonest.last = soonest.visit_to(home)
+    dealt.push(Assignment { kind, home_id: home.id, truck_id: soonest.truck_id })
+  }
+
+  dealt
 }
