@@ -47,6 +47,7 @@ liters that can be used before it stops the taps, and not as its nominal size.
 | | `GET /trucks/:id/schedule` | Its schedule, or 404 if it has none |
 | | `GET /trucks/:id/log` | The truck's meter records, newest first |
 | | `GET /lists` | Every list, and homes that are `unserved` since no truck is on duty |
+| | `GET /shortfall` | Due tanks that won't be reached in time: `home`, `tank`, `runs_out_at`, `truck_id` and `visit_at` |
 | | `GET /outlook?hours=72` | Homes that won't last, the tanks each `needs`, and `lasts_if_served_now` |
 | | `GET /blizzard` | When the announced blizzard closes the roads (`starts_at`), and when it ends |
 | dispatcher | `PUT /blizzard` | `hours` until trucks can drive again, or 0 to call it off. Optionally `starts_in_hours`, when the roads close |
@@ -77,6 +78,10 @@ the plant or the lagoon, takes from a minute to a whole shift.
 
 Every step on a scheduled truck's list has `starts_at`, in UTC like all times in replies. The roads are closed
 from a blizzard's `starts_at` until it ends. Without `starts_in_hours`, they stay open.
+
+The shortfall has each due tank whose visit starts at or after the time it runs out, or has no time. So it has
+every tank on the list of a truck without a schedule, with a null `visit_at`, and every one that's `unserved`,
+with a null `truck_id` too.
 
 ## Where the estimates guess
 The meter can't tell what a partial visit left undone. If one of at least a liter would show the tank as

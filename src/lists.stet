@@ -23,7 +23,7 @@ pub fn add_routes(edit router: http.Router<Text>) {
 }
 
 // All that the lists depend on, at one moment.
-data Town {
+pub data Town {
   now: Seconds,
   homes: List<Home>,
   fleet: List<Truck>,
@@ -32,7 +32,7 @@ data Town {
   blizzard: Blizzard,
 }
 
-fn load_town(crew: Crew, edit tx: Tx) -> Town {
+pub fn load_town(crew: Crew, edit tx: Tx) -> Town {
   // A home whose taps have stopped since its last report is known to be without service.
   claim if succeeds {
     last homes.now returned time
@@ -134,7 +134,7 @@ fn Town.horizon(self, kind: Kind) -> Horizon {
 }
 
 // The homes that are due and fall to this truck, or with none, to no truck at all.
-fn Town.queue(self, kind: Kind, truck_id: Int?) -> List<Home> {
+pub fn Town.queue(self, kind: Kind, truck_id: Int?) -> List<Home> {
   claim needs.puts_stopped_homes_first(result)
   claim needs.is_in_order_of_need(result, kind)
   claim every home in @homes {
@@ -154,7 +154,7 @@ fn Town.planner(self, truck: Truck) -> Planner {
   Planner { kind: truck.kind, cargo: truck.cargo, timetable: @timetable(truck), now: @now }
 }
 
-fn Town.steps(self, truck: Truck) -> List<Step> {
+pub fn Town.steps(self, truck: Truck) -> List<Step> {
   claim @planner(truck).keeps_time(result)
   claim trips.loads_fit(truck.kind, truck.cargo, result)
   claim trips.wastes_no_trip(truck.cargo, result)

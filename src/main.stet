@@ -20,6 +20,7 @@ import ./lists
 import ./logbook
 import ./outlook
 import ./schedules
+import ./shortfall
 import ./trucks
 import ./visits
 
@@ -51,6 +52,7 @@ fn add_routes(edit router: http.Router<Text>) {
   router.with(http.Options { cpu: 5s }, group => {
     outlook.add_routes(edit group)
     lists.add_routes(edit group)
+    shortfall.add_routes(edit group)
   })
 
   router.health("/healthz", () => true)

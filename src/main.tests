@@ -1216,6 +1216,22 @@ fn timed_steps(truck: Int) -> List<Text> {
   })
 }
 
+// Each tank, when it runs out, its truck and its visit, as in "C water Sun 05:36, 1 at Mon 08:00".
+fn shortfall_now() -> List<Text> {
+  reply = admin().get("/shortfall")
+  List.filled_by(reply.int_at("items.size"), i => {
+    (address, tank) = (reply.text_at("items.{i}.home.address"), reply.text_at("items.{i}.tank"))
+    runs_out_at = reply.text_at("items.{i}.runs_out_at")
+    visit = if reply.json_at("items.{i}.visit_at") == "null" {
+      "null"
+    } else {
+      local(reply.text_at("items.{i}.visit_at"))
+    }
+
+    "{address} {tank} {local(runs_out_at)}, {reply.json_at("items.{i}.truck_id")} at {visit}"
+  })
+}
+
 test "a scheduled truck's steps have times, and plan the liters that will be needed by then" {
   with_server(() => {
     skip_to("Mon", 7h)
@@ -1231,11 +1247,17 @@ test "a scheduled truck's steps have times, and plan the liters that will be nee
       "C Mon 10:12 980",
     ]
     expect admin().get("/lists").json_at("lists.0") == admin().get("/trucks/{truck}/list").body
+    expect shortfall_now().is_empty()
 
     _ = admin().delete("/trucks/{truck}/schedule")
     expect steps_of(truck)
       == ["plant 2000/2000", "A 1100/900", "plant 1100/2000", "B 1000/1000", "C 900/100"]
     expect not admin().get("/lists").contains("starts_at")
+    expect shortfall_now() == [
+      "A water Mon 11:00, 1 at null",
+      "B water Mon 15:00, 1 at null",
+      "C water Mon 19:00, 1 at null",
+    ]
   })
 }
 
@@ -1245,9 +1267,12 @@ test "a visit that wouldn't end by the end of the shift waits for the next" {
     truck = add_scheduled_truck()
     add_families([100, 200, 300])
     expect timed_steps(truck) == ["A Sat 17:36 1100", "B Sat 17:48 1005", "C Mon+1 08:00 1200"]
+    expect shortfall_now() == ["C water Sun 05:36, 1 at Mon+1 08:00"]
 
     skip(1s)
     expect timed_steps(truck) == ["A Sat 17:36:01 1101", "B Mon+1 08:00 1200", "C Mon+1 08:12 1200"]
+    expect shortfall_now()
+      == ["B water Sun 01:36, 1 at Mon+1 08:00", "C water Sun 05:36, 1 at Mon+1 08:12"]
 
     // A record is accepted at any hour.
     skip(6h)
@@ -1278,9 +1303,11 @@ test "no step is planned on closed roads, and the list looks past the shifts tha
       "E Mon 08:48 720",
     ].map(step => Text(step))
     expect timed_steps(truck) == first_five + ["F Thu 08:00 1200", "G Thu 08:12 2755"]
+    expect shortfall_now() == ["F water Tue 08:00, 1 at Thu 08:00"]
 
     _ = admin().put("/blizzard", `{"hours":72}`)
     expect timed_steps(truck) == first_five + ["F Mon 09:00 625"]
+    expect shortfall_now().is_empty()
   })
 }
 
@@ -1367,6 +1394,48 @@ test "a dispatch counts the trip that a truck would have to make first" {
   })
 }
 
+// ## The shortfall
+
+test "a tank falls short if its visit starts just as it runs out, or no truck is on duty for it" {
+  liters = each(5, 6)
+  with_server(() => {
+    skip_to("Mon", 8h)
+    truck = add_scheduled_truck()
+    home = add_home_with("A", (0, 1_200), (1_400, 1_500), residents: 6)
+    add_families([liters])
+    expect timed_steps(truck) == ["A Mon 08:00 1200", "B Mon 08:12 {1_205 - liters}"]
+
+    var expected: List<Text> = [
+      "A water Mon 08:00, 1 at Mon 08:00",
+      "A sewage Mon 12:00, null at null",
+    ]
+    if liters == 5 { expected.insert(1, "B water Mon 08:12, 1 at Mon 08:12") }
+    expect shortfall_now() == expected
+    expect add_driver().get("/shortfall").json_at("items.0.home")
+      == admin().get("/outlook?hours=0").json_at("items.0.home")
+    expect add_resident("ann", home).get("/shortfall").status() == 403
+  })
+}
+
+test "tanks that ran out together go by home, and then water first" {
+  with_server(() => {
+    expect admin().get("/shortfall").body == `{"items":[]}`
+    _ = add_truck("S1", "sewage", 9_000)
+    _ = add_home("A", water: 100, sewage: 1_100)
+    _ = add_home("B", water: 100, sewage: 1_000)
+    _ = add_home("C", water: 0, sewage: 0)
+    _ = add_home("Vacant", water: 0, sewage: 1_200, residents: 0)
+    skip_to("Tue", 8h)
+    expect shortfall_now() == [
+      "C water Mon 04:00, null at null",
+      "A water Mon 10:00, null at null",
+      "A sewage Mon 10:00, 1 at null",
+      "B water Mon 10:00, null at null",
+      "B sewage Tue 14:00, 1 at null",
+    ]
+  })
+}
+
 // ## Every route
 
 fn set_up_household(name: Str) -> Customer {
@@ -1388,7 +1457,7 @@ fn set_up_household(name: Str) -> Customer {
     staff: [admin(), add_dispatcher("dee-{name}"), add_driver("dan-{name}")],
     staff_only: [
       "/accounts/*", "POST /homes", "PUT /homes/:id", "/trucks/*", "/outlook", "/lists",
-      "/blizzard", "/dispatch",
+      "/blizzard", "/dispatch", "/shortfall",
     ],
   }
 }
