@@ -1,9 +1,10 @@
 // A whole town, whose true tanks the service can't see, is served once a day by its lists.
+import time
 import server/row_ids { Id }
 import ./access { Trucks }
 import ./cargo { Cargo }
 import ./estimates { Estimate, Visit }
-import ./samples { day }
+import ./samples { day, hour }
 
 // What's really in a home's tanks, in liters. They hold 1,500 and 1,800.
 data Truth { daily_liters: Int, water: Int = 1_500, sewage: Int = 0 }
@@ -117,4 +118,173 @@ test "in an announced blizzard, only the homes that full tanks can't save run ou
   for _ in 0..2 { _ = world.pass_a_day() }
   stopped = world.pass_a_day()
   for id, truth in world.truths { expect stopped.has(id) == (3 * truth.daily_liters >= 1_500) }
+}
+
+// ## Against a plain model of the schedules
+// It writes out a calendar of shifts, and plans each list from scratch.
+
+type Percent = Int where 0 <= it <= 100
+type Household = Int where 0 <= it <= 8
+type TruckSize = Int where 500 <= it <= 3_000
+type HourOfWeek = Int where 0 <= it < 7 * 24
+
+data DrawnHome { water: Percent, sewage: Percent, residents: Household }
+
+// One in four has no schedule, and one in four is off duty.
+data DrawnTruck { capacity: TruckSize, aboard: Percent, schedule: Schedule, luck: u8 }
+
+data Drawn {
+  kind: Kind,
+  hours_in: HourOfWeek,
+  homes: [DrawnHome; 6],
+  fleet: [DrawnTruck; 3],
+  closed_from: HourOfWeek?,
+  blizzard_hours: HourOfWeek,
+}
+
+fn Drawn.town(self) -> Town {
+  now = @hours_in * hour
+  estimates = @homes.map(home => {
+    Estimate { ..samples.home(home.water * 10, home.sewage * 12, home.residents), as_of: now }
+  })
+
+  var fleet = List<Truck>(), schedules = Map<Int, Schedule>()
+  for id, drawn in @fleet {
+    var cargo = Cargo(drawn.capacity)
+    cargo.record(:load, drawn.capacity * drawn.aboard / 100)
+    is_on_duty = drawn.luck % 4 != 3
+    fleet.push(Truck { id: Id<Trucks>(id), name: "Truck {id}", kind: @kind, is_on_duty, cargo })
+    if drawn.luck / 4 % 4 != 3 { schedules[id] = drawn.schedule }
+  }
+
+  blizzard = Blizzard {
+    starts_at: @closed_from.map(from => from * hour),
+    ends_at: ((@closed_from else 0) + @blizzard_hours + 1) * hour,
+  }
+
+  Town { now, homes: samples.town(estimates), fleet, schedules, assignments: [], blizzard }
+}
+
+// The start and end of each shift, for longer than any of these lists can take.
+fn calendar(schedule: Schedule) -> List<(Int, Int)> {
+  List
+    .filled_by(130, n => time.Date.from_day_number(n - 3))
+    .filter(date => schedule.days.any(named => Int(named) + 1 == date.weekday()))
+    .map(
+      date => date.start_of_day().seconds() + (schedule.start.minute - schedule.start.offset) * 60
+    )
+    .map(start => (start, start + schedule.hours * hour))
+}
+
+fn model_start(town: Town, schedule: Schedule, free_at: Int, minutes: Int) -> Int {
+  for (opens, closes) in calendar(schedule) {
+    for start in [max(opens, free_at), max(max(opens, free_at), town.blizzard.ends_at)] {
+      end = start + minutes * 60
+      is_closed =
+        town.blizzard.starts_at is some(from) and from < end and start < town.blizzard.ends_at
+      if end <= closes and not is_closed { return start }
+    }
+  }
+
+  panic("the calendar is too short")
+}
+
+fn model_liters(truck: Truck, home: Home, start: Int) -> Int {
+  min(home.estimate.at(start).tank(truck.kind).visit_liters(), truck.cargo.capacity)
+}
+
+// Each step's home, or none for a trip, and its start and liters.
+fn model_list(town: Town, truck: Truck, queue: [Home]) -> List<(Int?, Int, Int)> {
+  schedule = town.schedules[truck.id.value]
+  (capacity, aboard) = (truck.cargo.capacity, truck.cargo.aboard)
+  var spare: Int = if truck.kind == :water { aboard } else { capacity - aboard }
+  var steps = List<(Int?, Int, Int)>(), free_at: Int = town.now
+  for home in queue {
+    var start = model_start(town, schedule, free_at, schedule.minutes_per_home)
+    if model_liters(truck, home, start) > spare {
+      leaves = model_start(town, schedule, free_at, schedule.minutes_per_trip)
+      steps.push((none, leaves, capacity - spare))
+      spare = capacity
+      start = model_start(
+        town,
+        schedule,
+        leaves + schedule.minutes_per_trip * 60,
+        schedule.minutes_per_home,
+      )
+    }
+
+    steps.push((home.id, start, model_liters(truck, home, start)))
+    spare -= model_liters(truck, home, start)
+    free_at = start + schedule.minutes_per_home * 60
+  }
+
+  if truck.kind == :sewage and spare < capacity {
+    steps.push(
+      (none, model_start(town, schedule, free_at, schedule.minutes_per_trip), capacity - spare)
+    )
+  }
+
+  steps
+}
+
+fn model_second_shift_end(town: Town, schedule: Schedule) -> Int {
+  calendar(schedule)
+    .filter(((start, end)) => {
+      is_closed =
+        town.blizzard.starts_at is some(from) and from <= start and end <= town.blizzard.ends_at
+      end > town.now and not is_closed
+    })[1].1
+}
+
+// The homes of each truck in `on_duty`.
+fn model_queues(town: Town, kind: Kind, on_duty: [Truck], is_dispatched: Bool) -> List<List<Home>> {
+  schedules = on_duty.filter_map(truck => town.schedules.get(truck.id.value))
+  is_scheduled = schedules.size == on_duty.size
+  soonest = schedules.map(schedule => model_second_shift_end(town, schedule)).min()
+  horizon = Horizon {
+    blizzard: max(town.blizzard.ends_at - town.now, 0),
+    second_shift: if is_scheduled and soonest is some(end) { end - town.now } else { 0 },
+  }
+
+  everyone = List.filled_by(on_duty.size, at => at)
+  at_work = everyone.filter(at => {
+    schedule = town.schedules.get(on_duty[at].id.value) else return true
+    calendar(schedule).any(((start, end)) => start <= town.now < end)
+  })
+
+  var queues = on_duty.map(_ => List<Home>())
+  for turn, home in needs.queue(town.homes, kind, horizon) {
+    chosen = if not is_dispatched {
+      if at_work.is_empty() { home.id % on_duty.size } else { at_work[home.id % at_work.size] }
+    } else if is_scheduled {
+      everyone.find_min_by(at => {
+        model_list(town, on_duty[at], queues[at] + [home])
+          .filter(step => step.0 is not none)[queues[at].size].1
+      }) else panic("a truck is on duty")
+    } else {
+      turn % on_duty.size
+    }
+
+    queues[chosen].push(home)
+  }
+
+  queues
+}
+
+test "what's due, who goes and when agree with a plain model" (drawn: Drawn, is_dispatched: Bool) {
+  var town = drawn.town()
+  if is_dispatched { town.assignments = town.deal(drawn.kind) }
+  on_duty = town.fleet.filter(truck => truck.is_on_duty)
+  if on_duty.is_empty() { return }
+
+  for at, queue in model_queues(town, drawn.kind, on_duty, is_dispatched) {
+    steps = town.steps(on_duty[at])
+    expect steps.filter_map(step => step.home()) == queue
+    if town.schedules.has(on_duty[at].id.value) {
+      expect steps.map(step => (step.home()?.id, step.starts_at else -1, Int(step.liters)))
+        == model_list(town, on_duty[at], queue)
+    } else {
+      expect steps.all(step => step.starts_at is none)
+    }
+  }
 }
