@@ -158,4 +158,4 @@ The proofs stop at the database and at the JSON. They don't see which rows a sta
   estimated, and in one whose tank stops the taps early. No proof says that an estimate is true, and it can
   be too hopeful, as "Where the estimates guess" says.
 
-test/big_town.py runs two copies of the server with 5,000 homes and 20 trucks.
+test/big_town.py runs two copies of the server with 5,000 homes and 20 trucks, without schedules and with them.

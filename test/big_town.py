@@ -3,6 +3,7 @@
 
 Twenty drivers then work through their lists at once, through both copies, while the dispatcher
 keeps dispatching. Afterwards the books have to match what the drivers were told was recorded.
+Then the trucks are given schedules, and the shortfall has to agree with their lists.
 """
 import http.client
 import json
@@ -12,9 +13,11 @@ import subprocess
 import time
 import uuid
 from concurrent.futures import ThreadPoolExecutor
+from datetime import datetime, timedelta, timezone
 
 HOMES = 5_000
 TRUCK_CAPACITY = 9_000
+DAYS = ["mon", "tue", "wed", "thu", "fri", "sat", "sun"]
 TOKEN = "a token for this script only"
 PORTS = [int(os.environ["PORT"]), int(os.environ["PORT"]) + 1]
 
@@ -108,6 +111,53 @@ def drive(truck):
     assert len(call("GET", f"{path}/log")["items"]) == 30
 
 
+def read_time(text):
+    return datetime.strptime(text, "%Y-%m-%dT%H:%M:%S%z")
+
+
+def check_times(steps, schedule, blizzard):
+    closes, opens = read_time(blizzard["starts_at"]), read_time(blizzard["ends_at"])
+    clock = datetime.strptime(schedule["start"], "%H:%M%z")
+    free_at = datetime.fromtimestamp(0, timezone.utc)
+    for step in steps:
+        start = read_time(step["starts_at"]).astimezone(clock.tzinfo)
+        minutes = schedule["minutes_per_home" if step["place"] == "home" else "minutes_per_trip"]
+        assert start >= free_at, step
+        free_at = start + timedelta(minutes=minutes)
+        assert free_at <= closes or start >= opens, step
+
+        shift = start.replace(hour=clock.hour, minute=clock.minute, second=0)
+        shift -= timedelta(days=shift > start)
+        assert DAYS[shift.weekday()] in schedule["days"], step
+        assert free_at <= shift + timedelta(hours=schedule["hours"]), step
+
+
+def work_to_schedule(trucks, schedule):
+    # Several requests race to set each truck's schedule.
+    with ThreadPoolExecutor(4) as pool:
+        paths = [f"/trucks/{truck['id']}/schedule" for truck in trucks for _ in range(4)]
+        assert all(reply == schedule for reply in pool.map(lambda path: call("PUT", path, schedule), paths))
+
+    blizzard = call("PUT", "/blizzard", {"hours": 8_760, "starts_in_hours": 48})
+    timed("POST", "/dispatch")
+    reply = timed("GET", "/lists")
+    check_lists(reply)
+    for entry in reply["lists"]:
+        check_times(entry["steps"], schedule, blizzard)
+
+    # No tank lasts until the roads open. Earlier visits may have moved with the clock since /lists.
+    late = {
+        (step["home"]["id"], entry["truck"]["kind"], entry["truck"]["id"])
+        for entry in reply["lists"] for step in entry["steps"]
+        if step["place"] == "home" and step["starts_at"] >= blizzard["ends_at"]
+    }
+    items = timed("GET", "/shortfall")["items"]
+    assert len(late) > HOMES and late <= {(item["home"]["id"], item["tank"], item["truck_id"]) for item in items}
+    assert all(item["visit_at"] is None or item["visit_at"] >= item["runs_out_at"] for item in items)
+    order = [(item["runs_out_at"], item["home"]["id"], item["tank"] == "sewage") for item in items]
+    assert order == sorted(set(order))
+
+
 def try_the_limits():
     water, sewage = [
         call("POST", "/trucks", {"name": f"Huge {kind}", "kind": kind, "capacity": 1_000_000})["id"]
@@ -157,6 +207,16 @@ def run():
             shift.result()
 
     check_lists(call("GET", "/lists"))
+    work_to_schedule(trucks, {
+        "days": DAYS[:6], "start": "22:00-05:00", "hours": 10, "minutes_per_home": 12, "minutes_per_trip": 36,
+    })
+
+    # The slowest that there can be: one truck of each kind, which takes one step a week.
+    for truck in trucks[1:-1]:
+        call("PUT", f"/trucks/{truck['id']}/duty", {"is_on_duty": False})
+    work_to_schedule([trucks[0], trucks[-1]], {
+        "days": ["sun"], "start": "00:00+23:59", "hours": 24, "minutes_per_home": 1_440, "minutes_per_trip": 1_440,
+    })
     try_the_limits()
 
 
