@@ -117,13 +117,13 @@ fn Town.horizon(self, kind: Kind) -> Horizon {
   claim if @goes_by_schedules(kind) {
     any truck in @on_duty(kind) {
       @timetable(truck) is some(timetable)
-        and timetable.second_shift_end(@now) == @now + result.second_shift
+        and timetable.ends_second_shift_at(@now, @now + result.second_shift)
     }
   }
 
   claim every truck in @on_duty(kind) {
-    if @timetable(truck) is some(timetable) {
-      @now + result.second_shift <= timetable.second_shift_end(@now)
+    every end in @now..@now + result.second_shift {
+      if @timetable(truck) is some(timetable) { not timetable.ends_second_shift_at(@now, end) }
     }
   }
 
@@ -154,7 +154,26 @@ fn Town.planner(self, truck: Truck) -> Planner {
   Planner { kind: truck.kind, cargo: truck.cargo, timetable: @timetable(truck), now: @now }
 }
 
+// The truck is within one of its shifts, and the roads are open, for as long as the step takes.
+spec fn Town.may_work(self, schedule: Schedule, step: Step) -> Bool {
+  start = step.starts_at else return false
+  seconds = trips.minutes_at(schedule, step.place) * 60
+  start >= @now
+    and schedule.has_shift_for(start, seconds)
+    and if @blizzard.starts_at is some(closed_at) {
+      start + seconds <= closed_at or @blizzard.ends_at <= start
+    }
+}
+
 pub fn Town.steps(self, truck: Truck) -> List<Step> {
+  claim every step in result {
+    if @schedules.get(truck.id.value) is some(schedule) {
+      @may_work(schedule, step)
+    } else {
+      step.starts_at is none
+    }
+  }
+
   claim @planner(truck).keeps_time(result)
   claim trips.loads_fit(truck.kind, truck.cargo, result)
   claim trips.wastes_no_trip(truck.cargo, result)

@@ -156,11 +156,17 @@ fn Timetable.next_shift_end(self, time: Seconds) -> Seconds {
 }
 
 // A shift that's under way is the first, and one with closed roads throughout isn't counted.
-pub fn Timetable.second_shift_end(self, now: Seconds) -> Seconds {
-  claim @ends_open_shift_at(result)
-  claim any first in now + 1..result {
-    every end in now + 1..result { @ends_open_shift_at(end) == (end == first) }
+pub spec fn Timetable.ends_second_shift_at(self, now: Int, end: Int) -> Bool {
+  @ends_open_shift_at(end) and any first in now + 1..end {
+    @ends_open_shift_at(first) and every other in now + 1..end {
+      if @ends_open_shift_at(other) { other == first }
+    }
   }
+}
+
+pub fn Timetable.second_shift_end(self, now: Seconds) -> Seconds {
+  claim now < result and @ends_second_shift_at(now, result)
+  claim every end in now..result { not @ends_second_shift_at(now, end) }
 
   @next_shift_end(@next_shift_end(now))
 }
