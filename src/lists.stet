@@ -64,7 +64,7 @@ fn Town.is_at_work(self, truck: Truck) -> Bool {
   schedule.is_in_shift(@now)
 }
 
-fn Town.roster(self, kind: Kind) -> Roster {
+pub fn Town.roster(self, kind: Kind) -> Roster {
   claim every truck in @fleet {
     if truck.kind == kind and truck.is_on_duty { result.on_duty.has(truck.id.value) }
   }
@@ -109,7 +109,7 @@ fn Town.goes_by_schedules(self, kind: Kind) -> Bool {
   not on_duty.is_empty() and on_duty.all(truck => @schedules.has(truck.id.value))
 }
 
-fn Town.horizon(self, kind: Kind) -> Horizon {
+pub fn Town.horizon(self, kind: Kind) -> Horizon {
   claim result.blizzard == max(@blizzard.ends_at - @now, 0)
   claim if not @goes_by_schedules(kind) { result.second_shift == 0 }
 

@@ -8,6 +8,7 @@ import ./access { Crew }
 import ./estimates { Estimate }
 import ./homes { Home }
 import ./lists { Town }
+import ./needs
 import ./tanks { Kind, Seconds }
 import ./trucks { Truck }
 
@@ -34,14 +35,39 @@ data Prospect { home: Home, tank: Kind, truck_id: Int?, visit_at: Seconds? }
 
 fn Prospect.runs_out_at(self) -> Int { runs_out_at(@home.estimate, @tank) }
 
+// In terms of what the household would use by the visit, and not of when the tank runs out.
+spec fn is_too_late(estimate: Estimate, kind: Kind, visit_at: Seconds?) -> Bool {
+  time = visit_at else return true
+  estimate.tank(kind).reserve
+    <= max(time - estimate.as_of, 0) * estimate.residents * estimate.daily_use
+}
+
 fn Prospect.falls_short(self) -> Bool {
+  claim result == is_too_late(@home.estimate, @tank, @visit_at)
+
   visit_at = @visit_at else return true
 
   // No visit is in time for a tank that has run out, even by a server whose clock is ahead of ours.
   @home.estimate.tank(@tank).reserve == 0 or visit_at >= @runs_out_at()
 }
 
+spec fn includes(due: [Prospect], home: Home, kind: Kind) -> Bool {
+  any prospect in due { prospect.home == home and prospect.tank == kind }
+}
+
+// It has every tank that's due and falls to this truck, or with none, to no truck at all.
+spec fn covers(due: [Prospect], town: Town, kind: Kind, truck_id: Int?) -> Bool {
+  every home in town.homes {
+    if needs.is_due(home.estimate, kind, town.horizon(kind))
+        and town.roster(kind).truck_for(home.id) == truck_id {
+      includes(due, home, kind)
+    }
+  }
+}
+
 fn on_list(town: Town, truck: Truck) -> List<Prospect> {
+  claim covers(result, town, truck.kind, truck.id.value)
+
   town.steps(truck).filter_map(step => {
     Prospect {
       home: try step.home(),
@@ -53,18 +79,63 @@ fn on_list(town: Town, truck: Truck) -> List<Prospect> {
 }
 
 fn unserved(town: Town, tank: Kind) -> List<Prospect> {
+  claim covers(result, town, tank, none)
+
   town.queue(tank, truck_id: none)
     .map(home => Prospect { home, tank, truck_id: none, visit_at: none })
 }
 
-fn prospects(town: Town) -> List<Prospect> {
-  town.fleet.flat_map(truck => on_list(town, truck))
-    + unserved(town, :water)
-    + unserved(town, :sewage)
+// A truck's list has this visit, or the tank is due and no truck is on duty for it.
+spec fn Prospect.is_planned_in(self, town: Town) -> Bool {
+  id = @truck_id else return @visit_at is none and town.queue(@tank, none).has(@home)
+  any truck in town.fleet {
+    truck.id.value == id and truck.kind == @tank and any step in town.steps(truck) {
+      step.home() == some(@home) and step.starts_at == @visit_at
+    }
+  }
 }
 
-fn falling_short(town: Town) -> List<Prospect> {
-  prospects(town)
+fn prospects(town: Town) -> List<Prospect> {
+  claim every prospect in result { prospect.is_planned_in(town) }
+
+  // No tank that's due is left out.
+  claim every kind: Kind {
+    every home in town.homes {
+      if needs.is_due(home.estimate, kind, town.horizon(kind)) { includes(result, home, kind) }
+    }
+  } by {
+    spec chosen = town.roster(kind).truck_for(home.id)
+    prove if chosen is some(id) { town.roster(kind).on_duty.has(id) }
+    prove if chosen is some(id) {
+      any truck in town.fleet { truck.id.value == id and truck.kind == kind }
+    }
+
+    prove covers(result, town, kind, chosen)
+  }
+
+  var due = unserved(town, :water) + unserved(town, :sewage)
+  for at, truck in town.fleet {
+    invariant every prospect in due { prospect.is_planned_in(town) }
+    invariant covers(due, town, :water, none) and covers(due, town, :sewage, none)
+    invariant every done in town.fleet[..at] { covers(due, town, done.kind, done.id.value) }
+
+    due += on_list(town, truck)
+  }
+
+  due
+}
+
+fn falling_short(due: [Prospect]) -> List<Prospect> {
+  claim is_permutation(result, due.filter(prospect => prospect.falls_short()))
+  claim every later in 0..result.size {
+    every earlier in 0..later {
+      (a, b) = (result[earlier], result[later])
+      (a.runs_out_at(), a.home.id, a.tank == :sewage)
+        <= (b.runs_out_at(), b.home.id, b.tank == :sewage)
+    }
+  }
+
+  due
     .filter(prospect => prospect.falls_short())
     .sorted_by(prospect => (prospect.runs_out_at(), prospect.home.id, Int(prospect.tank)))
 }
@@ -81,7 +152,17 @@ data Item {
 
 Item is Json { writes_null = true }
 
+spec fn Item.shows(self, prospect: Prospect) -> Bool {
+  @home.shows(prospect.home)
+    and @tank == prospect.tank
+    and homes.is_time(@runs_out_at, prospect.runs_out_at())
+    and @truck_id == prospect.truck_id
+    and homes.shows_time(@visit_at, prospect.visit_at)
+}
+
 fn Prospect.item(self) -> Item {
+  claim result.shows(self)
+
   Item {
     home: @home.view(),
     tank: @tank,
@@ -93,8 +174,22 @@ fn Prospect.item(self) -> Item {
 
 data Shortfall is Json { items: List<Item> }
 
+spec fn Shortfall.warns_of(self, home: Home, kind: Kind) -> Bool {
+  any item in @items { item.home.id.value == home.id and item.tank == kind }
+}
+
 fn Shortfall.new(town: Town) -> Shortfall {
-  Shortfall { items: falling_short(town).map(prospect => prospect.item()) }
+  claim result.items.size == falling_short(prospects(town)).size
+  claim every at, prospect in falling_short(prospects(town)) { result.items[at].shows(prospect) }
+
+  // The dispatcher sees every tank that's due, unless its truck will find something in reserve.
+  claim every prospect in prospects(town) {
+    result.warns_of(prospect.home, prospect.tank)
+      or (prospect.visit_at is some(time)
+        and prospect.home.estimate.at(time).tank(prospect.tank).reserve > 0)
+  }
+
+  Shortfall { items: falling_short(prospects(town)).map(prospect => prospect.item()) }
 }
 
 fn show_shortfall(crew: Crew, edit tx: Tx) -> Shortfall {
