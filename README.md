@@ -2,8 +2,9 @@
 
 An HTTP service, on Postgres, for a town where trucks bring each house its water and take its sewage
 away. It estimates both tanks of every home from drivers' meters and residents' reports, gives each
-truck a list with its trips to the plant or the lagoon, and shows which homes won't last through a
-blizzard. NOTES.md has the open questions, and the rules behind the estimates and the lists.
+truck a list with its times and its trips to the plant or the lagoon, and shows which homes won't be
+reached in time or won't last through a blizzard. NOTES.md has the open questions, and the rules behind the
+estimates and the lists.
 
 ## Running it
 It needs Postgres 14 or later. `stet run` builds it and serves it on a development database.
@@ -119,16 +120,24 @@ likewise hide use from the other tank. In either case, a reading of each tank me
   `needs`, `seconds_if_served` and `lasts_if_served_now` agree with what the household would use.
 - *What's due.* A tank is due just as NOTES.md says, with "a tenth" taken to within a liter. So an
   occupied home's tank that has stopped its taps always is, and one that's just been filled or emptied
-  never is.
+  never is. The look ahead stretches to the soonest end of a second shift just when NOTES.md says.
 - *Who goes.* In `GET /lists`, each tank that's due is on the list of one truck of its kind that's on duty,
   and of no other truck. If no such truck is on duty, it's among the `unserved`, and only then. No other
-  tank is in either place.
+  tank is in either place. If a truck of its kind is on duty, a dispatch deals each due tank to one that is.
 - *A list's order.* Every home without service comes before every routine visit. Those that this truck
   can restore lead, each group goes by the `waiting_since` that's shown, and routine visits go by how long
   the tank lasts.
 - *A list's loads.* Starting from what's aboard, no step takes a truck over its capacity or below empty.
   It goes to the plant or the lagoon only if the next home needs that, or with the last of its sewage.
+  On a scheduled list, that's judged by when the visit would have started without the trip. A home's liters
+  are what the estimate says its tank will need when the step starts, up to a truckload.
   The steps that a driver is shown are the ones that were planned.
+- *A list's times.* Each step of a truck with a schedule lies wholly within one of its shifts, with the roads
+  open, and starts as early as it can from now, after the one before has ended. No other truck's steps have times.
+- *The shortfall.* It has a due tank exactly if its visit has no time, or the household would have used up
+  the tank's reserve by then. So the estimate has something in reserve, at its planned visit, for every due tank
+  that isn't shown. Each item's `truck_id` and `visit_at` are those of the lists, its `runs_out_at` is as
+  NOTES.md says, and so is their order.
 - *A truck's books.* Its liters loaded equal those delivered, drained or aboard, and its books refuse a
   record exactly if that would overfill or overdraw it.
 - *A visit.* Its liters are handed once each to the truck, the home's estimate and the logbook. No route
@@ -147,12 +156,14 @@ The proofs stop at the database and at the JSON. They don't see which rows a sta
 **Only tested:**
 - Storing and loading rows, reading requests, writing JSON, and which handler serves which route.
 - A change of household, what a new survey keeps (such as a home's wait) or drops (a report of stopped
-  taps), and the time left of an announced blizzard.
+  taps), and how an announcement becomes a blizzard's start and end.
 - That a load or a drain puts right what's aboard either kind of truck.
 - Who may reach what, and that nothing a resident is sent depends on a neighbor's reports or visits.
   How long a reply takes isn't compared.
 - That a refused visit changes nothing, and that retries and drivers who act at once count no liter twice.
-- That a dispatch deals out every home that's due, and how ties are broken, between homes or between tanks.
+- Which of the trucks on duty gets a home, in a dispatch or without one. That's compared with a plain model,
+  as are the lists' times and liters.
+- How ties are broken on a list, between homes or between tanks.
 - That a token stops working when a dispatcher is told that it's replaced or revoked.
 - How well the estimates follow the true tanks: in a simulated town, in a home that uses more than was
   estimated, and in one whose tank stops the taps early. No proof says that an estimate is true, and it can

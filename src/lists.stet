@@ -189,6 +189,17 @@ pub fn Town.steps(self, truck: Truck) -> List<Step> {
 }
 
 fn Town.deal(self, kind: Kind) -> List<Assignment> {
+  claim if @has_truck_on_duty(kind) {
+    result.map(dealt => dealt.home_id)
+      == needs.queue(@homes, kind, @horizon(kind)).map(home => home.id)
+  }
+
+  claim every dealt in result {
+    dealt.kind == kind and any truck in @fleet {
+      truck.id.value == dealt.truck_id and truck.kind == kind and truck.is_on_duty
+    }
+  }
+
   queue = needs.queue(@homes, kind, @horizon(kind))
   if not @goes_by_schedules(kind) { return @roster(kind).deal(kind, queue.map(home => home.id)) }
 

@@ -143,7 +143,19 @@ fn Planner.visit(self, before: Step?, home: Home) -> Step? {
 // The step at a home, and any trip that has to come first.
 pub data Call { trip: Step?, visit: Step }
 
+// The visit wouldn't have fitted even if it had started as early as it could without the trip.
+spec fn Planner.needs_trip(self, before: Step?, trip: Step, visit: Step) -> Bool {
+  home = visit.home() else return false
+  every start: Seconds {
+    if @is_on_time(before, Step { ..visit, starts_at: start }) {
+      @liters_for(home, start) > @cargo.capacity - trip.liters
+    }
+  }
+}
+
 pub fn Planner.call_at(self, before: Step?, home: Home) -> Call {
+  claim if result.trip is some(trip) { @needs_trip(before, trip, result.visit) }
+
   if @visit(before, home) is some(visit) { return Call { trip: none, visit } }
   trip = @trip(before)
   visit = @visit(trip, home) else panic("after a trip, a whole truckload fits")
@@ -154,6 +166,10 @@ pub fn Planner.plan(self, queue: [Home]) -> List<Step> {
   claim loads_fit(@kind, @cargo, result)
   claim wastes_no_trip(@cargo, result)
   claim @keeps_time(result)
+  claim every at in 1..result.size {
+    if result[at - 1].home() is none { @needs_trip(result.get(at - 2), result[at - 1], result[at]) }
+  }
+
   claim if @kind == :sewage { (result.last()?.aboard else @cargo.aboard) == 0 }
   claim result.filter_map(step => step.home()) == queue
   claim every step in result {
