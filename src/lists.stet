@@ -59,8 +59,8 @@ fn Town.on_duty(self, kind: Kind) -> List<Truck> {
   @fleet.filter(truck => truck.kind == kind and truck.is_on_duty)
 }
 
-fn Town.is_at_work(self, truck: Truck) -> Bool {
-  schedule = @schedules.get(truck.id.value) else return true
+fn Town.is_at_work(self, truck_id: Int) -> Bool {
+  schedule = @schedules.get(truck_id) else return true
   schedule.is_in_shift(@now)
 }
 
@@ -75,7 +75,6 @@ pub fn Town.roster(self, kind: Kind) -> Roster {
     }
   }
 
-  claim every id in result.at_work { result.on_duty.has(id) }
   claim result.on_duty.is_empty() == not @has_truck_on_duty(kind)
   claim every assignment in @assignments {
     if assignment.kind == kind { result.assigned.has(assignment.home_id) }
@@ -87,11 +86,11 @@ pub fn Town.roster(self, kind: Kind) -> Roster {
 
   on_duty = @on_duty(kind)
   assigned = @assignments.filter(assignment => assignment.kind == kind)
-  Roster {
-    on_duty: on_duty.map(truck => truck.id.value),
-    at_work: on_duty.filter(truck => @is_at_work(truck)).map(truck => truck.id.value),
-    assigned: Map.of(assigned, assignment => (assignment.home_id, assignment.truck_id)),
-  }
+  Roster(
+    on_duty.map(truck => truck.id.value),
+    Map.of(assigned, assignment => (assignment.home_id, assignment.truck_id)),
+    id => @is_at_work(id),
+  )
 }
 
 fn Town.timetable(self, truck: Truck) -> Timetable? {

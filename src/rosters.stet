@@ -8,17 +8,27 @@ import ./trips { Planner, Step }
 pub data Assignment is Row { kind: Kind, home_id: Int, truck_id: Int }
 
 // The trucks of one kind, by their ids.
-pub data Roster {
-  on_duty: List<Int>,
-  at_work: List<Int>,       // Those on duty that are within a shift, or have no schedule.
-  assigned: Map<Int, Int>,  // The one that the last dispatch gave each home.
+pub type Roster {
+  pub readonly on_duty: List<Int>,
+  pub readonly at_work: List<Int>,       // Those that are within a shift, or have no schedule.
+  pub readonly assigned: Map<Int, Int>,  // The one that the last dispatch gave each home.
+}
+  claim every id in @at_work { @on_duty.has(id) }
+
+pub fn Roster.new(
+  take on_duty: List<Int>,
+  take assigned: Map<Int, Int>,
+  is_at_work: fn(Int) -> Bool,
+) -> Roster {
+  at_work = on_duty.filter(is_at_work)
+  Roster { on_duty, at_work, assigned }
 }
 
 // A home that has no truck, or whose truck is off duty, gets one by its id. So no home waits for a
 // dispatch to be on a list.
 pub fn Roster.truck_for(self, home_id: Int) -> Int? {
   claim (result is none) == @on_duty.is_empty()
-  claim if result is some(truck_id) { @on_duty.has(truck_id) or @at_work.has(truck_id) }
+  claim if result is some(truck_id) { @on_duty.has(truck_id) }
   claim if @assigned.get(home_id) is some(truck_id) and @on_duty.has(truck_id) {
     result == some(truck_id)
   } else if result is some(shared) {
