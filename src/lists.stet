@@ -94,6 +94,17 @@ pub fn Town.roster(self, kind: Kind) -> Roster {
 }
 
 fn Town.timetable(self, truck: Truck) -> Timetable? {
+  claim result?.schedule == @schedules.get(truck.id.value)
+  claim if result is some(timetable) {
+    if timetable.closure is some(closed) {
+      @blizzard.starts_at is some(start)
+        and closed.from == start
+        and closed.until == @blizzard.ends_at
+    } else {
+      @blizzard.starts_at is none
+    }
+  }
+
   Timetable { schedule: try @schedules.get(truck.id.value), closure: @blizzard.closure() }
 }
 
@@ -150,6 +161,8 @@ pub fn Town.queue(self, kind: Kind, truck_id: Int?) -> List<Home> {
 }
 
 fn Town.planner(self, truck: Truck) -> Planner {
+  claim result.now == @now and result.timetable == @timetable(truck)
+
   Planner { kind: truck.kind, cargo: truck.cargo, timetable: @timetable(truck), now: @now }
 }
 
@@ -307,7 +320,16 @@ fn Town.list(self, truck: Truck) -> TruckList {
     if result.calls_at(id) { @roster(truck.kind).truck_for(id) == some(truck.id.value) }
   }
 
-  TruckList { truck, steps: @steps(truck).map(step => step_view(step, truck.kind)) }
+  steps = @steps(truck)
+
+  // Each home that's visited is in this truck's queue, and so falls to it.
+  prove every step in steps {
+    if step.home() is some(home) {
+      @roster(truck.kind).truck_for(home.id) == some(truck.id.value)
+    }
+  }
+
+  TruckList { truck, steps: steps.map(step => step_view(step, truck.kind)) }
 }
 
 fn show_list(crew: Crew, edit tx: Tx, id: Int) -> TruckList {
@@ -400,9 +422,11 @@ fn Town.lists(self) -> Lists {
       }
     }
   } by {
-    // The home falls to a truck that's on duty, and that truck's list calls at it.
+    // The home falls to a truck that's on duty.
     spec chosen = @roster(kind).truck_for(home.id)
     prove chosen is some(id) and @roster(kind).on_duty.has(id)
+
+    // That truck has a list, which calls at it.
     prove any list in lists {
       chosen == some(list.truck.id.value) and list.truck.kind == kind and list.truck.is_on_duty
     }
