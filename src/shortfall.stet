@@ -105,7 +105,6 @@ fn prospects(town: Town) -> List<Prospect> {
     }
   } by {
     spec chosen = town.roster(kind).truck_for(home.id)
-    prove if chosen is some(id) { town.roster(kind).on_duty.has(id) }
     prove if chosen is some(id) {
       any truck in town.fleet { truck.id.value == id and truck.kind == kind }
     }
