@@ -1,11 +1,17 @@
 # Notes
 
 ## Open questions
-- **Does a shift count if the roads closed partway through it, and stay closed for the rest?** Here it
-  does, even once they've closed, since they weren't closed throughout. Not counting it would look one
-  shift further ahead. A new announcement replaces the old one, so the roads count as open until its start.
-- **Should a truck without a schedule be kept off closed roads?** Here it plans as before, with no times, so
-  rule 12 says nothing of it. All of its homes are in the shortfall.
+- **What about sewage that's already aboard, when no trip fits before the truck is parked?** Rules 12 and 13
+  clash there, and rule 12 is kept: no trip runs past a shift or onto closed roads. The lagoon is the list's
+  first step, as soon as the truck can work again. So a driver who's a minute late for the day's last trip is
+  shown it for the next shift, and nothing warns the dispatcher.
+- **What about a sewage truck whose shift is too short for a home and a trip together?** Its schedule is
+  still accepted, but no visit could keep rules 12 and 13. Its homes stay on its list (rule 6) with no times, so
+  they're all in the shortfall. Only a trip with sewage that's already aboard has a time. A dispatch gives
+  it homes only if no other truck has a time for them. Refusing such a schedule would be plainer.
+- **Is a truck that's standing still parked again?** Here every shift's end and the roads' closing count, even
+  if the roads are already closed or it's between shifts. If one of those comes before its first home, a truck
+  with sewage aboard starts at the lagoon. Not counting them would put that home one trip sooner.
 
 ## Rules that must always hold
 1. My home's remaining time is set by whichever tank will stop my taps first.
@@ -22,6 +28,8 @@
 10. Less than 12 hours of service never costs me my place among the homes without service.
 11. If a tank of mine that's due will run out before its planned visit, the dispatcher sees it.
 12. My truck is never planned to work outside its shift or on closed roads.
+13. My sewage truck is never planned to be parked with sewage aboard. (Rule 12 comes first, if it's already too
+    late to drain what's aboard.)
 
 ## Other rules
 Estimates:
@@ -56,7 +64,8 @@ Lists:
   tenth of full (or of empty, for sewage) is only due if a visit would get it through the blizzard.
 - If some trucks of a kind are on duty and all of those have schedules, the 36 hours stretch to the soonest
   end of any one's second shift from now. A shift under way is the first, and one with closed roads
-  throughout isn't counted.
+  throughout isn't counted. One that they close partway through still is. A new announcement replaces the
+  old one, so the roads count as open until its start.
 - Homes that this truck's tank has stopped come first, then those that the other tank has stopped,
   each by longest wait. Routine visits follow, by how long the tank lasts. Ties go to the lower id.
 - A wait ends only once the taps have run for 12 hours on end, or the home is vacant. If they stop
@@ -75,6 +84,13 @@ Lists:
 - On a scheduled truck's list, each step starts as early as it can, from now and after the one before has
   ended. It fits wholly within one shift, even if the next follows at once, and with the roads open. It may
   end just as the shift ends or the roads close.
+- A truck without a schedule has no times, and plans the same whether or not the roads are closed.
+- A truck with a schedule is parked when its shift ends, even if the next follows at once, and when the roads
+  close. If that's this very second, it's next parked at the time after.
+- A scheduled sewage truck's visit, to any home, starts as early as leaves time for a trip to the lagoon straight
+  after it, before the truck is parked. That trip may end just as it's parked.
+- If that truck has sewage aboard, and the next home has to wait until it has been parked, it first drains
+  completely at the lagoon. The homes keep their order. A water truck may be parked with water aboard.
 - A water truck tops up to its capacity, and a sewage truck drains completely, when the next home needs
   more than it has left. That home's liters then go by its later start. A sewage list ends at the lagoon.
 - A tank that needs more than a whole truckload gets one, and is listed again if it's still due.
