@@ -134,6 +134,26 @@ pub fn Timetable.earliest_start(self, from: Seconds, seconds: Seconds) -> Second
   start
 }
 
+// ## Parking
+
+// A truck is parked when a shift ends, even if the next follows at once, and when the roads close.
+pub spec fn Timetable.parks_at(self, time: Int) -> Bool {
+  @schedule.starts_shift_at(time - @schedule.hours * 3_600)
+    or (@closure is some(closed) and closed.from == time and time < closed.until)
+}
+
+pub fn Timetable.next_parking(self, after: Seconds) -> Int {
+  claim after < result and @parks_at(result)
+  claim every time in after + 1..result { not @parks_at(time) }
+
+  shift_end = @schedule.shift_from(after).until
+  if @closure is some(closed) and after < closed.from < min(shift_end, closed.until) {
+    return closed.from
+  }
+
+  shift_end
+}
+
 // ## Looking ahead
 
 // Whether a shift ends at this time, and doesn't have closed roads throughout.

@@ -46,6 +46,28 @@ test "a step may end just as the roads close, and start just as they open" {
   expect timetable.earliest_start(9 * hour, hour + 1) == day + 8 * hour
 }
 
+test "a truck is parked when its shift ends, even if the next follows at once" {
+  always_on = Timetable { schedule: shifts_on(Day.all, "00:00+00:00", 24) }
+  expect always_on.next_parking(day - 1) == day and always_on.next_parking(day) == 2 * day
+
+  weekly = Timetable { schedule: shifts_on([:thu], "08:00+00:00", 10) }
+  expect weekly.next_parking(0) == 18 * hour
+  expect weekly.next_parking(18 * hour) == 7 * day + 18 * hour
+}
+
+test "a truck is parked when the roads close, unless its shift ends first" {
+  schedule = shifts_on(Day.all, "08:00+00:00", 10)
+  for (now, from, parked_at) in [
+    (9 * hour, 10 * hour, 10 * hour),
+    (10 * hour, 10 * hour, 18 * hour),
+    (9 * hour, 19 * hour, 18 * hour),
+    (18 * hour, 19 * hour, 19 * hour),
+  ] {
+    expect Timetable { schedule, closure: Span { from, until: 3 * day } }.next_parking(now)
+      == parked_at
+  }
+}
+
 test "a shift isn't counted if the roads are closed for all of it, even if it's under way" {
   schedule = shifts_on(Day.all, "08:00+00:00", 10)
   expect Timetable { schedule }.second_shift_end(18 * hour - 1) == day + 18 * hour
