@@ -181,6 +181,9 @@ pub fn Town.steps(self, truck: Truck) -> List<Step> {
   claim every step in result {
     if @schedules.get(truck.id.value) is some(schedule) {
       @may_work(schedule, step)
+        or (step.starts_at is none
+          and truck.kind == :sewage
+          and schedule.minutes_per_home + schedule.minutes_per_trip > schedule.hours * 60)
     } else {
       step.starts_at is none
     }

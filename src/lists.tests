@@ -176,7 +176,11 @@ fn calendar(schedule: Schedule) -> List<(Int, Int)> {
     .map(start => (start, start + schedule.hours * hour))
 }
 
+// The start of a step that has no time.
+const no_time = Int.max_value()
+
 fn model_start(town: Town, schedule: Schedule, free_at: Int, minutes: Int) -> Int {
+  if free_at == no_time or minutes > schedule.hours * 60 { return no_time }
   for (opens, closes) in calendar(schedule) {
     for start in [max(opens, free_at), max(max(opens, free_at), town.blizzard.ends_at)] {
       end = start + minutes * 60
@@ -189,8 +193,13 @@ fn model_start(town: Town, schedule: Schedule, free_at: Int, minutes: Int) -> In
   panic("the calendar is too short")
 }
 
+fn model_end(start: Int, minutes: Int) -> Int {
+  if start == no_time { no_time } else { start + minutes * 60 }
+}
+
 fn model_liters(truck: Truck, home: Home, start: Int) -> Int {
-  min(home.estimate.at(start).tank(truck.kind).visit_liters(), truck.cargo.capacity)
+  estimate = if start == no_time { home.estimate } else { home.estimate.at(start) }
+  min(estimate.tank(truck.kind).visit_liters(), truck.cargo.capacity)
 }
 
 // Each step's home, or none for a trip, and its start and liters.
@@ -199,23 +208,20 @@ fn model_list(town: Town, truck: Truck, queue: [Home]) -> List<(Int?, Int, Int)>
   (capacity, aboard) = (truck.cargo.capacity, truck.cargo.aboard)
   var spare: Int = if truck.kind == :water { aboard } else { capacity - aboard }
   var steps = List<(Int?, Int, Int)>(), free_at: Int = town.now
+  needed = schedule.minutes_per_home
+    + if truck.kind == :sewage { schedule.minutes_per_trip } else { 0 }
   for home in queue {
-    var start = model_start(town, schedule, free_at, schedule.minutes_per_home)
+    var start = model_start(town, schedule, free_at, needed)
     if model_liters(truck, home, start) > spare {
       leaves = model_start(town, schedule, free_at, schedule.minutes_per_trip)
       steps.push((none, leaves, capacity - spare))
       spare = capacity
-      start = model_start(
-        town,
-        schedule,
-        leaves + schedule.minutes_per_trip * 60,
-        schedule.minutes_per_home,
-      )
+      start = model_start(town, schedule, model_end(leaves, schedule.minutes_per_trip), needed)
     }
 
     steps.push((home.id, start, model_liters(truck, home, start)))
     spare -= model_liters(truck, home, start)
-    free_at = start + schedule.minutes_per_home * 60
+    free_at = model_end(start, schedule.minutes_per_home)
   }
 
   if truck.kind == :sewage and spare < capacity {
@@ -281,7 +287,7 @@ test "what's due, who goes and when agree with a plain model" (drawn: Drawn, is_
     steps = town.steps(on_duty[at])
     expect steps.filter_map(step => step.home()) == queue
     if town.schedules.has(on_duty[at].id.value) {
-      expect steps.map(step => (step.home()?.id, step.starts_at else -1, Int(step.liters)))
+      expect steps.map(step => (step.home()?.id, step.starts_at else no_time, Int(step.liters)))
         == model_list(town, on_duty[at], queue)
     } else {
       expect steps.all(step => step.starts_at is none)

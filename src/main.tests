@@ -1206,12 +1206,13 @@ fn add_families(water: [Int], capacity: Int = 1_200) {
   }
 }
 
-// Each step's place, start and liters, as in "A Mon 08:36 1140".
+// Each step's place, start and liters, as in "A Mon 08:36 1140", or "A untimed 1140".
 fn timed_steps(truck: Int) -> List<Text> {
   list = admin().get("/trucks/{truck}/list")
   List.filled_by(list.int_at("steps.size"), i => {
     field = if list.text_at("steps.{i}.place") == "home" { "home.address" } else { "place" }
-    start = local(list.text_at("steps.{i}.starts_at"))
+    is_timed = list.json_at("steps.{i}").contains("starts_at")
+    start = if is_timed { local(list.text_at("steps.{i}.starts_at")) } else { "untimed" }
     "{list.text_at("steps.{i}.{field}")} {start} {list.int_at("steps.{i}.liters")}"
   })
 }
@@ -1286,7 +1287,9 @@ test "a night shift runs past midnight, and the last trip to the lagoon has to f
     truck = add_truck("S1", "sewage", 9_000)
     set_schedule(truck, schedule(["sun", "mon"], "22:00-05:00", hours: 8, per_home: 30))
     _ = add_home_with("A", (100_000, 100_000), (1_000, 1_500), residents: 6)
-    expect timed_steps(truck) == ["A Mon 05:00 1000", "lagoon Mon 22:00 1000"]
+    expect timed_steps(truck) == ["A Mon 22:00 1425", "lagoon Mon 22:30 1425"]
+    skip_to("Tue", 4h + 54m)
+    expect timed_steps(truck) == ["A Tue 04:54 1500", "lagoon Tue 05:24 1500"]
   })
 }
 
@@ -1433,6 +1436,80 @@ test "tanks that ran out together go by home, and then water first" {
       "B water Mon 10:00, null at null",
       "B sewage Tue 14:00, 1 at null",
     ]
+  })
+}
+
+// ## Parking sewage trucks empty
+
+fn add_pumper(name: Str = "S1", body: Str = schedule(), capacity: Int = 9_000) -> Int {
+  truck = add_truck(name, "sewage", capacity)
+  set_schedule(truck, body)
+  truck
+}
+
+// The first few of A, B, C and D, whose sewage tanks of 1,500 hold 1,400, 1,300, 1,200 and 1,100.
+fn add_filling_tanks(count: Int) {
+  for at, address in ["A", "B", "C", "D"][..count] {
+    _ = add_home_with(address, (100_000, 100_000), (1_400 - 100 * at, 1_500), residents: 6)
+  }
+}
+
+test "a visit after a trip for room also has to leave time for the lagoon" {
+  with_server(() => {
+    skip_to("Mon", 16h + 48m)
+    truck = add_pumper(capacity: 2_000)
+    add_filling_tanks(2)
+    expect timed_steps(truck)
+      == ["A Mon 16:48 1400", "lagoon Mon 17:00 1400", "B Tue 08:00 1500", "lagoon Tue 08:12 1500"]
+  })
+}
+
+test "a home without service waits too, if there'd be no time for the lagoon after it" {
+  with_server(() => {
+    skip_to("Mon", 17h + 20m)
+    truck = add_pumper()
+    _ = add_home_with("A", (100_000, 100_000), (1_500, 1_500), residents: 6)
+    expect timed_steps(truck) == ["A Tue 08:00 1500", "lagoon Tue 08:12 1500"]
+  })
+}
+
+test "a truck without a schedule, or one that carries water, leaves no time for a trip" {
+  with_server(() => {
+    skip_to("Mon", 16h + 48m)
+    unscheduled = add_truck("S1", "sewage", 9_000)
+    add_filling_tanks(4)
+    expect timed_steps(unscheduled) == [
+      "A untimed 1400",
+      "B untimed 1300",
+      "C untimed 1200",
+      "D untimed 1100",
+      "lagoon untimed 5000",
+    ]
+
+    skip_to("Mon", 17h + 48m)
+    water = add_scheduled_truck()
+    add_families([100, 200])
+    expect timed_steps(water) == ["E Mon 17:48 1100", "F Tue 08:00 1200"]
+  })
+}
+
+test "if a shift is too short for a home and a trip, its homes have no times and fall short" {
+  with_server(() => {
+    skip_to("Mon", 8h)
+    short = add_pumper("S1", schedule(hours: 1, per_home: 24))
+    add_filling_tanks(1)
+    expect timed_steps(short) == ["A Mon 08:00 1400", "lagoon Mon 08:24 1400"]
+
+    set_schedule(short, schedule(hours: 1, per_home: 25))
+    expect admin().post("/dispatch", "").status() == 204
+    expect timed_steps(short) == ["A untimed 1400", "lagoon untimed 1400"]
+    expect shortfall_now() == ["A sewage Mon 12:00, 1 at null"]
+
+    // A dispatch prefers any truck that has a time for the home, however late.
+    other = add_pumper("S2", schedule(["sun"]))
+    _ = admin().post("/dispatch", "")
+    expect timed_steps(short).is_empty()
+    expect timed_steps(other) == ["A Sun 08:00 1500", "lagoon Sun 08:12 1500"]
   })
 }
 

@@ -61,7 +61,8 @@ pub data Runner { truck_id: Int, planner: Planner, last: Step? = none }
 
 fn Runner.visit_to(self, home: Home) -> Step { @planner.call_at(@last, home).visit }
 
-// Gives each home in turn to the truck whose step there would start soonest.
+// Gives each home in turn to the truck whose step there would start soonest. One that has no
+// time for it comes last.
 pub fn deal_by_time(take runners: List<Runner>, kind: Kind, queue: [Home]) -> List<Assignment> {
   claim result.size == queue.size
   claim every at, dealt in result {
@@ -73,7 +74,7 @@ pub fn deal_by_time(take runners: List<Runner>, kind: Kind, queue: [Home]) -> Li
   var dealt = List<Assignment>()
   for home in queue {
     edit soonest = runners.min_by(runner => {
-      (runner.visit_to(home).starts_at else panic("it has a schedule"), runner.truck_id)
+      (runner.visit_to(home).starts_at else Int.max_value(), runner.truck_id)
     }) else panic("a truck is on duty")
 
     soonest.last = soonest.visit_to(home)

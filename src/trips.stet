@@ -63,11 +63,23 @@ pub spec fn minutes_at(schedule: Schedule, place: Place) -> Int {
   if place is :home(_) { schedule.minutes_per_home } else { schedule.minutes_per_trip }
 }
 
+// A sewage truck's visit has to leave time for a trip to the lagoon straight after it.
+spec fn minutes_needed(kind: Kind, schedule: Schedule, place: Place) -> Int {
+  minutes_at(schedule, place)
+    + if kind == :sewage and place is :home(_) { schedule.minutes_per_trip } else { 0 }
+}
+
 // The step fits within one shift with the roads open, as early as it can after the one before it.
+// If no shift is long enough, it has no time, and nor have those after it.
 pub spec fn Planner.is_on_time(self, before: Step?, step: Step) -> Bool {
   timetable = @timetable else return step.starts_at is none
+  seconds = minutes_needed(@kind, timetable.schedule, step.place) * 60
+  if seconds > timetable.schedule.hours * 3_600
+      or (before is some(last) and last.starts_at is none) {
+    return step.starts_at is none
+  }
+
   start = step.starts_at else return false
-  seconds = minutes_at(timetable.schedule, step.place) * 60
   free_at = if before is some(last) and last.starts_at is some(time) {
     time + minutes_at(timetable.schedule, last.place) * 60
   } else {
@@ -90,15 +102,21 @@ fn seconds_at(schedule: Schedule, place: Place) -> Seconds {
   }
 }
 
+fn Planner.free_after(self, before: Step?) -> Seconds? {
+  timetable = try @timetable
+  last = before else return @now
+  (try last.starts_at) + seconds_at(timetable.schedule, last.place)
+}
+
 fn Planner.start_after(self, before: Step?, place: Place) -> Seconds? {
   timetable = try @timetable
-  free_at = if before is some(last) and last.starts_at is some(time) {
-    time + seconds_at(timetable.schedule, last.place)
-  } else {
-    @now
-  }
+  var seconds = seconds_at(timetable.schedule, place)
+  if @kind == :sewage and place is :home(_) { seconds += seconds_at(timetable.schedule, :lagoon) }
 
-  timetable.earliest_start(free_at, seconds_at(timetable.schedule, place))
+  // A schedule may fit a visit or a trip in a shift, and not both. The home then stays on the list
+  // with no time, which puts it in the shortfall.
+  if seconds > timetable.schedule.hours * 3_600 { return none }
+  timetable.earliest_start(try @free_after(before), seconds)
 }
 
 // ## Steps

@@ -115,7 +115,12 @@ def read_time(text):
     return datetime.strptime(text, "%Y-%m-%dT%H:%M:%S%z")
 
 
-def check_times(steps, schedule, blizzard):
+def check_times(kind, steps, schedule, blizzard):
+    if kind == "sewage" and schedule["minutes_per_home"] + schedule["minutes_per_trip"] > schedule["hours"] * 60:
+        first_home = [step["place"] for step in steps].index("home")
+        assert not any("starts_at" in step for step in steps[first_home:])
+        steps = steps[:first_home]
+
     closes, opens = read_time(blizzard["starts_at"]), read_time(blizzard["ends_at"])
     clock = datetime.strptime(schedule["start"], "%H:%M%z")
     free_at = datetime.fromtimestamp(0, timezone.utc)
@@ -143,13 +148,13 @@ def work_to_schedule(trucks, schedule):
     reply = timed("GET", "/lists")
     check_lists(reply)
     for entry in reply["lists"]:
-        check_times(entry["steps"], schedule, blizzard)
+        check_times(entry["truck"]["kind"], entry["steps"], schedule, blizzard)
 
     # No tank lasts until the roads open. Earlier visits may have moved with the clock since /lists.
     late = {
         (step["home"]["id"], entry["truck"]["kind"], entry["truck"]["id"])
         for entry in reply["lists"] for step in entry["steps"]
-        if step["place"] == "home" and step["starts_at"] >= blizzard["ends_at"]
+        if step["place"] == "home" and ("starts_at" not in step or step["starts_at"] >= blizzard["ends_at"])
     }
     items = timed("GET", "/shortfall")["items"]
     assert len(late) > HOMES and late <= {(item["home"]["id"], item["tank"], item["truck_id"]) for item in items}
@@ -211,12 +216,15 @@ def run():
         "days": DAYS[:6], "start": "22:00-05:00", "hours": 10, "minutes_per_home": 12, "minutes_per_trip": 36,
     })
 
-    # The slowest that there can be: one truck of each kind, which takes one step a week.
+    # The slowest that there can be: one truck of each kind, which visits one home a week. With the
+    # longer steps, the sewage truck has no time for any.
     for truck in trucks[1:-1]:
         call("PUT", f"/trucks/{truck['id']}/duty", {"is_on_duty": False})
-    work_to_schedule([trucks[0], trucks[-1]], {
-        "days": ["sun"], "start": "00:00+23:59", "hours": 24, "minutes_per_home": 1_440, "minutes_per_trip": 1_440,
-    })
+    for minutes in [720, 1_440]:
+        work_to_schedule([trucks[0], trucks[-1]], {
+            "days": ["sun"], "start": "00:00+23:59", "hours": 24,
+            "minutes_per_home": minutes, "minutes_per_trip": minutes,
+        })
     try_the_limits()
 
 
