@@ -202,6 +202,12 @@ fn model_liters(truck: Truck, home: Home, start: Int) -> Int {
   min(estimate.tank(truck.kind).visit_liters(), truck.cargo.capacity)
 }
 
+// Whether a shift ends or the roads close after one time, and by another.
+fn model_is_parked(town: Town, schedule: Schedule, after: Int, until: Int) -> Bool {
+  calendar(schedule).any(((_, end)) => after < end <= until)
+    or (town.blizzard.starts_at is some(from) and after < from <= until)
+}
+
 // Each step's home, or none for a trip, and its start and liters.
 fn model_list(town: Town, truck: Truck, queue: [Home]) -> List<(Int?, Int, Int)> {
   schedule = town.schedules[truck.id.value]
@@ -212,7 +218,9 @@ fn model_list(town: Town, truck: Truck, queue: [Home]) -> List<(Int?, Int, Int)>
     + if truck.kind == :sewage { schedule.minutes_per_trip } else { 0 }
   for home in queue {
     var start = model_start(town, schedule, free_at, needed)
-    if model_liters(truck, home, start) > spare {
+    has_sewage = truck.kind == :sewage and spare < capacity
+    if model_liters(truck, home, start) > spare
+        or (has_sewage and model_is_parked(town, schedule, free_at, start)) {
       leaves = model_start(town, schedule, free_at, schedule.minutes_per_trip)
       steps.push((none, leaves, capacity - spare))
       spare = capacity

@@ -1454,6 +1454,128 @@ fn add_filling_tanks(count: Int) {
   }
 }
 
+test "a sewage truck drains before its shift ends, and the other homes wait for the next" {
+  with_server(() => {
+    skip_to("Mon", 16h + 48m)
+    truck = add_pumper()
+    add_filling_tanks(4)
+    expect timed_steps(truck) == [
+      "A Mon 16:48 1400",
+      "B Mon 17:00 1305",
+      "C Mon 17:12 1210",
+      "lagoon Mon 17:24 3915",
+      "D Tue 08:00 1480",
+      "lagoon Tue 08:12 1480",
+    ]
+    expect shortfall_now().is_empty()
+
+    skip(1s)
+    expect timed_steps(truck) == [
+      "A Mon 16:48:01 1401",
+      "B Mon 17:00:01 1306",
+      "lagoon Mon 17:12:01 2707",
+      "C Tue 08:00 1500",
+      "D Tue 08:12 1485",
+      "lagoon Tue 08:24 2985",
+    ]
+    expect shortfall_now() == ["C sewage Tue 04:48, 1 at Tue 08:00"]
+  })
+}
+
+test "a sewage truck drains before the roads close" {
+  with_server(() => {
+    skip_to("Mon", 8h)
+    truck = add_pumper()
+    add_filling_tanks(4)
+    _ = admin().put("/blizzard", `{"hours":72,"starts_in_hours":1}`)
+    expect timed_steps(truck) == [
+      "A Mon 08:00 1400",
+      "B Mon 08:12 1305",
+      "lagoon Mon 08:24 2705",
+      "C Thu 08:00 1500",
+      "D Thu 08:12 1500",
+      "lagoon Thu 08:24 3000",
+    ]
+    expect shortfall_now()
+      == ["C sewage Mon 20:00, 1 at Thu 08:00", "D sewage Tue 00:00, 1 at Thu 08:12"]
+
+    _ = admin().put("/blizzard", `{"hours":72}`)
+    expect timed_steps(truck) == [
+      "A Mon 08:00 1400",
+      "B Mon 08:12 1305",
+      "C Mon 08:24 1210",
+      "D Mon 08:36 1115",
+      "lagoon Mon 08:48 5030",
+    ]
+  })
+}
+
+test "a sewage truck drains between shifts, even if the next follows at once" {
+  with_server(() => {
+    skip_to("Tue", 7h + 12m)
+    truck = add_pumper("S1", schedule(["mon", "tue", "wed", "thu", "fri", "sat", "sun"], hours: 24))
+    add_filling_tanks(2)
+    expect timed_steps(truck)
+      == ["A Tue 07:12 1400", "lagoon Tue 07:24 1400", "B Tue 08:00 1320", "lagoon Tue 08:12 1320"]
+  })
+}
+
+test "sewage that's already aboard is drained before parking, and an empty truck makes no trip" {
+  with_server(() => {
+    skip_to("Mon", 17h + 20m)
+    truck = add_pumper()
+    add_filling_tanks(1)
+    expect timed_steps(truck) == ["A Tue 08:00 1500", "lagoon Tue 08:12 1500"]
+    _ = load(admin(), truck, 3_000)
+    expect timed_steps(truck)
+      == ["lagoon Mon 17:20 3000", "A Tue 08:00 1500", "lagoon Tue 08:12 1500"]
+  })
+}
+
+test "waiting for a shift to start adds no trip" {
+  with_server(() => {
+    skip_to("Mon", 7h)
+    truck = add_pumper()
+    _ = load(admin(), truck, 3_000)
+    add_filling_tanks(1)
+    expect timed_steps(truck) == ["A Mon 08:00 1425", "lagoon Mon 08:12 4425"]
+
+    // But the roads' closing parks a truck even between shifts.
+    _ = admin().put("/blizzard", `{"hours":25,"starts_in_hours":1}`)
+    expect timed_steps(truck)
+      == ["lagoon Tue 08:00 3000", "A Tue 08:36 1500", "lagoon Tue 08:48 1500"]
+  })
+}
+
+test "if it's too late to drain what's aboard, the trip still keeps to a shift" {
+  with_server(() => {
+    skip_to("Mon", 17h + 24m)
+    truck = add_pumper()
+    _ = load(admin(), truck, 3_000)
+    add_filling_tanks(1)
+    expect timed_steps(truck)[0] == "lagoon Mon 17:24 3000"
+    skip(1s)
+    expect timed_steps(truck)
+      == ["lagoon Tue 08:00 3000", "A Tue 08:36 1500", "lagoon Tue 08:48 1500"]
+
+    // Once it has been parked, the home comes before the next time that it is.
+    skip_to("Mon", 18h)
+    expect timed_steps(truck) == ["A Tue 08:00 1500", "lagoon Tue 08:12 4500"]
+  })
+}
+
+test "a dispatch goes by the times that leave a sewage truck empty" {
+  with_server(() => {
+    skip_to("Mon", 16h + 48m)
+    (day, night) = (add_pumper(), add_pumper("S2", schedule(start: "22:00-05:00", hours: 8)))
+    add_filling_tanks(4)
+    _ = admin().post("/dispatch", "")
+    expect timed_steps(day)
+      == ["A Mon 16:48 1400", "B Mon 17:00 1305", "C Mon 17:12 1210", "lagoon Mon 17:24 3915"]
+    expect timed_steps(night) == ["D Mon 22:00 1230", "lagoon Mon 22:12 1230"]
+  })
+}
+
 test "a visit after a trip for room also has to leave time for the lagoon" {
   with_server(() => {
     skip_to("Mon", 16h + 48m)
@@ -1510,6 +1632,11 @@ test "if a shift is too short for a home and a trip, its homes have no times and
     _ = admin().post("/dispatch", "")
     expect timed_steps(short).is_empty()
     expect timed_steps(other) == ["A Sun 08:00 1500", "lagoon Sun 08:12 1500"]
+
+    // What's already aboard can still be drained in time.
+    _ = admin().put("/trucks/{other}/duty", `{"is_on_duty":false}`)
+    _ = load(admin(), short, 500)
+    expect timed_steps(short) == ["lagoon Mon 08:00 500", "A untimed 1400", "lagoon untimed 1400"]
   })
 }
 

@@ -1,5 +1,6 @@
 // Turns a truck's queue of homes into steps, with a trip to the plant or the lagoon wherever the
-// next home needs one. The order of the homes never changes to fit a load.
+// next home needs one, or sewage would freeze aboard. The order of the homes never changes to fit a
+// load.
 import ./cargo { Cargo }
 import ./homes { Home }
 import ./shifts { Schedule, Timetable }
@@ -158,6 +159,15 @@ fn Planner.visit(self, before: Step?, home: Home) -> Step? {
   Step { place, liters, aboard, starts_at }
 }
 
+// Whether the truck would be parked with sewage aboard while it waits to make this visit.
+fn Planner.would_freeze(self, before: Step?, visit: Step) -> Bool {
+  if @kind != :sewage or @aboard_after(before) == 0 { return false }
+  timetable = @timetable else return false
+  free_at = @free_after(before) else return false
+  start = visit.starts_at else return true
+  start >= timetable.next_parking(free_at)
+}
+
 // The step at a home, and any trip that has to come first.
 pub data Call { trip: Step?, visit: Step }
 
@@ -174,7 +184,10 @@ spec fn Planner.needs_trip(self, before: Step?, trip: Step, visit: Step) -> Bool
 pub fn Planner.call_at(self, before: Step?, home: Home) -> Call {
   claim if result.trip is some(trip) { @needs_trip(before, trip, result.visit) }
 
-  if @visit(before, home) is some(visit) { return Call { trip: none, visit } }
+  if @visit(before, home) is some(visit) and not @would_freeze(before, visit) {
+    return Call { trip: none, visit }
+  }
+
   trip = @trip(before)
   visit = @visit(trip, home) else panic("after a trip, a whole truckload fits")
   Call { trip, visit }

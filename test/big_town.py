@@ -124,6 +124,7 @@ def check_times(kind, steps, schedule, blizzard):
     closes, opens = read_time(blizzard["starts_at"]), read_time(blizzard["ends_at"])
     clock = datetime.strptime(schedule["start"], "%H:%M%z")
     free_at = datetime.fromtimestamp(0, timezone.utc)
+    has_sewage, last_stretch = False, None
     for step in steps:
         start = read_time(step["starts_at"]).astimezone(clock.tzinfo)
         minutes = schedule["minutes_per_home" if step["place"] == "home" else "minutes_per_trip"]
@@ -135,6 +136,13 @@ def check_times(kind, steps, schedule, blizzard):
         shift -= timedelta(days=shift > start)
         assert DAYS[shift.weekday()] in schedule["days"], step
         assert free_at <= shift + timedelta(hours=schedule["hours"]), step
+
+        # Sewage is never carried into another shift, or past the roads' closing.
+        stretch = (shift, start >= opens)
+        assert not has_sewage or stretch == last_stretch, step
+        has_sewage, last_stretch = kind == "sewage" and step["aboard"] > 0, stretch
+
+    assert not has_sewage
 
 
 def work_to_schedule(trucks, schedule):
