@@ -191,7 +191,7 @@ pub fn Town.steps(self, truck: Truck) -> List<Step> {
 
   claim @planner(truck).keeps_time(result)
   claim trips.loads_fit(truck.kind, truck.cargo, result)
-  claim trips.wastes_no_trip(truck.cargo, result)
+  claim @planner(truck).wastes_no_trip(result)
   claim result.filter_map(step => step.home()) == @queue(truck.kind, truck.id.value)
   claim needs.puts_stopped_homes_first(result.filter_map(step => step.home()))
   claim every home in @homes {

@@ -32,29 +32,6 @@ pub spec fn loads_fit(kind: Kind, cargo: Cargo, steps: [Step]) -> Bool {
   }
 }
 
-// A trip to the plant fills the truck, and one to the lagoon empties it. It's only made if the next
-// step is a home that the truck couldn't have served without it, or to get rid of the last sewage.
-spec fn is_needed(cargo: Cargo, trip: Step, next: Step?) -> Bool {
-  match trip.place {
-    :home(_) => true
-    :plant => trip.aboard == cargo.capacity
-      and next is some(visit)
-      and visit.place is :home(_)
-      and visit.liters > trip.aboard - trip.liters
-    :lagoon => trip.aboard == 0
-      and trip.liters > 0
-      and if next is some(visit) {
-        visit.place is :home(_) and trip.liters + visit.liters > cargo.capacity
-      } else {
-        true
-      }
-  }
-}
-
-pub spec fn wastes_no_trip(cargo: Cargo, steps: [Step]) -> Bool {
-  every at, step in steps { is_needed(cargo, step, steps.get(at + 1)) }
-}
-
 // A truck as it is at `now`. Without a timetable, its steps have no times.
 pub data Planner { kind: Kind, cargo: Cargo, timetable: Timetable? = none, now: Seconds = 0 }
 
@@ -70,6 +47,15 @@ spec fn minutes_needed(kind: Kind, schedule: Schedule, place: Place) -> Int {
     + if kind == :sewage and place is :home(_) { schedule.minutes_per_trip } else { 0 }
 }
 
+// When the step ends. Before the first step, that's now.
+spec fn Planner.end_of(self, schedule: Schedule, step: Step?) -> Int {
+  if step is some(last) and last.starts_at is some(time) {
+    time + minutes_at(schedule, last.place) * 60
+  } else {
+    @now
+  }
+}
+
 // The step fits within one shift with the roads open, as early as it can after the one before it.
 // If no shift is long enough, it has no time, and nor have those after it.
 pub spec fn Planner.is_on_time(self, before: Step?, step: Step) -> Bool {
@@ -81,12 +67,7 @@ pub spec fn Planner.is_on_time(self, before: Step?, step: Step) -> Bool {
   }
 
   start = step.starts_at else return false
-  free_at = if before is some(last) and last.starts_at is some(time) {
-    time + minutes_at(timetable.schedule, last.place) * 60
-  } else {
-    @now
-  }
-
+  free_at = @end_of(timetable.schedule, before)
   start >= free_at
     and timetable.allows(start, seconds)
     and every time in free_at..start { not timetable.allows(time, seconds) }
@@ -159,6 +140,19 @@ fn Planner.visit(self, before: Step?, home: Home) -> Step? {
   Step { place, liters, aboard, starts_at }
 }
 
+// There's sewage aboard, and the truck is parked before any visit could start.
+spec fn Planner.must_drain_to_park(self, before: Step?) -> Bool {
+  timetable = @timetable else return false
+  if before is some(last) and last.starts_at is none { return false }
+  free_at = @end_of(timetable.schedule, before)
+  seconds = (timetable.schedule.minutes_per_home + timetable.schedule.minutes_per_trip) * 60
+  @kind == :sewage and (before?.aboard else @cargo.aboard) > 0 and any parked_at: Int {
+    parked_at > free_at
+      and timetable.parks_at(parked_at)
+      and every time in free_at..parked_at { not timetable.allows(time, seconds) }
+  }
+}
+
 // Whether the truck would be parked with sewage aboard while it waits to make this visit.
 fn Planner.would_freeze(self, before: Step?, visit: Step) -> Bool {
   if @kind != :sewage or @aboard_after(before) == 0 { return false }
@@ -171,6 +165,31 @@ fn Planner.would_freeze(self, before: Step?, visit: Step) -> Bool {
 // The step at a home, and any trip that has to come first.
 pub data Call { trip: Step?, visit: Step }
 
+// A trip to the plant fills the truck, and one to the lagoon empties it. It's only made if the next
+// step is a home that the truck couldn't have served without it, or that has to wait until the
+// truck has been parked, or to get rid of the last sewage.
+spec fn Planner.is_needed(self, before: Step?, trip: Step, next: Step?) -> Bool {
+  match trip.place {
+    :home(_) => true
+    :plant => trip.aboard == @cargo.capacity
+      and next is some(visit)
+      and visit.place is :home(_)
+      and visit.liters > trip.aboard - trip.liters
+    :lagoon => trip.aboard == 0
+      and trip.liters > 0
+      and if next is some(visit) {
+        visit.place is :home(_)
+          and (trip.liters + visit.liters > @cargo.capacity or @must_drain_to_park(before))
+      } else {
+        true
+      }
+  }
+}
+
+pub spec fn Planner.wastes_no_trip(self, steps: [Step]) -> Bool {
+  every at, step in steps { @is_needed(steps.get(at - 1), step, steps.get(at + 1)) }
+}
+
 // The visit wouldn't have fitted even if it had started as early as it could without the trip.
 spec fn Planner.needs_trip(self, before: Step?, trip: Step, visit: Step) -> Bool {
   home = visit.home() else return false
@@ -182,7 +201,11 @@ spec fn Planner.needs_trip(self, before: Step?, trip: Step, visit: Step) -> Bool
 }
 
 pub fn Planner.call_at(self, before: Step?, home: Home) -> Call {
-  claim if result.trip is some(trip) { @needs_trip(before, trip, result.visit) }
+  claim if result.trip is some(trip) {
+    @needs_trip(before, trip, result.visit) or @must_drain_to_park(before)
+  }
+
+  claim if @must_drain_to_park(before) { result.trip is not none }
 
   if @visit(before, home) is some(visit) and not @would_freeze(before, visit) {
     return Call { trip: none, visit }
@@ -195,10 +218,13 @@ pub fn Planner.call_at(self, before: Step?, home: Home) -> Call {
 
 pub fn Planner.plan(self, queue: [Home]) -> List<Step> {
   claim loads_fit(@kind, @cargo, result)
-  claim wastes_no_trip(@cargo, result)
+  claim @wastes_no_trip(result)
   claim @keeps_time(result)
   claim every at in 1..result.size {
-    if result[at - 1].home() is none { @needs_trip(result.get(at - 2), result[at - 1], result[at]) }
+    if result[at - 1].home() is none {
+      @needs_trip(result.get(at - 2), result[at - 1], result[at])
+        or @must_drain_to_park(result.get(at - 2))
+    }
   }
 
   claim if @kind == :sewage { (result.last()?.aboard else @cargo.aboard) == 0 }
@@ -214,7 +240,7 @@ pub fn Planner.plan(self, queue: [Home]) -> List<Step> {
   var steps = List<Step>()
   for at, home in queue {
     invariant steps.filter_map(step => step.home()) == queue[..at]
-    invariant wastes_no_trip(@cargo, steps)
+    invariant @wastes_no_trip(steps)
     invariant if steps.last() is some(last) { last.place is :home(_) }
 
     call = @call_at(steps.last(), home)
