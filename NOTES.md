@@ -80,7 +80,7 @@ Lists:
   and any trip that it needs. Ties go to the lower id. Otherwise they're dealt evenly among those on duty.
 - A home that one tank has stopped is only on the other kind of truck's list if that tank is due too.
 - A list is worked out each time it's read. It plans the liters that each tank will need when its step
-  starts, if no other visit comes first, or without a schedule, those that it needs now.
+  starts, if no other visit comes first, or if the step has no time, those that it needs now.
 - On a scheduled truck's list, each step starts as early as it can, from now and after the one before has
   ended. It fits wholly within one shift, even if the next follows at once, and with the roads open. It may
   end just as the shift ends or the roads close.

@@ -77,12 +77,16 @@ A shift of 1 to 24 `hours` starts on each of the `days`, which are in the UTC of
 must be changed by hand for summer time,** and back again, on every truck. A visit to a home, or a trip to
 the plant or the lagoon, takes from a minute to a whole shift.
 
-Every step on a scheduled truck's list has `starts_at`, in UTC like all times in replies. The roads are closed
+A step on a scheduled truck's list has `starts_at`, in UTC like all times in replies. The roads are closed
 from a blizzard's `starts_at` until it ends. Without `starts_in_hours`, they stay open.
 
+Sewage freezes in a parked truck, so a scheduled sewage truck's list drains it before each shift ends and before
+the roads close. Each visit leaves time for that trip. **So its shift has to hold a home and a trip together.** If
+it doesn't, the schedule is accepted, but the steps from the first home on have no `starts_at`.
+
 The shortfall has each due tank whose visit starts at or after the time it runs out, or has no time. So it has
-every tank on the list of a truck without a schedule, with a null `visit_at`, and every one that's `unserved`,
-with a null `truck_id` too.
+every tank on the list of a truck without a schedule, or with too short a shift, with a null `visit_at`, and
+every one that's `unserved`, with a null `truck_id` too.
 
 ## Where the estimates guess
 The meter can't tell what a partial visit left undone. If one of at least a liter would show the tank as
@@ -128,12 +132,18 @@ likewise hide use from the other tank. In either case, a reading of each tank me
   can restore lead, each group goes by the `waiting_since` that's shown, and routine visits go by how long
   the tank lasts.
 - *A list's loads.* Starting from what's aboard, no step takes a truck over its capacity or below empty.
-  It goes to the plant or the lagoon only if the next home needs that, or with the last of its sewage.
-  On a scheduled list, that's judged by when the visit would have started without the trip. A home's liters
-  are what the estimate says its tank will need when the step starts, up to a truckload.
+  It goes to the plant or the lagoon only if the next home needs that, if it has sewage aboard and that home
+  has to wait until it has been parked, or with the last of its sewage. On a scheduled list, that's judged by
+  when the visit would have started without the trip. A home's liters are what the estimate says its tank will
+  need when the step starts, or now if it has no time, up to a truckload.
   The steps that a driver is shown are the ones that were planned.
 - *A list's times.* Each step of a truck with a schedule lies wholly within one of its shifts, with the roads
-  open, and starts as early as it can from now, after the one before has ended. No other truck's steps have times.
+  open, and starts as early as it can from now, after the one before has ended. A sewage truck's visit leaves
+  time for a trip as well. If its shift is too short for both, its steps have no times from the first home on.
+  No other truck's steps have times.
+- *Parking.* No shift ends and no roads close between the start of a timed visit and the end of the trip that
+  drains its sewage, and every sewage list ends empty. Sewage that's aboard now is drained before the truck is
+  next parked, unless no trip can end by then. In that case, the lagoon is the first step.
 - *The shortfall.* It has a due tank exactly if its visit has no time, or the household would have used up
   the tank's reserve by then. So the estimate has something in reserve, at its planned visit, for every due tank
   that isn't shown. Each item's `truck_id` and `visit_at` are those of the lists, its `runs_out_at` is as

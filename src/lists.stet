@@ -190,6 +190,7 @@ pub fn Town.steps(self, truck: Truck) -> List<Step> {
   }
 
   claim @planner(truck).keeps_time(result)
+  claim @planner(truck).parks_empty(result)
   claim trips.loads_fit(truck.kind, truck.cargo, result)
   claim @planner(truck).wastes_no_trip(result)
   claim result.filter_map(step => step.home()) == @queue(truck.kind, truck.id.value)

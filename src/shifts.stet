@@ -142,6 +142,12 @@ pub spec fn Timetable.parks_at(self, time: Int) -> Bool {
     or (@closure is some(closed) and closed.from == time and time < closed.until)
 }
 
+pub proof fn is_not_parked_at_work(timetable: Timetable, from: Int, seconds: Int) {
+  require timetable.allows(from, seconds)
+
+  claim every time in from + 1..from + seconds { not timetable.parks_at(time) }
+}
+
 pub fn Timetable.next_parking(self, after: Seconds) -> Int {
   claim after < result and @parks_at(result)
   claim every time in after + 1..result { not @parks_at(time) }

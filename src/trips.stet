@@ -216,6 +216,89 @@ pub fn Planner.call_at(self, before: Step?, home: Home) -> Call {
   Call { trip, visit }
 }
 
+// Sewage that's aboard after `before` isn't parked until this step has ended. The one exception is
+// what's aboard now, if no trip can end in time. The lagoon is then the first step.
+spec fn Planner.keeps_sewage_moving(self, before: Step?, step: Step) -> Bool {
+  timetable = @timetable else return true
+  if @kind != :sewage or (before?.aboard else @cargo.aboard) == 0 { return true }
+  if before is some(last) and last.starts_at is none { return true }
+  since = before?.starts_at else @now
+  trip = timetable.schedule.minutes_per_trip * 60
+  step.starts_at is not none and every time in since + 1..@end_of(timetable.schedule, step) {
+    if timetable.parks_at(time) {
+      before is none
+        and step.place is :lagoon
+        and every start in @now..=time - trip { not timetable.allows(start, trip) }
+    }
+  }
+}
+
+// The last visit left time for a trip, and the next is only made if the truck isn't parked first.
+proof fn sewage_keeps_moving(planner: Planner, earlier: Step?, before: Step?, step: Step) {
+  require planner.kind == :sewage and step.place is not :plant
+  require if before is some(last) {
+    planner.is_on_time(earlier, last) and (last.aboard == 0 or last.place is :home(_))
+  }
+
+  require planner.is_on_time(before, step)
+  require if step.place is :home(_) { not planner.must_drain_to_park(before) }
+
+  claim planner.keeps_sewage_moving(before, step)
+
+  if planner.timetable is some(timetable) {
+    schedule = timetable.schedule
+    if before is some(last) and last.starts_at is some(start) {
+      shifts.is_not_parked_at_work(
+        timetable,
+        start,
+        minutes_needed(:sewage, schedule, last.place) * 60,
+      )
+      prove if last.place is :home(_) {
+        timetable.allows(planner.end_of(schedule, before), schedule.minutes_per_trip * 60)
+      }
+    }
+
+    if step.starts_at is some(start) {
+      shifts.is_not_parked_at_work(
+        timetable,
+        start,
+        minutes_needed(:sewage, schedule, step.place) * 60,
+      )
+    } else {
+      prove timetable.parks_at(timetable.next_parking(planner.now))
+    }
+  }
+}
+
+pub spec fn Planner.parks_empty(self, steps: [Step]) -> Bool {
+  (every at, step in steps { @keeps_sewage_moving(steps.get(at - 1), step) })
+    and if @kind == :sewage { (steps.last()?.aboard else @cargo.aboard) == 0 }
+}
+
+spec fn Planner.drains_first(self, steps: [Step]) -> Bool {
+  every at, step in steps {
+    if step.place is :home(_) { not @must_drain_to_park(steps.get(at - 1)) }
+  }
+}
+
+proof fn plan_parks_empty(planner: Planner, steps: [Step]) {
+  require planner.keeps_time(steps)
+    and planner.wastes_no_trip(steps)
+    and planner.drains_first(steps)
+  require if planner.kind == :sewage {
+    (steps.last()?.aboard else planner.cargo.aboard) == 0
+      and every step in steps { step.place is not :plant }
+  }
+
+  claim planner.parks_empty(steps)
+
+  if planner.kind == :sewage {
+    prove every at, step in steps { planner.keeps_sewage_moving(steps.get(at - 1), step) } by {
+      sewage_keeps_moving(planner, steps.get(at - 2), steps.get(at - 1), step)
+    }
+  }
+}
+
 pub fn Planner.plan(self, queue: [Home]) -> List<Step> {
   claim loads_fit(@kind, @cargo, result)
   claim @wastes_no_trip(result)
@@ -227,7 +310,7 @@ pub fn Planner.plan(self, queue: [Home]) -> List<Step> {
     }
   }
 
-  claim if @kind == :sewage { (result.last()?.aboard else @cargo.aboard) == 0 }
+  claim @parks_empty(result) by { plan_parks_empty(self, result) }
   claim result.filter_map(step => step.home()) == queue
   claim every step in result {
     match step.place {
@@ -241,6 +324,7 @@ pub fn Planner.plan(self, queue: [Home]) -> List<Step> {
   for at, home in queue {
     invariant steps.filter_map(step => step.home()) == queue[..at]
     invariant @wastes_no_trip(steps)
+    invariant @keeps_time(steps) and @drains_first(steps)
     invariant if steps.last() is some(last) { last.place is :home(_) }
 
     call = @call_at(steps.last(), home)
