@@ -258,13 +258,8 @@ proof fn sewage_keeps_moving(planner: Planner, earlier: Step?, before: Step?, st
       }
     }
 
-    if step.starts_at is some(start) {
-      shifts.is_not_parked_at_work(
-        timetable,
-        start,
-        minutes_needed(:sewage, schedule, step.place) * 60,
-      )
-    } else {
+    // A home with no time waits for ever, and the truck is parked at some point.
+    if step.starts_at is none {
       prove timetable.parks_at(timetable.next_parking(planner.now))
     }
   }
