@@ -100,7 +100,8 @@ unreported trip can be shown 800 liters of water and have 200. A guess that leav
 likewise hide use from the other tank. In either case, a reading of each tank mends it.
 
 ## What's checked
-**Proved,** for any homes and trucks that the database may return:
+**Proved,** for any homes and trucks that the database may return. The rules on lists and the shortfall
+are about the plan at the moment that it's read. A driver who runs late, or a shift's start or end, can change it.
 - *A home.* Its remaining time is that of whichever tank stops it first, and it's without service exactly
   when that time is up. As time passes, the water tank loses the household's daily use and the sewage
   tank gains it. The levels, `seconds_left`, `limiting_tank` and `taps_stop_at` in a home's view are the
@@ -116,7 +117,7 @@ likewise hide use from the other tank. In either case, a reading of each tank me
   that limit, if the estimate had them running. A report is kept until that fill, and is then used up.
 - *Reporting stopped taps.* With the report, a visit leaves the same levels as without it, and no lower
   daily use. So does the later fill at which it counts. From then until its next reading, visit, survey or
-  change of household, the home never has more water, less sewage or more time.
+  change of household, the home is never shown more water, less sewage or more time. After that, it can be.
 - *A wait.* No reading or visit changes when it began. As time passes, it ends only if the taps have run
   for 12 hours on end or the home is vacant. So a home that's given less has the same `waiting_since` when
   its taps stop again.
@@ -125,36 +126,38 @@ likewise hide use from the other tank. In either case, a reading of each tank me
 - *What's due.* A tank is due just as NOTES.md says, with "a tenth" taken to within a liter. So an
   occupied home's tank that has stopped its taps always is, and one that's just been filled or emptied
   never is. The look ahead stretches to the soonest end of a second shift just when NOTES.md says.
-- *Who goes.* In `GET /lists`, each tank that's due is on the list of one truck of its kind that's on duty,
-  and of no other truck. If no such truck is on duty, it's among the `unserved`, and only then. No other
-  tank is in either place. If a truck of its kind is on duty, a dispatch deals each due tank to one that is.
-- *A list's order.* Every home without service comes before every routine visit. Those that this truck
-  can restore lead, each group goes by the `waiting_since` that's shown, and routine visits go by how long
-  the tank lasts.
+- *Who goes.* In `GET /lists`, each tank that's due is on the list of exactly one truck of its kind that's on
+  duty, or among the `unserved` if there's no such truck. No other tank is in either place. A dispatch chooses
+  a truck of the right kind that's on duty for each due tank, if there is one. That may not be a truck that can
+  get there in time, or at all.
+- *A list's order.* On each truck's list, every home without service comes before every routine visit. Those
+  that this truck can restore lead, each group goes by the `waiting_since` that's shown, and routine visits go
+  by how long the tank lasts.
 - *A list's loads.* Starting from what's aboard, no step takes a truck over its capacity or below empty.
-  It goes to the plant or the lagoon only if the next home needs that, if it has sewage aboard and that home
-  has to wait until it has been parked, or with the last of its sewage. On a scheduled list, that's judged by
-  when the visit would have started without the trip. A home's liters are what the estimate says its tank will
-  need when the step starts, or now if it has no time, up to a truckload.
-  The steps that a driver is shown are the ones that were planned.
-- *A list's times.* Each step of a truck with a schedule lies wholly within one of its shifts, with the roads
-  open, and starts as early as it can from now, after the one before has ended. A sewage truck's visit leaves
-  time for a trip as well. If its shift is too short for both, its steps have no times from the first home on.
-  No other truck's steps have times.
-- *Parking.* No shift ends and no roads close between the start of a timed visit and the end of the trip that
-  drains its sewage, and every sewage list ends empty. Sewage that's aboard now is drained before the truck is
-  next parked, unless no trip can end by then. In that case, the lagoon is the first step.
-- *The shortfall.* It has a due tank exactly if its visit has no time, or the household would have used up
-  the tank's reserve by then. So the estimate has something in reserve, at its planned visit, for every due tank
-  that isn't shown. Each item's `truck_id` and `visit_at` are those of the lists, its `runs_out_at` is as
-  NOTES.md says, and so is their order.
+  A home's liters are what the estimate says its tank will need when the step starts, or now if it has no time,
+  up to a truckload. The steps that a driver is shown are the ones that were planned.
+- *A list's trips.* A truck goes to the plant or the lagoon only if it hasn't the water or the room for the next
+  home, if it would be parked with sewage aboard before that home, or with the last of its sewage. Every sewage
+  list ends with the truck empty.
+- *A list's times.* Only a truck with a schedule has times. Each of its steps starts as early as it can after
+  the one before, and lies wholly within one shift, with the roads open. A sewage truck's visit also leaves time
+  for a trip to the lagoon. If its shift is too short for both, its steps have no times from the first home on.
+- *Parking.* A truck with a schedule is parked when a shift ends or the roads close. Sewage from a visit that has
+  a time is drained before then. So is sewage that's already aboard, with two exceptions, and no warning of either:
+  - If it's too late for a trip, the sewage stays aboard, and the lagoon is the first step once the truck can work.
+  - If the truck is already parked, the sewage stays aboard until it can work, and it may then visit homes first.
+- *The shortfall.* It has a due tank exactly if its visit has no time, or if it would run out by then with the
+  taps running. It says nothing of a tank that isn't due, or of how long one lasts after its visit.
+  Each item's `truck_id` and `visit_at` are those of the lists. Its `runs_out_at`, and the items' order, are as
+  NOTES.md says.
 - *A truck's books.* Its liters loaded equal those delivered, drained or aboard, and its books refuse a
   record exactly if that would overfill or overdraw it.
-- *A visit.* Its liters are handed once each to the truck, the home's estimate and the logbook. No route
-  can log a delivery or a pump-out without giving those liters to that home's estimate in the same
-  transaction.
+- *A visit.* Its liters count once each in the truck's books, the home's estimate and the logbook. The part
+  that's proved is that the same liters are handed to all three, in one transaction.
 
-The proofs stop at the database and at the JSON. They don't see which rows a statement reads or writes.
+The proofs stop at the database and at the JSON. They don't see which rows a statement reads or writes. So what a
+reading or a visit does to an estimate is proved, but that it's done to the right home's, as of now, and then
+saved, is only tested.
 
 **Checked by the database** on every write:
 - A truck's books add up, and its load and each tank's level are within their capacities.
