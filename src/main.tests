@@ -1640,6 +1640,86 @@ test "if a shift is too short for a home and a trip, its homes have no times and
   })
 }
 
+// ## Changing a blizzard's end
+
+fn announce_blizzard(hours: Int, starts_in_hours: Int? = none) -> Reply {
+  body = json.object().put("hours", hours)
+  wait = starts_in_hours else return admin().put("/blizzard", body.finish())
+  admin().put("/blizzard", body.put("starts_in_hours", wait).finish())
+}
+
+// As in "Mon 08:00 to Thu 08:00", or "open to Thu 08:00" if it has no start.
+fn closure_now() -> Text {
+  shown = admin().get("/blizzard")
+  from = if shown.json_at("starts_at") == "null" {
+    "open"
+  } else {
+    local(shown.text_at("starts_at"))
+  }
+
+  "{from} to {local(shown.text_at("ends_at"))}"
+}
+
+test "extending a blizzard keeps the roads closed" {
+  body = each(`{"hours":96}`, `{"hours":96,"starts_in_hours":null}`)
+  with_server(() => {
+    skip_to("Mon", 8h)
+    truck = add_scheduled_truck()
+    add_families([600], capacity: 3_000)
+    _ = announce_blizzard(72, starts_in_hours: 0)
+    skip(1h)
+    extended = admin().put("/blizzard", body)
+    expect timed_steps(truck) == ["A Fri 09:00 3000"]
+    expect shortfall_now() == ["A water Tue 08:00, 1 at Fri 09:00"]
+    expect closure_now() == "Mon 08:00 to Fri 09:00"
+    expect extended.body == admin().get("/blizzard").body
+  })
+}
+
+test "a blizzard can't be made to end before it starts, but it can be called off" {
+  with_server(() => {
+    skip_to("Mon", 8h)
+    _ = announce_blizzard(72, starts_in_hours: 24)
+    for hours in [1, 24] {
+      refused = announce_blizzard(hours)
+      expect refused.status() == 409 and refused.text_at("code") == "ends_before_it_starts"
+      expect closure_now() == "Tue 08:00 to Thu 08:00"
+    }
+
+    _ = announce_blizzard(25)
+    expect closure_now() == "Tue 08:00 to Tue 09:00"
+    expect announce_blizzard(0).body == `{"starts_at":null,"ends_at":null}`
+    _ = announce_blizzard(48)
+    expect closure_now() == "open to Wed 08:00"
+  })
+}
+
+test "a blizzard passes its start on until the second that it's over" {
+  (later, closure) = each((2h - 1s, "Mon 09:00 to Wed 09:59:59"), (2h, "open to Wed 10:00"))
+  with_server(() => {
+    skip_to("Mon", 8h)
+    _ = announce_blizzard(2, starts_in_hours: 1)
+    skip(later)
+    _ = announce_blizzard(48)
+    expect closure_now() == closure
+  })
+}
+
+test "a dispatcher who extends a blizzard doesn't undo the start that another gives it at once" {
+  first = each(0, 1)
+  with_server(() => {
+    skip_to("Mon", 8h)
+    dispatchers = [admin(), add_dispatcher("dee")]
+    bodies = [`{"hours":96}`, `{"hours":72,"starts_in_hours":1}`]
+    _ = announce_blizzard(72, starts_in_hours: 24)
+    expect tasks.map_index(
+      2,
+      i => dispatchers[i].put("/blizzard", bodies[(first + i) % 2]).status(),
+    ) == [200, 200]
+    expect ["Mon 09:00 to Thu 08:00", "Mon 09:00 to Fri 08:00"].has(closure_now())
+  })
+}
+
 // ## Every route
 
 fn set_up_household(name: Str) -> Customer {
