@@ -54,13 +54,39 @@ data Announcement is Json { hours: Hours, starts_in_hours: Hours? = none }
   where if starts_in_hours is some(wait) { wait < hours } else { true },
     "starts_in_hours must be less than hours"
 
-fn announce(dispatcher: Dispatcher, edit tx: Tx, announcement: Announcement) -> View {
-  now = homes.now()
-  blizzard = Blizzard {
+spec fn Blizzard.closes_roads_at(self, time: Int) -> Bool {
+  @starts_at is some(start) and start <= time < @ends_at
+}
+
+fn Blizzard.after(self, announcement: Announcement, now: Seconds) -> Blizzard {
+  // Changing only a blizzard's end never opens its roads before that end.
+  claim if succeeds and announcement.starts_in_hours is none {
+    every closed: Int {
+      every time: Int {
+        if @closes_roads_at(closed) and now <= closed <= time < now + announcement.hours * 3_600 {
+          result.closes_roads_at(time)
+        }
+      }
+    }
+  }
+
+  Blizzard {
     starts_at: announcement.starts_in_hours.map(hours => now + hours * 3_600),
     ends_at: now + announcement.hours * 3_600,
   }
+}
 
+fn announce(dispatcher: Dispatcher, edit tx: Tx, announcement: Announcement) -> View {
+  claim if succeeds {
+    last announced returned before
+      and last homes.now returned time
+      and last Blizzard.after(changed, given, at) returned blizzard
+      and (changed, given, at) == (before, announcement, time)
+      and result == blizzard.view(time)
+  }
+
+  now = homes.now()
+  blizzard = announced(access.as_crew(dispatcher), edit tx).after(announcement, now)
   starts_at = blizzard.starts_at.map(time => Moment.from_seconds(time))
   tx.must_change("""
     update {access.blizzard_for_dispatcher(dispatcher)}
