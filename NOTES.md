@@ -30,6 +30,7 @@
 12. My truck is never planned to work outside its shift or on closed roads.
 13. My sewage truck is never planned to be parked with sewage aboard. (Rule 12 comes first, if it's already too
     late to drain what's aboard.)
+14. Changing only a blizzard's end never opens its roads before that end.
 
 ## Other rules
 Estimates:
@@ -64,8 +65,7 @@ Lists:
   tenth of full (or of empty, for sewage) is only due if a visit would get it through the blizzard.
 - If some trucks of a kind are on duty and all of those have schedules, the 36 hours stretch to the soonest
   end of any one's second shift from now. A shift under way is the first, and one with closed roads
-  throughout isn't counted. One that they close partway through still is. A new announcement replaces the
-  old one, so the roads count as open until its start.
+  throughout isn't counted. One that they close partway through still is.
 - Homes that this truck's tank has stopped come first, then those that the other tank has stopped,
   each by longest wait. Routine visits follow, by how long the tank lasts. Ties go to the lower id.
 - A wait ends only once the taps have run for 12 hours on end, or the home is vacant. If they stop
@@ -98,6 +98,8 @@ Lists:
   out by their ids among the trucks on duty that are within a shift or have no schedule, or if there are
   none, among all on duty. So a dispatch, a change of duty or a shift's start or end can move a home to
   another list.
+- An announcement with `starts_in_hours` replaces the old one, so the roads count as open until its start,
+  even if they were closed.
 - Taps that would stop at the very end of a blizzard count as not lasting.
 
 Schedules and the shortfall:
@@ -122,4 +124,4 @@ Records:
 - Addresses and trucks' names are unique, as they're spelled.
 - A resident may send 100 reports in any 24 hours, and then gets 429.
 - The most that's accepted is 1,000,000 liters in a tank or a truck, 1,000 residents, 10,000 liters a
-  person a day, and 8,760 hours of blizzard.
+  person a day, and 8,760 hours until a blizzard's end.

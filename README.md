@@ -78,7 +78,11 @@ must be changed by hand for summer time,** and back again, on every truck. A vis
 the plant or the lagoon, takes from a minute to a whole shift.
 
 A step on a scheduled truck's list has `starts_at`, in UTC like all times in replies. The roads are closed
-from a blizzard's `starts_at` until it ends. Without `starts_in_hours`, they stay open.
+from a blizzard's `starts_at` until it ends, and stay open if it has none.
+
+If `starts_in_hours` is left out or null, a blizzard that hasn't ended keeps its `starts_at`, past or future. A new
+end that's at or before that start gets 409, and changes nothing. One that's over or called off passes no start on,
+so to drop a start, call the blizzard off and announce it again.
 
 Sewage freezes in a parked truck, so a scheduled sewage truck's list drains it before each shift ends and before
 the roads close. Each visit leaves time for that trip. **So its shift has to hold a home and a trip together.** If
@@ -123,6 +127,8 @@ are about the plan at the moment that it's read. A driver who runs late, or a sh
   its taps stop again.
 - *The outlook.* It has a home exactly if its taps stop within the time asked about, soonest first. Its
   `needs`, `seconds_if_served` and `lasts_if_served_now` agree with what the household would use.
+- *An announcement.* It gives the blizzard the start and the end that "Schedules" says, and gets 409 only as it
+  says. So changing only the end never opens the roads before that end. Saving the blizzard is only tested.
 - *What's due.* A tank is due just as NOTES.md says, with "a tenth" taken to within a liter. So an
   occupied home's tank that has stopped its taps always is, and one that's just been filled or emptied
   never is. The look ahead stretches to the soonest end of a second shift just when NOTES.md says.
@@ -168,8 +174,8 @@ saved, is only tested.
 
 **Only tested:**
 - Storing and loading rows, reading requests, writing JSON, and which handler serves which route.
-- A change of household, what a new survey keeps (such as a home's wait) or drops (a report of stopped
-  taps), and how an announcement becomes a blizzard's start and end.
+- A change of household, and what a new survey keeps (such as a home's wait) or drops (a report of stopped
+  taps).
 - That a load or a drain puts right what's aboard either kind of truck.
 - Who may reach what, and that nothing a resident is sent depends on a neighbor's reports or visits.
   How long a reply takes isn't compared.

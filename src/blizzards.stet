@@ -1,4 +1,5 @@
 // The dispatcher announces a blizzard, and the lists then take in every tank that won't outlast it.
+import error
 import json { Json }
 import sql { Row }
 import time { Timestamp }
@@ -70,10 +71,34 @@ fn Blizzard.after(self, announcement: Announcement, now: Seconds) -> Blizzard {
     }
   }
 
-  Blizzard {
-    starts_at: announcement.starts_in_hours.map(hours => now + hours * 3_600),
-    ends_at: now + announcement.hours * 3_600,
+  // The roads close just when the dispatcher says, or said of a blizzard that's still on.
+  claim if succeeds {
+    result.ends_at == now + announcement.hours * 3_600
+      and if announcement.starts_in_hours is some(hours) {
+        result.starts_at is some(start) and start == now + hours * 3_600
+      } else {
+        result.starts_at == if now < min(@ends_at, result.ends_at) { @starts_at } else { none }
+      }
   }
+
+  // Only an end that's at or before the start that would be kept is refused.
+  claim fails
+    == (announcement.starts_in_hours is none
+      and now < @ends_at
+      and @starts_at is some(start)
+      and now < now + announcement.hours * 3_600 <= start)
+
+  ends_at = now + announcement.hours * 3_600
+  if announcement.starts_in_hours is some(hours) {
+    return Blizzard { starts_at: now + hours * 3_600, ends_at }
+  }
+
+  if announcement.hours == 0 or @seconds_until_over(now) == 0 { return Blizzard { ends_at } }
+  if @starts_at is some(start) and ends_at <= start {
+    fail error.conflict("the blizzard has to end after it starts", code: "ends_before_it_starts")
+  }
+
+  Blizzard { starts_at: @starts_at, ends_at }
 }
 
 fn announce(dispatcher: Dispatcher, edit tx: Tx, announcement: Announcement) -> View {

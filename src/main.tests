@@ -1141,7 +1141,7 @@ test "dispatchers who set a truck's first schedule at once both succeed, and one
 
 // ## Closed roads
 
-test "a blizzard shows when the roads close, until it's over or announced again without that" {
+test "a blizzard shows when the roads close, until it's over or called off" {
   with_server(() => {
     (dan, over) = (add_driver(), `{"starts_at":null,"ends_at":null}`)
     closing = `{"starts_at":"2027-03-01T10:00:00Z","ends_at":"2027-03-04T09:00:00Z"}`
@@ -1159,6 +1159,7 @@ test "a blizzard shows when the roads close, until it's over or announced again 
 
     expect admin().put("/blizzard", `{"hours":1,"starts_in_hours":0}`).text_at("starts_at")
       == "2027-03-04T09:00:00Z"
+    _ = admin().put("/blizzard", `{"hours":0}`)
     _ = admin().put("/blizzard", `{"hours":1}`)
     expect dan.get("/blizzard").body == `{"starts_at":null,"ends_at":"2027-03-04T10:00:00Z"}`
   })
@@ -1308,6 +1309,7 @@ test "no step is planned on closed roads, and the list looks past the shifts tha
     expect timed_steps(truck) == first_five + ["F Thu 08:00 1200", "G Thu 08:12 2755"]
     expect shortfall_now() == ["F water Tue 08:00, 1 at Thu 08:00"]
 
+    _ = admin().put("/blizzard", `{"hours":0}`)
     _ = admin().put("/blizzard", `{"hours":72}`)
     expect timed_steps(truck) == first_five + ["F Mon 09:00 625"]
     expect shortfall_now().is_empty()
@@ -1499,6 +1501,7 @@ test "a sewage truck drains before the roads close" {
     expect shortfall_now()
       == ["C sewage Mon 20:00, 1 at Thu 08:00", "D sewage Tue 00:00, 1 at Thu 08:12"]
 
+    _ = admin().put("/blizzard", `{"hours":0}`)
     _ = admin().put("/blizzard", `{"hours":72}`)
     expect timed_steps(truck) == [
       "A Mon 08:00 1400",
