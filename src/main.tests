@@ -1723,6 +1723,109 @@ test "a dispatcher who extends a blizzard doesn't undo the start that another gi
   })
 }
 
+// ## Before the roads close
+
+// Homes named 1, 2 and so on, each with six people, and this reserve in its tank of this kind.
+fn add_numbered_homes(kind: Str, reserves: [Level]) {
+  for at, (reserve, capacity) in reserves {
+    _ = if kind == "water" {
+      add_home_with("{at + 1}", (reserve, capacity), (0, 100_000), residents: 6)
+    } else {
+      add_home_with("{at + 1}", (100_000, 100_000), (capacity - reserve, capacity), residents: 6)
+    }
+  }
+}
+
+test "a driver who follows the list before a blizzard reaches every home, and tops up none" {
+  with_server(() => {
+    skip_to("Mon", 8h)
+    truck = add_scheduled_truck()
+    _ = announce_blizzard(72, starts_in_hours: 10)
+    add_numbered_homes("water", List.filled(25, (600, 1_200)) + List.filled(5, (1_500, 3_000)))
+    planned = timed_steps(truck)
+    expect [planned[0], planned[4], planned[5]]
+      == ["26 Mon 08:00 1500", "30 Mon 08:48 1520", "1 Mon 09:00 625"]
+
+    var visited = List<Int>(), free_at = 8h, last_start = ""
+    while visited.size < 30 {
+      skip_to("Mon", free_at)
+      list = admin().get("/trucks/{truck}/list")
+      last_start = local(list.text_at("steps.0.starts_at"))
+      if list.text_at("steps.0.place") == "plant" {
+        expect load(admin(), truck, list.int_at("steps.0.liters")).status() == 201
+        free_at += 36m
+      } else {
+        home = list.int_at("steps.0.home.id")
+        expect deliver(admin(), truck, home, list.int_at("steps.0.liters")).status() == 201
+        visited.push(home)
+        free_at += 12m
+      }
+    }
+
+    expect visited == [26, 27, 28, 29, 30] + List.filled_by(25, at => at + 1)
+    expect last_start == "Mon 14:24"
+  })
+}
+
+// Against roads that close in 10 hours and open in 72: the fifth is without service, the third runs
+// out just as they close, and a visit would get the second and the seventh through.
+const mixed_reserves: [Level] = [
+  (600, 1_200),
+  (1_500, 3_000),
+  (250, 1_200),
+  (251, 1_200),
+  (0, 1_200),
+  (1_000, 1_800),
+  (1_000, 1_801),
+  (2_000, 3_000),
+]
+
+fn add_truck_of(kind: Str, name: Str) -> Int {
+  if kind == "water" { add_scheduled_truck(name) } else { add_pumper(name, capacity: 20_000) }
+}
+
+fn order_on(truck: Int) -> Text { addresses_on(truck).join(" ") }
+
+test "tanks that a visit would save move up the list, only while the roads are yet to close" {
+  kind = each("water", "sewage")
+  with_server(() => {
+    skip_to("Mon", 8h)
+    truck = add_truck_of(kind, "T1")
+    add_numbered_homes(kind, mixed_reserves)
+    _ = announce_blizzard(72)
+    expect order_on(truck) == "5 3 4 1 6 7 2"
+    _ = announce_blizzard(72, starts_in_hours: 0)
+    expect order_on(truck) == "5 3 4 1 6 7 2 8"
+    _ = announce_blizzard(72, starts_in_hours: 10)
+    expect order_on(truck) == "5 3 7 2 4 1 6 8"
+
+    _ = admin().delete("/trucks/{truck}/schedule")
+    expect order_on(truck) == "5 3 7 2 4 1 6"
+
+    _ = admin().put("/trucks/{truck}/duty", `{"is_on_duty":false}`)
+    lists = admin().get("/lists")
+    expect List.filled_by(lists.int_at("unserved.{kind}.size"), at => {
+      lists.int_at("unserved.{kind}.{at}.id")
+    }) == [5, 3, 7, 2, 4, 1, 6]
+  })
+}
+
+test "a dispatch deals out the tanks that a visit would save before the rest" {
+  kind = each("water", "sewage")
+  with_server(() => {
+    skip_to("Mon", 8h)
+    (first, second) = (add_truck_of(kind, "T1"), add_truck_of(kind, "T2"))
+    add_numbered_homes(kind, mixed_reserves)
+    _ = announce_blizzard(72, starts_in_hours: 10)
+    _ = admin().post("/dispatch", "")
+    expect (order_on(first), order_on(second)) == ("5 7 4 6", "3 2 1 8")
+
+    _ = admin().delete("/trucks/{second}/schedule")
+    _ = admin().post("/dispatch", "")
+    expect (order_on(first), order_on(second)) == ("5 7 4 6", "3 2 1")
+  })
+}
+
 // ## Every route
 
 fn set_up_household(name: Str) -> Customer {
