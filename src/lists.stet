@@ -147,6 +147,10 @@ pub fn Town.horizon(self, kind: Kind) -> Horizon {
 pub fn Town.queue(self, kind: Kind, truck_id: Int?) -> List<Home> {
   claim needs.puts_stopped_homes_first(result)
   claim needs.is_in_order_of_need(result, kind)
+  claim if @blizzard.starts_at is some(start) and @now < start {
+    needs.puts_saving_visits_first(result, kind, start - @now, @blizzard.ends_at - @now)
+  }
+
   claim every home in @homes {
     result.has(home)
       == (needs.is_due(home.estimate, kind, @horizon(kind))

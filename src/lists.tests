@@ -250,6 +250,28 @@ fn model_second_shift_end(town: Town, schedule: Schedule) -> Int {
     })[1].1
 }
 
+// Before the roads close, the usual queue is taken apart into groups, which keep their order.
+fn model_regroup(town: Town, kind: Kind, usual: [Home]) -> List<Home> {
+  closes_at = town.blizzard.starts_at else return copy usual
+  if closes_at <= town.now { return copy usual }
+
+  var stopped = List<Home>(), run_out = List<Home>(), saved = List<Home>(), rest = List<Home>()
+  for home in usual {
+    (tank, rate) = (home.estimate.tank(kind), home.estimate.rate())
+    if home.estimate.is_without_service() {
+      stopped.push(home)
+    } else if tank.reserve <= (closes_at - town.now) * rate {
+      run_out.push(home)
+    } else if tank.reserve <= (town.blizzard.ends_at - town.now) * rate < tank.capacity * day {
+      saved.push(home)
+    } else {
+      rest.push(home)
+    }
+  }
+
+  stopped + run_out + saved + rest
+}
+
 // The homes of each truck in `on_duty`.
 fn model_queues(town: Town, kind: Kind, on_duty: [Truck], is_dispatched: Bool) -> List<List<Home>> {
   schedules = on_duty.filter_map(truck => town.schedules.get(truck.id.value))
@@ -267,7 +289,7 @@ fn model_queues(town: Town, kind: Kind, on_duty: [Truck], is_dispatched: Bool) -
   })
 
   var queues = on_duty.map(_ => List<Home>())
-  for turn, home in needs.queue(town.homes, kind, horizon) {
+  for turn, home in model_regroup(town, kind, needs.queue(town.homes, kind, horizon)) {
     chosen = if not is_dispatched {
       if at_work.is_empty() { home.id % on_duty.size } else { at_work[home.id % at_work.size] }
     } else if is_scheduled {
@@ -300,5 +322,32 @@ test "what's due, who goes and when agree with a plain model" (drawn: Drawn, is_
     } else {
       expect steps.all(step => step.starts_at is none)
     }
+  }
+}
+
+type ShortWait = Int where 0 <= it <= 24
+type StormHours = Int where 0 <= it <= 72
+
+// Six homes seldom fill every group, so this town has each size of household at each level.
+test "just before a blizzard, a crowded town's queues agree with that model" (
+  drawn: Drawn,
+  closes_in: ShortWait,
+  storm: StormHours,
+) {
+  var town = drawn.town()
+  town.homes = samples.town(List.filled_by(36, at => {
+    Estimate { ..samples.home(at % 6 * 200, at % 5 * 300, residents: at / 6 + 1), as_of: town.now }
+  }))
+
+  town.blizzard = Blizzard {
+    starts_at: town.now + closes_in * hour,
+    ends_at: town.now + (closes_in + storm + 1) * hour,
+  }
+
+  town.fleet[0].is_on_duty = true
+  on_duty = town.fleet.filter(truck => truck.is_on_duty)
+  for at, queue in model_queues(town, drawn.kind, on_duty, is_dispatched: false) {
+    expect town.queue(drawn.kind, on_duty[at].id.value).map(home => home.id)
+      == queue.map(home => home.id)
   }
 }

@@ -105,6 +105,31 @@ pub spec fn is_in_order_of_need(line: [Home], kind: Kind) -> Bool {
   }
 }
 
+// The tank won't last this long, but would if it were served now.
+spec fn is_saved_by_a_visit(estimate: Estimate, kind: Kind, seconds: Int) -> Bool {
+  estimate.tank_lasts(kind) is some(lasts) and lasts <= seconds < estimate.served_tank_lasts(kind)
+}
+
+// A visit that would get a tank through the blizzard is behind no other routine visit, unless that
+// one would too, or its tank runs out by the time that the roads close.
+pub spec fn puts_saving_visits_first(
+  line: [Home],
+  kind: Kind,
+  closes_in: Int,
+  opens_in: Int,
+) -> Bool {
+  every later in 0..line.size {
+    every earlier in 0..later {
+      ahead = line[earlier].estimate
+      if is_saved_by_a_visit(line[later].estimate, kind, opens_in) {
+        ahead.is_without_service()
+          or is_saved_by_a_visit(ahead, kind, opens_in)
+          or (ahead.tank_lasts(kind) is some(lasts) and lasts <= closes_in)
+      }
+    }
+  }
+}
+
 // The homes whose tank of this kind is due, in the order to visit them. Ties keep their order.
 pub fn queue(town: [Home], kind: Kind, horizon: Horizon) -> List<Home> {
   claim is_permutation(result, town.filter(home => is_due(home.estimate, kind, horizon)))
