@@ -31,6 +31,8 @@
 13. My sewage truck is never planned to be parked with sewage aboard. (Rule 12 comes first, if it's already too
     late to drain what's aboard.)
 14. Changing only a blizzard's end never opens its roads before that end.
+15. Before the roads close, a visit that would get my tank through the blizzard is behind no other routine visit
+    on its list, unless that one would too, or its tank runs out by the closing.
 
 ## Other rules
 Estimates:
@@ -68,6 +70,10 @@ Lists:
   throughout isn't counted. One that they close partway through still is.
 - Homes that this truck's tank has stopped come first, then those that the other tank has stopped,
   each by longest wait. Routine visits follow, by how long the tank lasts. Ties go to the lower id.
+- While a blizzard's `starts_at` is still ahead, routine visits come in three groups, each in that order: tanks
+  that run out at or before `starts_at`, then others that won't last the blizzard but would if they were served
+  now, and then the rest. That goes by the truck's own kind of tank, with or without schedules, in a dispatch,
+  and among the `unserved`.
 - A wait ends only once the taps have run for 12 hours on end, or the home is vacant. If they stop
   sooner, it counts from when it first began, whichever tank stops them and whatever had restarted them.
   While they run, the home is a routine visit.

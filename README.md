@@ -138,7 +138,9 @@ are about the plan at the moment that it's read. A driver who runs late, or a sh
   get there in time, or at all.
 - *A list's order.* On each truck's list, every home without service comes before every routine visit. Those
   that this truck can restore lead, each group goes by the `waiting_since` that's shown, and routine visits go
-  by how long the tank lasts.
+  by how long the tank lasts. While the roads are yet to close, they do so within the three groups in NOTES.md. So
+  a visit that would get a tank through the blizzard if it were made now is behind no other routine visit, unless
+  that one would too, or its tank runs out by the closing. The truck may still not get there in time.
 - *A list's loads.* Starting from what's aboard, no step takes a truck over its capacity or below empty.
   A home's liters are what the estimate says its tank will need when the step starts, or now if it has no time,
   up to a truckload. The steps that a driver is shown are the ones that were planned.

@@ -36,6 +36,11 @@ pub fn announced(crew: Crew, edit tx: Tx) -> Blizzard {
 // It's 0 if there's no blizzard to prepare for.
 pub fn Blizzard.seconds_until_over(self, now: Seconds) -> Seconds { max(@ends_at - now, 0) }
 
+// It's 0 unless the roads are yet to close.
+pub fn Blizzard.seconds_until_closed(self, now: Seconds) -> Seconds {
+  max((@starts_at else return 0) - now, 0)
+}
+
 pub fn Blizzard.closure(self) -> Span? { Span { from: try @starts_at, until: @ends_at } }
 
 data View { starts_at: Timestamp? = none, ends_at: Timestamp? = none }

@@ -120,6 +120,7 @@ fn Town.goes_by_schedules(self, kind: Kind) -> Bool {
 }
 
 pub fn Town.horizon(self, kind: Kind) -> Horizon {
+  claim result.closing == if @blizzard.starts_at is some(start) { max(start - @now, 0) } else { 0 }
   claim result.blizzard == max(@blizzard.ends_at - @now, 0)
   claim if not @goes_by_schedules(kind) { result.second_shift == 0 }
 
@@ -137,16 +138,17 @@ pub fn Town.horizon(self, kind: Kind) -> Horizon {
     }
   }
 
-  blizzard = @blizzard.seconds_until_over(@now)
-  if not @goes_by_schedules(kind) { return Horizon { blizzard } }
+  (closing, blizzard) = (@blizzard.seconds_until_closed(@now), @blizzard.seconds_until_over(@now))
+  if not @goes_by_schedules(kind) { return Horizon { closing, blizzard } }
   ends = @on_duty(kind).filter_map(truck => @timetable(truck)?.second_shift_end(@now))
-  Horizon { blizzard, second_shift: (ends.min() else panic("a scheduled truck is on duty")) - @now }
+  soonest = ends.min() else panic("a scheduled truck is on duty")
+  Horizon { closing, blizzard, second_shift: soonest - @now }
 }
 
 // The homes that are due and fall to this truck, or with none, to no truck at all.
 pub fn Town.queue(self, kind: Kind, truck_id: Int?) -> List<Home> {
   claim needs.puts_stopped_homes_first(result)
-  claim needs.is_in_order_of_need(result, kind)
+  claim needs.is_in_order_of_need(result, kind, @horizon(kind))
   claim if @blizzard.starts_at is some(start) and @now < start {
     needs.puts_saving_visits_first(result, kind, start - @now, @blizzard.ends_at - @now)
   }

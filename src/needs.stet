@@ -7,8 +7,9 @@ import ./tanks { Kind, Seconds, drops_per_liter }
 // From the start of one day's shift to the end of the next.
 const routine_lookahead = 36 * 3_600
 
-// What else a tank has to outlast. Each is a time from now, or 0.
+// What lies ahead of a tank. Each is a time from now, or 0.
 pub data Horizon {
+  closing: Seconds = 0,       // Until a coming blizzard closes the roads.
   blizzard: Seconds = 0,      // Until trucks can drive again after a coming blizzard.
   second_shift: Seconds = 0,  // Until the soonest end of a truck's second shift.
 }
@@ -67,12 +68,28 @@ pub fn urgency(estimate: Estimate, kind: Kind) -> Urgency {
   if estimate.tank(kind).reserve == 0 { :stopped_by_this_tank } else { :stopped_by_other_tank }
 }
 
-// Homes without service go by how long they've waited, and the others by how long the tank lasts.
-fn place_in_line(estimate: Estimate, kind: Kind) -> (Int, Int) {
-  time =
-    estimate.waiting_since() else estimate.tank_lasts(kind) else panic("a vacant home is never due")
+// The order of routine visits while the roads are yet to close. At other times, all are in the
+// last.
+type Group = runs_out_by_closing | saved_by_a_visit | the_rest
 
-  (Int(urgency(estimate, kind)), time)
+// Homes without service go by how long they've waited, and the others by their group, and then by
+// how long the tank lasts.
+fn place_in_line(estimate: Estimate, kind: Kind, horizon: Horizon) -> (Int, Int, Int) {
+  rank = Int(urgency(estimate, kind))
+  if estimate.waiting_since() is some(since) { return (rank, 0, since) }
+
+  lasts = estimate.tank_lasts(kind) else panic("a vacant home is never due")
+  group: Group = if horizon.closing == 0 {
+    :the_rest
+  } else if lasts <= horizon.closing {
+    :runs_out_by_closing
+  } else if lasts <= horizon.blizzard < estimate.served_tank_lasts(kind) {
+    :saved_by_a_visit
+  } else {
+    :the_rest
+  }
+
+  (rank, Int(group), lasts)
 }
 
 pub spec fn puts_stopped_homes_first(line: [Home]) -> Bool {
@@ -83,12 +100,25 @@ pub spec fn puts_stopped_homes_first(line: [Home]) -> Bool {
   }
 }
 
+// The tank won't last this long, but would if it were served now.
+spec fn is_saved_by_a_visit(estimate: Estimate, kind: Kind, seconds: Int) -> Bool {
+  estimate.tank_lasts(kind) is some(lasts) and lasts <= seconds < estimate.served_tank_lasts(kind)
+}
+
 // Whether `first` may be visited before `second`. Homes that this truck can restore lead those that
-// it can't, each by longest wait. Routine visits follow, by how long the tank lasts.
-pub spec fn may_precede(first: Estimate, second: Estimate, kind: Kind) -> Bool {
+// it can't, each by longest wait. Routine visits follow, by how long the tank lasts, but of two
+// tanks that will last until the roads close, one that a visit would save leads.
+pub spec fn may_precede(first: Estimate, second: Estimate, kind: Kind, horizon: Horizon) -> Bool {
   if first.is_without_service() != second.is_without_service() { return first.is_without_service() }
   if not first.is_without_service() {
-    return (first.tank_lasts(kind) else 0) <= (second.tank_lasts(kind) else 0)
+    (first_lasts, second_lasts) = (first.tank_lasts(kind) else 0, second.tank_lasts(kind) else 0)
+    is_first_saved = is_saved_by_a_visit(first, kind, horizon.blizzard)
+    if 0 < horizon.closing < min(first_lasts, second_lasts)
+        and is_first_saved != is_saved_by_a_visit(second, kind, horizon.blizzard) {
+      return is_first_saved
+    }
+
+    return first_lasts <= second_lasts
   }
 
   (is_first_spent, is_second_spent) =
@@ -97,17 +127,12 @@ pub spec fn may_precede(first: Estimate, second: Estimate, kind: Kind) -> Bool {
   (first.waiting_since() else 0) <= (second.waiting_since() else 0)
 }
 
-pub spec fn is_in_order_of_need(line: [Home], kind: Kind) -> Bool {
+pub spec fn is_in_order_of_need(line: [Home], kind: Kind, horizon: Horizon) -> Bool {
   every later in 0..line.size {
     every earlier in 0..later {
-      may_precede(line[earlier].estimate, line[later].estimate, kind)
+      may_precede(line[earlier].estimate, line[later].estimate, kind, horizon)
     }
   }
-}
-
-// The tank won't last this long, but would if it were served now.
-spec fn is_saved_by_a_visit(estimate: Estimate, kind: Kind, seconds: Int) -> Bool {
-  estimate.tank_lasts(kind) is some(lasts) and lasts <= seconds < estimate.served_tank_lasts(kind)
 }
 
 // A visit that would get a tank through the blizzard is behind no other routine visit, unless that
@@ -134,9 +159,12 @@ pub spec fn puts_saving_visits_first(
 pub fn queue(town: [Home], kind: Kind, horizon: Horizon) -> List<Home> {
   claim is_permutation(result, town.filter(home => is_due(home.estimate, kind, horizon)))
   claim puts_stopped_homes_first(result)
-  claim is_in_order_of_need(result, kind)
+  claim is_in_order_of_need(result, kind, horizon)
+  claim if horizon.closing > 0 {
+    puts_saving_visits_first(result, kind, horizon.closing, horizon.blizzard)
+  }
 
   town
     .filter(home => is_due(home.estimate, kind, horizon))
-    .sorted_by(home => place_in_line(home.estimate, kind))
+    .sorted_by(home => place_in_line(home.estimate, kind, horizon))
 }
