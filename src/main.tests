@@ -1341,6 +1341,34 @@ test "on Saturday, a tank is due if it won't outlast Monday's shift" {
   })
 }
 
+test "a shift that a blizzard cuts short at either end doesn't hide a home" {
+  (now, hours, closes_in, planned) = each<(Duration, Int, Int, List<Text>)>(
+    (8h + 5m, 82, 24, ["A Mon 08:05 850"]),
+    (8h, 82, 33, ["A Mon 08:00 850"]),
+    (8h, 82, 34, []),
+    (8h + 5m, 72, 10, ["A Mon 08:05 850"]),
+    (8h, 72, 10, []),
+  )
+
+  with_server(() => {
+    skip_to("Mon", now)
+    truck = add_scheduled_truck()
+    add_families([2_150], capacity: 3_000)
+    _ = announce_blizzard(hours, closes_in)
+    expect timed_steps(truck) == planned
+  })
+}
+
+test "if the second shift is cut short, the look ahead runs to the end of the next whole one" {
+  with_server(() => {
+    skip_to("Mon", 8h + 5m)
+    truck = add_scheduled_truck()
+    add_families([2_647, 2_648], capacity: 3_000)  // At 25 an hour, Friday 18:00 is 2,647.9 away.
+    _ = announce_blizzard(82, starts_in_hours: 24)
+    expect addresses_on(truck) == ["A"]
+  })
+}
+
 test "shifts never shorten the 36 hours of looking ahead" {
   with_server(() => {
     skip_to("Tue", 8h)
