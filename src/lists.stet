@@ -138,6 +138,15 @@ pub fn Town.horizon(self, kind: Kind) -> Horizon {
     }
   }
 
+  // A tank that's left for later isn't counting on a sliver of a shift. The look ahead takes in a
+  // whole one, which is yet to start, and in which the truck can work from start to end.
+  claim if @goes_by_schedules(kind) {
+    any truck in @on_duty(kind) {
+      @timetable(truck) is some(timetable)
+        and timetable.has_whole_shift_between(@now, @now + result.second_shift)
+    }
+  }
+
   (closing, blizzard) = (@blizzard.seconds_until_closed(@now), @blizzard.seconds_until_over(@now))
   if not @goes_by_schedules(kind) { return Horizon { closing, blizzard } }
   ends = @on_duty(kind).filter_map(truck => @timetable(truck)?.second_shift_end(@now))

@@ -242,12 +242,19 @@ fn model_list(town: Town, truck: Truck, queue: [Home]) -> List<(Int?, Int, Int)>
 }
 
 fn model_second_shift_end(town: Town, schedule: Schedule) -> Int {
-  calendar(schedule)
-    .filter(((start, end)) => {
-      is_closed =
-        town.blizzard.starts_at is some(from) and from <= start and end <= town.blizzard.ends_at
-      end > town.now and not is_closed
-    })[1].1
+  var has_first = false
+  for (start, end) in calendar(schedule) {
+    closed = if town.blizzard.starts_at is some(from) {
+      min(end, town.blizzard.ends_at) - max(start, from)
+    } else {
+      0
+    }
+
+    if has_first and closed <= 0 { return end }
+    if end > town.now and closed < end - start { has_first = true }
+  }
+
+  panic("the calendar is too short")
 }
 
 // Before the roads close, the usual queue is taken apart into groups, which keep their order.

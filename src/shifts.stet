@@ -162,6 +162,13 @@ pub fn Timetable.next_parking(self, after: Seconds) -> Int {
 
 // ## Looking ahead
 
+pub spec fn Timetable.has_whole_shift_between(self, from: Int, until: Int) -> Bool {
+  length = @schedule.hours * 3_600
+  any start: Int {
+    from <= start and start + length <= until and @allows(start, length)
+  }
+}
+
 // Whether a shift ends at this time, and doesn't have closed roads throughout.
 pub spec fn Timetable.ends_open_shift_at(self, end: Int) -> Bool {
   start = end - @schedule.hours * 3_600
