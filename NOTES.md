@@ -66,8 +66,9 @@ Lists:
 - A tank is due if it won't last 36 hours, or until the announced blizzard ends. One that's within a
   tenth of full (or of empty, for sewage) is only due if a visit would get it through the blizzard.
 - If some trucks of a kind are on duty and all of those have schedules, the 36 hours stretch to the soonest
-  end of any one's second shift from now. A shift under way is the first, and one with closed roads
-  throughout isn't counted. One that they close partway through still is.
+  end of any one's second shift from now. Its first is the one under way, or else the next, leaving out any with
+  closed roads throughout. Its second is the next after that whose roads are open throughout. Roads that close
+  just as it ends, or open just as it starts, don't spoil it.
 - Homes that this truck's tank has stopped come first, then those that the other tank has stopped,
   each by longest wait. Routine visits follow, by how long the tank lasts. Ties go to the lower id.
 - While a blizzard's `starts_at` is still ahead, routine visits come in three groups, each in that order: tanks

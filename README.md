@@ -131,7 +131,8 @@ are about the plan at the moment that it's read. A driver who runs late, or a sh
   says. So changing only the end never opens the roads before that end. Saving the blizzard is only tested.
 - *What's due.* A tank is due just as NOTES.md says, with "a tenth" taken to within a liter. So an
   occupied home's tank that has stopped its taps always is, and one that's just been filled or emptied
-  never is. The look ahead stretches to the soonest end of a second shift just when NOTES.md says.
+  never is. The look ahead stretches to the soonest end of a second shift just when NOTES.md says. It
+  then takes in a whole shift with open roads that one of those trucks has yet to start.
 - *Who goes.* In `GET /lists`, each tank that's due is on the list of exactly one truck of its kind that's on
   duty, or among the `unserved` if there's no such truck. No other tank is in either place. A dispatch chooses
   a truck of the right kind that's on duty for each due tank, if there is one. That may not be a truck that can

@@ -188,18 +188,28 @@ fn Timetable.next_shift_end(self, time: Seconds) -> Seconds {
   shift.until
 }
 
-// A shift that's under way is the first, and one with closed roads throughout isn't counted.
+// Whether a shift ends at this time, and has open roads throughout.
+pub spec fn Timetable.ends_whole_shift_at(self, end: Int) -> Bool {
+  start = end - @schedule.hours * 3_600
+  @schedule.starts_shift_at(start)
+    and if @closure is some(closed) { end <= closed.from or closed.until <= start }
+}
+
+// The first shift may be under way, and needs only some open road. The second is the next whole
+// one.
 pub spec fn Timetable.ends_second_shift_at(self, now: Int, end: Int) -> Bool {
-  @ends_open_shift_at(end) and any first in now + 1..end {
-    @ends_open_shift_at(first) and every other in now + 1..end {
-      if @ends_open_shift_at(other) { other == first }
-    }
+  @ends_whole_shift_at(end) and any first in now + 1..end {
+    @ends_open_shift_at(first)
+      and (every other in now + 1..first { not @ends_open_shift_at(other) })
+      and every other in first + 1..end { not @ends_whole_shift_at(other) }
   }
 }
 
 pub fn Timetable.second_shift_end(self, now: Seconds) -> Seconds {
   claim now < result and @ends_second_shift_at(now, result)
   claim every end in now..result { not @ends_second_shift_at(now, end) }
+  claim @has_whole_shift_between(now, result)
 
-  @next_shift_end(@next_shift_end(now))
+  length = @schedule.hours * 3_600
+  @earliest_start(@next_shift_end(now), length) + length
 }

@@ -83,3 +83,17 @@ test "a shift isn't counted if the roads are closed for all of it, even if it's 
       == last_day * day + 18 * hour
   }
 }
+
+test "one second of closed road spoils a second shift, unless it's just outside it" {
+  schedule = shifts_on(Day.all, "08:00+00:00", 10)
+  for (closed_at, last_day) in [
+    (8 * hour - 1, 1),
+    (8 * hour, 2),
+    (12 * hour, 2),
+    (18 * hour - 1, 2),
+    (18 * hour, 1),
+  ] {
+    closure = Span { from: day + closed_at, until: day + closed_at + 1 }
+    expect Timetable { schedule, closure }.second_shift_end(12 * hour) == last_day * day + 18 * hour
+  }
+}
