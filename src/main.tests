@@ -547,6 +547,29 @@ test "a tank that wasn't filled isn't shown as full" {
   with_server(() => { expect after_partial_visit("water", liters) == shown })
 }
 
+test "use that one truck's meter shows counts in full, just after the other's partial visit" {
+  is_pump_out_first = each(true, false)
+  with_server(() => {
+    (water, sewage) = (add_loaded_truck(), add_truck("S1", "sewage", 9_000))
+    home = add_home_with("House 1", water: (1_500, 1_500), sewage: (0, 1_500))
+    skip(36h)
+    if is_pump_out_first {
+      _ = pump_out(admin(), sewage, home, 601, emptied: false)
+      expect levels(admin().get("/homes/{home}")) == (899, 450)
+      skip(1m)
+      _ = deliver(admin(), water, home, 1_400)
+    } else {
+      _ = deliver(admin(), water, home, 601, filled: false)
+      skip(1m)
+      _ = pump_out(admin(), sewage, home, 1_400)
+    }
+
+    shown = admin().get("/homes/{home}")
+    expect levels(shown) == if is_pump_out_first { (1_500, 1_249) } else { (251, 0) }
+    expect shown.int_at("seconds_left") / 3_600 == 15
+  })
+}
+
 // ## The logbook
 
 fn events(log: Reply) -> List<Text> {
