@@ -305,7 +305,12 @@ spec fn learns_from(before: Estimate, after: Estimate, visit: Visit) -> Bool {
 pub fn Estimate.record_visit(edit self, visit: Visit) {
   claim fails == (visit.liters > (old self).tank(visit.kind).capacity)
   claim if succeeds and visit.is_complete { @tank(visit.kind).visit_liters() == 0 }
-  claim if succeeds and visit.is_complete { @tank(visit.kind).known_at == @as_of }
+
+  // Only a complete visit sees the level, and so restarts the limit on what the tank is charged.
+  claim if succeeds {
+    @tank(visit.kind).known_at
+      == if visit.is_complete { @as_of } else { (old self).tank(visit.kind).known_at }
+  }
 
   // A driver who says that the job isn't done is believed, unless the meter shows a whole tankful.
   claim if not visit.is_complete and 0 < visit.liters < @tank(visit.kind).capacity {
