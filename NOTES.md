@@ -47,8 +47,9 @@ Estimates:
   tank is charged by the meter, and never for the guess. One that meters a whole tankful shows the tank as
   full or empty.
 - If a meter or a reading shows more use than was estimated, the other tank is charged that too, up to
-  10,000 liters a person a day since its own level was last seen. For that, a vacant home counts as one
-  person. Less use leaves the other tank alone.
+  10,000 liters a person a day since its own level was last seen. A survey, a reading or a complete visit
+  sees a level, and a partial visit never does. For that limit, a vacant home counts as one person. Less use
+  leaves the other tank alone.
 - Daily use is learned from the liters delivered between two fills, over at least one person's day of
   running taps. It rises at once, and falls by at most a quarter at each fill.
 - A driver's report of stopped taps counts at the next fill that revises the daily use, which may be the

@@ -113,8 +113,8 @@ are about the plan at the moment that it's read. A driver who runs late, or a sh
 - *Reports.* A reading or a complete visit sets its tank's level, and a partial visit moves it by the
   metered liters, or to the guess above. So one of at least a liter, and less than a tankful, never
   shows the tank as full (or empty, for sewage). The other tank is charged any use that was missed, up to
-  the limit in NOTES.md. While the taps stay stopped, neither a reading, a visit nor time changes
-  when they stopped.
+  the limit in NOTES.md, which a partial visit doesn't restart. While the taps stay stopped, neither a reading,
+  a visit nor time changes when they stopped.
 - *Daily use.* Of readings and visits, only a fill changes it. It becomes what was measured since an
   earlier fill, rounded up, except that it falls by at most a quarter and never passes 10,000. After a
   report of stopped taps at an occupied home it doesn't fall, and it rises by at least a quarter, up to

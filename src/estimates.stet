@@ -263,7 +263,7 @@ pub fn Estimate.record_reading(edit self, kind: Kind, liters: Liters) {
 
   seen = tanks.holding(kind, @tank(kind).capacity, liters, known_at: @as_of)
     else fail MoreThanTheTankHolds {}
-  @correct(kind, seen.reserve)
+  @correct(kind, seen)
 }
 
 // A metered delivery or pump-out. It's complete if it left the water tank full, or the sewage tank
@@ -370,9 +370,13 @@ pub fn Estimate.record_visit(edit self, visit: Visit) {
   if visit.taps_stopped { @note_stopped_taps() }
 
   // The meter shows the most that the reserve can have been, and after a complete visit, exactly
-  // what it was.
+  // what it was. A partial visit doesn't see the level.
   most = (tank.capacity - visit.liters) * drops_per_liter
-  if visit.is_complete or most < tank.reserve { @correct(visit.kind, most) }
+  if visit.is_complete {
+    @correct(visit.kind, Tank { ..tank, reserve: most, known_at: @as_of })
+  } else if most < tank.reserve {
+    @correct(visit.kind, Tank { ..tank, reserve: most })
+  }
 
   edit served = if visit.kind == :water { @water } else { @sewage }
   served.reserve += visit.liters * drops_per_liter
@@ -407,15 +411,14 @@ fn Estimate.learn_from(edit self, delivery: Visit) {
   @sample = Sample {}
 }
 
-// Replaces a tank's estimated reserve with the true one. If the household has used more than was
+// Replaces a tank's estimate with what was found. If the household has used more than was
 // estimated, that has passed through the other tank too. If it has used less, the other tank is
 // left as it is, since a visit that's early does less harm than one that's late.
-fn Estimate.correct(edit self, kind: Kind, reserve: Drops) {
-  var seen = @tank(kind), other = @tank(tanks.other(kind))
-  missed = min(max(seen.reserve - reserve, 0), @most_use_since(other.known_at))
+fn Estimate.correct(edit self, kind: Kind, found: Tank) {
+  var other = @tank(tanks.other(kind))
+  missed = min(max(@tank(kind).reserve - found.reserve, 0), @most_use_since(other.known_at))
   other.reserve -= min(missed, other.reserve)
-  seen = Tank { ..seen, reserve, known_at: @as_of }
-  (water, sewage) = if kind == :water { (seen, other) } else { (other, seen) }
+  (water, sewage) = if kind == :water { (found, other) } else { (other, found) }
   @water = water
   @sewage = sewage
 }
