@@ -521,6 +521,49 @@ test "a new survey drops a report that hasn't counted yet" {
   })
 }
 
+// ## Taps that were wrongly thought stopped
+
+test "a fill raises the daily use no further than its liters over all the time since the last" {
+  with_server(() => {
+    truck = add_loaded_truck()
+    cases = [
+      (800, false, 100),
+      (800, true, 100),
+      (1_200, false, 150),
+      (120, false, 100),
+      (60, false, 75),
+    ]
+    homes =
+      List.filled_by(cases.size, i => add_home_with("House {i}", (1_200, 1_200), (1_400, 1_500)))
+    for home in homes { _ = deliver(admin(), truck, home, 0) }
+    skip(48h)
+    for i, (liters, is_reported, learned) in cases {
+      filled = if is_reported {
+        fill_stopped(truck, homes[i], liters)
+      } else {
+        deliver(admin(), truck, homes[i], liters)
+      }
+
+      expect daily_use(filled) == learned
+    }
+  })
+}
+
+test "a family that's back from an unreported trip keeps its daily use" {
+  with_server(() => {
+    (water, sewage) = (add_loaded_truck(), add_truck("S1", "sewage", 9_000))
+    home = add_home("House 1", water: 1_000, sewage: 300)
+    skip(48h)
+    _ = deliver(admin(), water, home, 0)
+    skip(48h)
+    _ = admin().post("/homes/{home}/readings", `{"tank":"water","liters":200}`)
+    _ = admin().post("/homes/{home}/readings", `{"tank":"sewage","liters":1100}`)
+    _ = pump_out(admin(), sewage, home, 1_100)
+    filled = deliver(admin(), water, home, 800)
+    expect daily_use(filled) == 100 and filled.int_at("home.seconds_left") == 60 * 3_600
+  })
+}
+
 // ## Partial visits
 
 // The levels that a home shows after a partial visit that finds 600 liters estimated in each tank.
