@@ -224,6 +224,57 @@ test "a sample that's too short is carried over" {
   expect visited(early.at(day), :water, 280).daily_use == 120
 }
 
+// ## Against the meter and a calendar
+
+type Tankful = Int where 0 <= it <= 1_000
+type Household = Int where 0 <= it <= 8
+
+// None of it has to agree with the estimate, which may have the taps stopped meanwhile.
+type News =
+  | fill(Tankful)
+  | visit(kind: Kind, liters: Tankful, is_complete: Bool)
+  | reading(kind: Kind, liters: Tankful)
+  | household(Household)
+
+// Since the last fill that counted. The times are added up over the residents.
+data Meter { liters: Int = 0, all_time: Int = 0, running_time: Int = 0 }
+
+test "with no report, the daily use rises just to what the meter shows over all the time" (
+  history: List<(Hours, News)>,
+) {
+  var estimate = just_filled(), meter = Meter {}
+  for (hours, news) in history {
+    meter.all_time += hours * hour * estimate.residents
+    meter.running_time += min(hours * hour, estimate.remaining()?.seconds else 0)
+      * estimate.residents
+    estimate = estimate.at(estimate.as_of + hours * hour)
+
+    before = estimate.daily_use
+    visit = match news {
+      :fill(liters) => Visit { kind: :water, liters, is_complete: true }
+      :visit(kind, liters, is_complete) => Visit { kind, liters, is_complete }
+      :reading(kind, liters) => {
+        estimate.record_reading(kind, liters)
+        continue
+      }
+      :household(residents) => {
+        estimate.residents = residents
+        continue
+      }
+    }
+
+    estimate.record_visit(visit)
+    if visit.kind == :water { meter.liters += visit.liters }
+    if visit.kind == :water and visit.is_complete and meter.running_time >= day {
+      metered = min((meter.liters * day).ceil_div(meter.all_time), 10_000)
+      expect max(estimate.daily_use, before) == max(metered, before)
+      meter = Meter {}
+    } else {
+      expect estimate.daily_use == before
+    }
+  }
+}
+
 // ## Taps that a driver found stopped
 
 fn found_stopped(take estimate: Estimate, kind: Kind, liters: Liters) -> Estimate {
