@@ -33,6 +33,8 @@
 14. Changing only a blizzard's end never opens its roads before that end.
 15. Before the roads close, a visit that would get my tank through the blizzard is behind no other routine visit
     on its list, unless that one would too, or its tank runs out by the closing.
+16. Unless stopped taps were reported, a fill never raises my daily use past what the meter shows over all the
+    time between fills.
 
 ## Other rules
 Estimates:
@@ -51,11 +53,14 @@ Estimates:
   sees a level, and a partial visit never does. For that limit, a vacant home counts as one person. Less use
   leaves the other tank alone.
 - Daily use is learned from the liters delivered between two fills, over at least one person's day of
-  running taps. It rises at once, and falls by at most a quarter at each fill.
+  running taps. A fill that comes sooner only adds its liters, so "between fills" is since the last one that
+  counted, or else the first. The figure rises at once, to the liters per person over all that time, rounded up,
+  if that's more. It falls toward the liters per person over the time that the taps were thought to run, by at
+  most a quarter at each fill. Each resident counts for the time that they were reported to be there.
 - A driver's report of stopped taps counts at the next fill that revises the daily use, which may be the
   same visit, and is then used up. That fill doesn't lower the daily use. If the estimate still had the
-  taps running when a report came, the fill raises it by a quarter, rounded up, or to what was measured if
-  that's more, but never past 10,000. Several reports raise it once.
+  taps running when a report came, the fill raises it by a quarter, rounded up, or to the figure over all
+  the time if that's more, but never past 10,000. Several reports raise it once.
 - Rule 9 holds through the fill at which the report counts, and until the next news of the home. After
   that, the higher daily use can leave it just short of a partial visit's guess, or make its next stop a
   foreseen one.

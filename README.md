@@ -103,6 +103,13 @@ stopped taps that still run, and what's used meanwhile is missed, so a family th
 unreported trip can be shown 800 liters of water and have 200. A guess that leaves too much undone can
 likewise hide use from the other tank. In either case, a reading of each tank mends it.
 
+If the estimate had the taps stopped between two fills, nobody knows how long they really ran. So a fill raises the
+daily use no further than the liters delivered per person over *all* the time between the two, rounded up, and not at
+all if that's no more than the present figure. Where the taps did stop, that's too low. Four people who use 800
+liters in one day, and are then dry for a day, stay at 100 each and not 200. A reading doesn't mend that. The figure
+catches up at a fill that comes before the taps stop, or by a quarter if a driver reports a stop that wasn't
+foreseen, and a dispatcher can set it with `PUT /homes/:id`.
+
 ## What's checked
 **Proved,** for any homes and trucks that the database may return. The rules on lists and the shortfall
 are about the plan at the moment that it's read. A driver who runs late, or a shift's start or end, can change it.
@@ -115,10 +122,11 @@ are about the plan at the moment that it's read. A driver who runs late, or a sh
   shows the tank as full (or empty, for sewage). The other tank is charged any use that was missed, up to
   the limit in NOTES.md, which a partial visit doesn't restart. While the taps stay stopped, neither a reading,
   a visit nor time changes when they stopped.
-- *Daily use.* Of readings and visits, only a fill changes it. It becomes what was measured since an
-  earlier fill, rounded up, except that it falls by at most a quarter and never passes 10,000. After a
-  report of stopped taps at an occupied home it doesn't fall, and it rises by at least a quarter, up to
-  that limit, if the estimate had them running. A report is kept until that fill, and is then used up.
+- *Daily use.* Of readings and visits, only a fill changes it. It rises to the liters per person over all the time
+  since an earlier fill, rounded up, and no further without a report. It falls to those over the time that the taps
+  were thought to run, but by at most a quarter. It never passes 10,000. After a report of stopped taps at an
+  occupied home it doesn't fall, and it rises by at least a quarter, up to that limit, if the estimate had them
+  running. A report is kept until that fill, and is then used up.
 - *Reporting stopped taps.* With the report, a visit leaves the same levels as without it, and no lower
   daily use. So does the later fill at which it counts. From then until its next reading, visit, survey or
   change of household, the home is never shown more water, less sewage or more time. After that, it can be.

@@ -196,5 +196,9 @@ pub Migrations is db.Schema {
         """,
     ),
     db.step("close_roads", "alter table blizzard add column starts_at timestamptz"),
+    db.step(
+      "keep_stopped_time",
+      "alter table home add column sample_stopped_person_seconds bigint not null default 0",
+    ),
   ]
 }

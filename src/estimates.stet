@@ -25,7 +25,7 @@ pub data Estimate {
 }
   where water.known_at <= as_of
     and sewage.known_at <= as_of
-    and (sample?.person_seconds else 0) <= max_residents * as_of
+    and (sample?.all_person_seconds() else 0) <= max_residents * as_of
 
 pub fn Estimate.tank(self, kind: Kind) -> Tank {
   claim if kind == :water { result == @water } else { result == @sewage }
@@ -161,12 +161,15 @@ pub fn Estimate.at(self, now: Seconds) -> Estimate {
     }
   }
 
-  // A sample counts each resident, for just the time that the taps ran.
+  // A sample counts each resident for all the time, and apart from that, for the time that the taps
+  // ran.
   claim (result.sample is none) == (@sample is none)
   claim if @sample is some(before) and result.sample is some(after) {
     ran = (@remaining()?.seconds else 0) - (result.remaining()?.seconds else 0)
     after.liters == before.liters
       and after.person_seconds == before.person_seconds + ran * @residents
+      and after.all_person_seconds()
+        == before.all_person_seconds() + (result.as_of - @as_of) * @residents
   }
 
   elapsed = max(now - @as_of, 0)
@@ -186,7 +189,11 @@ pub fn Estimate.at(self, now: Seconds) -> Estimate {
     later.wait = Wait { since, last_stopped_at: later.as_of }
   }
 
-  if edit later.sample is some(sample) { sample.person_seconds += running * @residents }
+  if edit later.sample is some(sample) {
+    sample.person_seconds += running * @residents
+    sample.stopped_person_seconds += (elapsed - running) * @residents
+  }
+
   spec (before, after) = (@remaining()?.seconds else 0, later.remaining()?.seconds else 0)
   prove if @residents > 0 { after == before - running } by {
     time_counts_down(@usable(), @rate(), elapsed, before, after)
@@ -291,7 +298,7 @@ spec fn learns_from(before: Estimate, after: Estimate, visit: Visit) -> Bool {
   liters = sample.liters + if visit.kind == :water { visit.liters } else { 0 }
   next = after.sample else return false
   if is_fill and sample.person_seconds >= 24 * 3_600 {
-    usage.is_revision(before.daily_use, after.daily_use, liters, sample.person_seconds, stop)
+    usage.is_revision(before.daily_use, after.daily_use, liters, sample, stop)
       and after.reported_stop is none
       and next == Sample {}
   } else {
@@ -299,6 +306,7 @@ spec fn learns_from(before: Estimate, after: Estimate, visit: Visit) -> Bool {
       and after.reported_stop == stop
       and next.liters == liters
       and next.person_seconds == sample.person_seconds
+      and next.stopped_person_seconds == sample.stopped_person_seconds
   }
 }
 
@@ -361,6 +369,13 @@ pub fn Estimate.record_visit(edit self, visit: Visit) {
 
   // A household that's found without service is never taken to need less.
   claim if visit.taps_stopped and @residents > 0 { @daily_use >= old @daily_use }
+
+  // Unless stopped taps were reported, the daily use never rises past what the meter shows over all
+  // the time between fills, rounded up.
+  claim if @daily_use > old @daily_use and not visit.taps_stopped and old @reported_stop is none {
+    (old self).sample is some(sample)
+      and (@daily_use - 1) * sample.all_person_seconds() < (sample.liters + visit.liters) * 86_400
+  }
 
   // Serving one tank never makes the other look better.
   claim @tank(tanks.other(visit.kind)).reserve <= (old self).tank(tanks.other(visit.kind)).reserve

@@ -32,6 +32,7 @@ pub data Columns is Row {
   served_until: Moment,
   sample_liters: Size?,
   sample_person_seconds: Size?,
+  sample_stopped_person_seconds: Size,  // It's 0 if there's no sample.
   reported_stop: ReportedStop?,
   waiting_since: Moment?,
   last_stopped_at: Moment?,
@@ -57,6 +58,7 @@ fn Columns.new(address: Str, estimate: Estimate) -> Columns {
     served_until: Moment.from_seconds(estimate.served_until),
     sample_liters: estimate.sample?.liters,
     sample_person_seconds: estimate.sample?.person_seconds,
+    sample_stopped_person_seconds: estimate.sample?.stopped_person_seconds else 0,
     reported_stop: estimate.reported_stop,
     waiting_since: estimate.wait.map(wait => Moment.from_seconds(wait.since)),
     last_stopped_at: estimate.wait.map(wait => Moment.from_seconds(wait.last_stopped_at)),
@@ -64,7 +66,11 @@ fn Columns.new(address: Str, estimate: Estimate) -> Columns {
 }
 
 fn Columns.sample(self) -> Sample? {
-  Sample { liters: try @sample_liters, person_seconds: try @sample_person_seconds }
+  Sample {
+    liters: try @sample_liters,
+    person_seconds: try @sample_person_seconds,
+    stopped_person_seconds: @sample_stopped_person_seconds,
+  }
 }
 
 fn Columns.wait(self) -> Wait? {

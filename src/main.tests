@@ -564,6 +564,24 @@ test "a family that's back from an unreported trip keeps its daily use" {
   })
 }
 
+test "a sample from before stopped time was kept carries on, and counts that time from then" {
+  // It's 08:00. The taps have just been thought to stop, a person's day after a fill.
+  history: Sql = """
+    insert into home values
+      (1, 'House 1', now(), 4, 100, 1200, 1100 * 86400, now(), 1500, 0, now(), now(), 0, 86400)
+    """
+
+  test_db.run(main, database.Migrations.steps[..19], inserts: [history], () => {
+    truck = add_loaded_truck()
+    skip(17h)
+    _ = admin().post("/homes/1/readings", `{"tank":"sewage","liters":1500}`)
+    skip(24h)
+
+    // That's seven more days of one person, some of which the reading has stored.
+    expect daily_use(deliver(admin(), truck, 1, 1_199)) == 150
+  })
+}
+
 // ## Partial visits
 
 // The levels that a home shows after a partial visit that finds 600 liters estimated in each tank.

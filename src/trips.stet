@@ -206,6 +206,7 @@ pub fn Planner.call_at(self, before: Step?, home: Home) -> Call {
   }
 
   claim if @must_drain_to_park(before) { result.trip is not none }
+  claim if result.trip is some(trip) { @is_needed(before, trip, result.visit) }
 
   if @visit(before, home) is some(visit) and not @would_freeze(before, visit) {
     return Call { trip: none, visit }
@@ -213,7 +214,15 @@ pub fn Planner.call_at(self, before: Step?, home: Home) -> Call {
 
   trip = @trip(before)
   visit = @visit(trip, home) else panic("after a trip, a whole truckload fits")
+  proof waiting_saves_no_liters(self, home, @start_after(before, visit.place), visit.starts_at)
   Call { trip, visit }
+}
+
+// So a visit that didn't fit before a trip wouldn't have fitted at its later start either.
+proof fn waiting_saves_no_liters(planner: Planner, home: Home, sooner: Seconds?, later: Seconds?) {
+  claim if sooner is some(first) and later is some(second) and first <= second {
+    planner.liters_for(home, sooner) <= planner.liters_for(home, later)
+  }
 }
 
 // Sewage that's aboard after `before` isn't parked until this step has ended. The one exception is

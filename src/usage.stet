@@ -8,8 +8,14 @@ pub type DailyUse = Int where 1 <= it <= max_daily_use  // in liters for each pe
 
 pub const typical_daily_use = 100
 
-// What has been delivered since the water tank was full, and for how long people had running taps.
-pub data Sample { liters: Size = 0, person_seconds: Size = 0 }
+// What has been delivered since the water tank was full, and how long people have been there.
+pub data Sample {
+  liters: Size = 0,
+  person_seconds: Size = 0,          // While their taps were thought to be running.
+  stopped_person_seconds: Size = 0,  // While they were thought to have stopped.
+}
+
+pub fn Sample.all_person_seconds(self) -> Int { @person_seconds + @stopped_person_seconds }
 
 // In less than one person's day, a single bath would pass for a habit.
 pub fn Sample.is_long_enough(self) -> Bool { @person_seconds >= 86_400 }
@@ -24,18 +30,26 @@ pub spec fn least_quarters(stop: ReportedStop?) -> Int {
   if stop is none { 3 } else if stop is some(:foreseen) { 4 } else { 5 }
 }
 
-// `after` is the lowest daily use that's under neither what was measured nor its least share of
-// `before`, or the most that's accepted if that's less.
+// `use` accounts for the liters in the time that the taps were thought to run. Or it's no fall from
+// `before`, and accounts for them over all the time.
+spec fn explains(use: Int, before: Int, liters: Int, sample: Sample) -> Bool {
+  all_time = sample.person_seconds + sample.stopped_person_seconds
+  use * sample.person_seconds >= liters * 86_400
+    or (use >= before and use * all_time >= liters * 86_400)
+}
+
+// `after` is the lowest daily use that explains the liters and isn't under its least share of
+// `before`, or the most that's accepted if that's less. `sample` gives the times.
 pub spec fn is_revision(
   before: Int,
   after: Int,
   liters: Int,
-  person_seconds: Int,
+  sample: Sample,
   stop: ReportedStop?,
 ) -> Bool {
   least = before * least_quarters(stop)
-  (after == 10_000 or (after * 4 >= least and after * person_seconds >= liters * 86_400))
-    and ((after - 1) * 4 < least or (after - 1) * person_seconds < liters * 86_400)
+  (after == 10_000 or (after * 4 >= least and explains(after, before, liters, sample)))
+    and ((after - 1) * 4 < least or not explains(after - 1, before, liters, sample))
 }
 
 // The estimate rises at once to what was measured, but falls by at most a quarter. So a family that
@@ -46,8 +60,8 @@ pub fn revised(daily_use: DailyUse, sample: Sample, stop: ReportedStop?) -> Dail
 
   claim result * 4 >= daily_use * 3
   claim if stop is not none { result >= daily_use }
-  claim result == max_daily_use or result * sample.person_seconds >= sample.liters * 86_400
-  claim is_revision(daily_use, result, sample.liters, sample.person_seconds, stop)
+  claim result == max_daily_use or result * sample.all_person_seconds() >= sample.liters * 86_400
+  claim is_revision(daily_use, result, sample.liters, sample, stop)
 
   // It's no higher than it has to be: a liter less would be under what was measured, or under its
   // least share of what it was.
@@ -60,6 +74,9 @@ pub fn revised(daily_use: DailyUse, sample: Sample, stop: ReportedStop?) -> Dail
     some(:unforeseen) => daily_use + daily_use.ceil_div(4)
   }
 
-  measured = (sample.liters * drops_per_liter).ceil_div(sample.person_seconds)
+  // Taps that were thought stopped may have run all along, so a rise goes by all the time.
+  drops = sample.liters * drops_per_liter
+  most = max(drops.ceil_div(sample.all_person_seconds()), daily_use)
+  measured = min(drops.ceil_div(sample.person_seconds), most)
   min(max(measured, least), max_daily_use)
 }
