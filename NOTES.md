@@ -1,17 +1,7 @@
 # Notes
 
 ## Open questions
-- **What about sewage that's already aboard, when no trip fits before the truck is parked?** Rules 12 and 13
-  clash there, and rule 12 is kept: no trip runs past a shift or onto closed roads. The lagoon is the list's
-  first step, as soon as the truck can work again. So a driver who's a minute late for the day's last trip is
-  shown it for the next shift, and nothing warns the dispatcher.
-- **What about a sewage truck whose shift is too short for a home and a trip together?** Its schedule is
-  still accepted, but no visit could keep rules 12 and 13. Its homes stay on its list (rule 6) with no times, so
-  they're all in the shortfall. Only a trip with sewage that's already aboard has a time. A dispatch gives
-  it homes only if no other truck has a time for them. Refusing such a schedule would be plainer.
-- **Is a truck that's standing still parked again?** Here every shift's end and the roads' closing count, even
-  if the roads are already closed or it's between shifts. If one of those comes before its first home, a truck
-  with sewage aboard starts at the lagoon. Not counting them would put that home one trip sooner.
+None.
 
 ## Rules that must always hold
 1. My home's remaining time is set by whichever tank will stop my taps first.
@@ -90,7 +80,8 @@ Lists:
   one truck may have all of the homes without service.
 - A dispatch takes the due homes in order of need. If all the trucks of that kind on duty have schedules,
   each home goes to the one whose step there would start soonest, after the homes that it has been given
-  and any trip that it needs. Ties go to the lower id. Otherwise they're dealt evenly among those on duty.
+  and any trip that it needs. Ties go to the lower id. If some truck has no schedule, they're dealt evenly
+  among all on duty, even to a truck whose shift is too short.
 - A home that one tank has stopped is only on the other kind of truck's list if that tank is due too.
 - A list is worked out each time it's read. It plans the liters that each tank will need when its step
   starts, if no other visit comes first, or if the step has no time, those that it needs now.
@@ -99,11 +90,20 @@ Lists:
   end just as the shift ends or the roads close.
 - A truck without a schedule has no times, and plans the same whether or not the roads are closed.
 - A truck with a schedule is parked when its shift ends, even if the next follows at once, and when the roads
-  close. If that's this very second, it's next parked at the time after.
+  close. If that's this very second, it's next parked at the time after. Each of those counts even if the roads
+  are already closed or it's between shifts, so if one comes before its first home, a truck with sewage aboard
+  starts at the lagoon.
 - A scheduled sewage truck's visit, to any home, starts as early as leaves time for a trip to the lagoon straight
   after it, before the truck is parked. That trip may end just as it's parked.
 - If that truck has sewage aboard, and the next home has to wait until it has been parked, it first drains
   completely at the lagoon. The homes keep their order. A water truck may be parked with water aboard.
+- If sewage is already aboard and no trip fits before the truck is parked, the lagoon is the list's first step, as
+  soon as the truck can work again. So a driver who's a minute late for the day's last trip is shown it for the
+  next shift, and nothing warns the dispatcher.
+- A sewage truck's schedule is accepted even if its shift is too short for a home and a trip together. Its homes
+  stay on its list with no times, so they're all in the shortfall. Only a trip with sewage that's already aboard
+  has a time. If all the sewage trucks on duty have schedules, a dispatch gives it homes only if no other has a time
+  for them.
 - A water truck tops up to its capacity, and a sewage truck drains completely, when the next home needs
   more than it has left. That home's liters then go by its later start. A sewage list ends at the lagoon.
 - A tank that needs more than a whole truckload gets one, and is listed again if it's still due.

@@ -3,8 +3,7 @@
 An HTTP service, on Postgres, for a town where trucks bring each house its water and take its sewage
 away. It estimates both tanks of every home from drivers' meters and residents' reports, gives each
 truck a list with its times and its trips to the plant or the lagoon, and shows which homes won't be
-reached in time or won't last through a blizzard. NOTES.md has the open questions, and the rules behind the
-estimates and the lists.
+reached in time or won't last through a blizzard. NOTES.md has the rules behind the estimates and the lists.
 
 ## Running it
 It needs Postgres 14 or later. `stet run` builds it and serves it on a development database.

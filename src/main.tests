@@ -1755,6 +1755,19 @@ test "if a shift is too short for a home and a trip, its homes have no times and
   })
 }
 
+test "if some truck has no schedule, a dispatch deals evenly, even to one whose shift is too short" {
+  with_server(() => {
+    skip_to("Mon", 8h)
+    (short, usual) = (add_pumper("S1", schedule(hours: 1, per_home: 25)), add_pumper("S2"))
+    unscheduled = add_truck("S3", "sewage", 9_000)
+    add_filling_tanks(3)
+    _ = admin().post("/dispatch", "")
+    expect timed_steps(short) == ["A untimed 1400", "lagoon untimed 1400"]
+    expect addresses_on(usual) == ["B"] and addresses_on(unscheduled) == ["C"]
+    expect shortfall_now().has("A sewage Mon 12:00, 1 at null")
+  })
+}
+
 // ## Changing a blizzard's end
 
 fn announce_blizzard(hours: Int, starts_in_hours: Int? = none) -> Reply {
