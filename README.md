@@ -134,8 +134,9 @@ are about the plan at the moment that it's read. A driver who runs late, or a sh
   its taps stop again.
 - *The outlook.* It has a home exactly if its taps stop within the time asked about, soonest first. Its
   `needs`, `seconds_if_served` and `lasts_if_served_now` agree with what the household would use.
-- *An announcement.* It gives the blizzard the start and the end that "Schedules" says, and gets 409 only as it
-  says. So changing only the end never opens the roads before that end. Saving the blizzard is only tested.
+- *An announcement.* One that's accepted gives the blizzard the start and the end that "Schedules" says, and a new
+  end is too early just when it says. So changing only the end never opens the roads before that end. Saving the
+  blizzard, and leaving it alone after a 409, are only tested.
 - *What's due.* A tank is due just as NOTES.md says, with "a tenth" taken to within a liter. So an
   occupied home's tank that has stopped its taps always is, and one that's just been filled or emptied
   never is. The look ahead stretches to the soonest end of a second shift just when NOTES.md says. It
@@ -192,6 +193,8 @@ saved, is only tested.
 - That a refused visit changes nothing, and that retries and drivers who act at once count no liter twice.
 - Which of the trucks on duty gets a home, in a dispatch or without one. That's compared with a plain model,
   as are the lists' times and liters.
+- That a driver who reads the list again after each step, before a blizzard, gets round to every home. That's tried
+  in one town, and doesn't follow from the order alone.
 - How ties are broken on a list, between homes or between tanks.
 - That a token stops working when a dispatcher is told that it's replaced or revoked.
 - How well the estimates follow the true tanks: in a simulated town, in a home that uses more than was
