@@ -1,5 +1,5 @@
 // These tests run the real server beside an empty database, on a simulated network and clock.
-import json
+import json { Json }
 import keys { FakeKeys }
 import sql { Sql, Statement }
 import tasks
@@ -89,14 +89,38 @@ fn drain(driver: TestClient, truck: Int, liters: Int) -> Reply {
   driver.post("/trucks/{truck}/drains", json.object().put("liters", liters).finish())
 }
 
-fn deliver(driver: TestClient, truck: Int, home: Int, liters: Int, filled: Bool = true) -> Reply {
-  body = json.object().put("home_id", home).put("liters", liters).put("filled", filled).finish()
-  driver.post("/trucks/{truck}/deliveries", body)
+// `taps_stopped` is left out unless it's true, so most visits try its default.
+fn visit_body(home: Int, liters: Int, outcome: Str, is_complete: Bool, taps_stopped: Bool) -> Text {
+  body = json.object().put("home_id", home).put("liters", liters).put(outcome, is_complete)
+  if taps_stopped { body.put("taps_stopped", true).finish() } else { body.finish() }
 }
 
-fn pump_out(driver: TestClient, truck: Int, home: Int, liters: Int, emptied: Bool = true) -> Reply {
-  body = json.object().put("home_id", home).put("liters", liters).put("emptied", emptied).finish()
-  driver.post("/trucks/{truck}/pump-outs", body)
+fn deliver(
+  driver: TestClient,
+  truck: Int,
+  home: Int,
+  liters: Int,
+  filled: Bool = true,
+  taps_stopped: Bool = false,
+) -> Reply {
+  driver.post(
+    "/trucks/{truck}/deliveries",
+    visit_body(home, liters, "filled", filled, taps_stopped),
+  )
+}
+
+fn pump_out(
+  driver: TestClient,
+  truck: Int,
+  home: Int,
+  liters: Int,
+  emptied: Bool = true,
+  taps_stopped: Bool = false,
+) -> Reply {
+  driver.post(
+    "/trucks/{truck}/pump-outs",
+    visit_body(home, liters, "emptied", emptied, taps_stopped),
+  )
 }
 
 // The liters that a truck has loaded, delivered and drained, and has aboard.
@@ -430,16 +454,6 @@ fn add_filled_home(address: Str, truck: Int, water: Int, sewage: Int, residents:
   home
 }
 
-fn fill_stopped(truck: Int, home: Int, liters: Int) -> Reply {
-  body = json.object().put("home_id", home).put("liters", liters).put("filled", true)
-  admin().post("/trucks/{truck}/deliveries", body.put("taps_stopped", true).finish())
-}
-
-fn empty_stopped(truck: Int, home: Int, liters: Int) -> Reply {
-  body = json.object().put("home_id", home).put("liters", liters).put("emptied", true)
-  admin().post("/trucks/{truck}/pump-outs", body.put("taps_stopped", true).finish())
-}
-
 fn daily_use(visit: Reply) -> Int { visit.int_at("home.daily_liters_per_person") }
 
 test "both logs show whether a visit found the taps stopped, even at a vacant home" {
@@ -447,8 +461,10 @@ test "both logs show whether a visit found the taps stopped, even at a vacant ho
   with_server(() => {
     (water, sewage) = (add_loaded_truck(), add_truck("S1", "sewage", 9_000))
     home = add_home("House 1", 0, 1_200, residents)
-    _ = (fill_stopped(water, home, 800), deliver(admin(), water, home, 0))
-    _ = (empty_stopped(sewage, home, 800), pump_out(admin(), sewage, home, 0))
+    _ = deliver(admin(), water, home, 800, taps_stopped: true)
+    _ = deliver(admin(), water, home, 0)
+    _ = pump_out(admin(), sewage, home, 800, taps_stopped: true)
+    _ = pump_out(admin(), sewage, home, 0)
     for (path, at) in [
       ("homes/{home}", 0),
       ("homes/{home}", 2),
@@ -473,7 +489,7 @@ test "a stop that the estimate missed raises the daily use, at one fill" {
     silent = add_filled_home("Silent", truck, water: 1_000, sewage: 100_000, residents: 1)
     skip(204h)
     expect daily_use(deliver(admin(), truck, silent, 800)) == 95
-    expect daily_use(fill_stopped(truck, reported, 800)) == 125
+    expect daily_use(deliver(admin(), truck, reported, 800, taps_stopped: true)) == 125
     skip(144h)
     expect daily_use(deliver(admin(), truck, reported, 600)) == 100
   })
@@ -487,7 +503,7 @@ test "a stop that the estimate foresaw keeps the daily use from falling" {
     skip(96h)
     expect admin().get("/homes/{reported}").json_at("is_without_service") == "true"
     expect daily_use(deliver(admin(), truck, silent, 900)) == 75
-    expect daily_use(fill_stopped(truck, reported, 900)) == 100
+    expect daily_use(deliver(admin(), truck, reported, 900, taps_stopped: true)) == 100
   })
 }
 
@@ -498,13 +514,8 @@ test "a report at a pump-out counts at the next fill, and two reports raise the 
     homes = List.filled_by(cases.size, i => add_filled_home("House {i}", water, 1_200, 5_000))
     skip(48h)
     for i, (liters, is_reported_again, learned) in cases {
-      expect daily_use(empty_stopped(sewage, homes[i], 800)) == 100
-      filled = if is_reported_again {
-        fill_stopped(water, homes[i], liters)
-      } else {
-        deliver(admin(), water, homes[i], liters)
-      }
-
+      expect daily_use(pump_out(admin(), sewage, homes[i], 800, taps_stopped: true)) == 100
+      filled = deliver(admin(), water, homes[i], liters, taps_stopped: is_reported_again)
       expect daily_use(filled) == learned
     }
   })
@@ -513,7 +524,7 @@ test "a report at a pump-out counts at the next fill, and two reports raise the 
 test "a new survey drops a report that hasn't counted yet" {
   with_server(() => {
     (truck, home) = (add_loaded_truck(), add_home("House 1", 1_000, 0))
-    _ = fill_stopped(truck, home, 0)
+    _ = deliver(admin(), truck, home, 0, taps_stopped: true)
     _ = admin().put("/homes/{home}", survey("House 1", 1_000, 0))
     _ = deliver(admin(), truck, home, 0)
     skip(24h)
@@ -538,12 +549,7 @@ test "a fill raises the daily use no further than its liters over all the time s
     for home in homes { _ = deliver(admin(), truck, home, 0) }
     skip(48h)
     for i, (liters, is_reported, learned) in cases {
-      filled = if is_reported {
-        fill_stopped(truck, homes[i], liters)
-      } else {
-        deliver(admin(), truck, homes[i], liters)
-      }
-
+      filled = deliver(admin(), truck, homes[i], liters, taps_stopped: is_reported)
       expect daily_use(filled) == learned
     }
   })
@@ -880,21 +886,30 @@ test "the outlook has a home that its meters show won't last" {
 
 // ## Lists
 
+data ShownHome { address: Text }
+data ShownStep { place: Text, home: ShownHome?, liters: Int, aboard: Int, starts_at: Text? }
+data ShownList { steps: List<ShownStep> }
+
+// What a list hasn't got is left out, and never null.
+ShownList is Json { null_is_none = false }
+
+fn list_of(truck: Int) -> List<ShownStep> {
+  json.decode<ShownList>(admin().get("/trucks/{truck}/list").body).steps
+}
+
+// The home's address, or else "plant" or "lagoon".
+fn ShownStep.name(self) -> Text {
+  expect (@place == "home") == (@home is not none)
+  @home?.address else @place
+}
+
 // Each step's place, liters and what's then aboard, as in "House 1 500/1500".
 fn steps_of(truck: Int) -> List<Text> {
-  list = admin().get("/trucks/{truck}/list")
-  List.filled_by(list.int_at("steps.size"), i => {
-    field = if list.text_at("steps.{i}.place") == "home" { "home.address" } else { "place" }
-    "{list.text_at("steps.{i}.{field}")} {list.int_at("steps.{i}.liters")}/{list.int_at("steps.{i}.aboard")}"
-  })
+  list_of(truck).map(step => "{step.name()} {step.liters}/{step.aboard}")
 }
 
 fn addresses_on(truck: Int) -> List<Text> {
-  list = admin().get("/trucks/{truck}/list")
-  List
-    .filled_by(list.int_at("steps.size"), i => i)
-    .filter(i => list.text_at("steps.{i}.place") == "home")
-    .map(i => list.text_at("steps.{i}.home.address"))
+  list_of(truck).filter(step => step.place == "home").map(step => step.name())
 }
 
 // Of the home that a list starts with.
@@ -1027,12 +1042,7 @@ test "taps that a driver found stopped haven't run on end" {
     sewage = add_truck("S1", "sewage", 5_000)
     _ = deliver(admin(), truck, home, 250, filled: false)
     skip(6h)
-    _ = if is_reported {
-      empty_stopped(sewage, home, 100)
-    } else {
-      pump_out(admin(), sewage, home, 100)
-    }
-
+    _ = pump_out(admin(), sewage, home, 100, taps_stopped: is_reported)
     skip(24h)
     expect waiting_since(truck)
       == if is_reported { "2027-03-01T09:00:00Z" } else { "2027-03-02T00:00:00Z" }
@@ -1115,7 +1125,7 @@ test "a dispatch also shares sewage tanks, and those that only a blizzard makes 
       _ = add_home(address, 1_000, sewage)
     }
 
-    _ = admin().put("/blizzard", `{"hours":60}`)
+    _ = announce_blizzard(60)
     expect addresses_on(first).is_empty() and addresses_on(second) == ["A", "B"]
     _ = admin().post("/dispatch", "")
     expect addresses_on(first) == ["A"] and addresses_on(second) == ["B"]
@@ -1127,15 +1137,15 @@ test "an announced blizzard lengthens the lists, until it's called off or over" 
     (dan, truck) = (add_driver(), add_truck("W1", "water", 2_000))
     _ = add_home("Alone", water: 400, sewage: 0, residents: 1)
     expect steps_of(truck).is_empty() and dan.get("/blizzard").json_at("ends_at") == "null"
-    expect dan.put("/blizzard", `{"hours":96}`).status() == 403
+    expect announce_blizzard(96, by: dan).status() == 403
 
-    _ = admin().put("/blizzard", `{"hours":96}`)
+    _ = announce_blizzard(96)
     expect steps_of(truck) == ["plant 2000/2000", "Alone 600/1400"]
-    _ = admin().put("/blizzard", `{"hours":0}`)
+    _ = announce_blizzard(0)
     expect steps_of(truck).is_empty()
 
     // Its end stays where it was put, so a home that will outlast it doesn't come to be listed.
-    _ = admin().put("/blizzard", `{"hours":95}`)
+    _ = announce_blizzard(95)
     skip(24h)
     expect steps_of(truck).is_empty()
     expect dan.get("/blizzard").text_at("ends_at") == "2027-03-05T08:00:00Z"
@@ -1230,10 +1240,9 @@ test "a blizzard shows when the roads close, until it's over or called off" {
     (dan, over) = (add_driver(), `{"starts_at":null,"ends_at":null}`)
     closing = `{"starts_at":"2027-03-01T10:00:00Z","ends_at":"2027-03-04T09:00:00Z"}`
     expect dan.get("/blizzard").body == over
-    expect admin().put("/blizzard", `{"hours":72,"starts_in_hours":1}`).body == closing
+    expect announce_blizzard(72, starts_in_hours: 1).body == closing
     for (hours, start) in [(72, 72), (72, -1), (0, 0)] {
-      body = json.object().put("hours", hours).put("starts_in_hours", start).finish()
-      expect admin().put("/blizzard", body).status() == 400
+      expect announce_blizzard(hours, starts_in_hours: start).status() == 400
     }
 
     skip(71h)
@@ -1241,10 +1250,9 @@ test "a blizzard shows when the roads close, until it's over or called off" {
     skip(1h)
     expect dan.get("/blizzard").body == over
 
-    expect admin().put("/blizzard", `{"hours":1,"starts_in_hours":0}`).text_at("starts_at")
-      == "2027-03-04T09:00:00Z"
-    _ = admin().put("/blizzard", `{"hours":0}`)
-    _ = admin().put("/blizzard", `{"hours":1}`)
+    expect announce_blizzard(1, starts_in_hours: 0).text_at("starts_at") == "2027-03-04T09:00:00Z"
+    _ = announce_blizzard(0)
+    _ = announce_blizzard(1)
     expect dan.get("/blizzard").body == `{"starts_at":null,"ends_at":"2027-03-04T10:00:00Z"}`
   })
 }
@@ -1293,12 +1301,9 @@ fn add_families(water: [Int], capacity: Int = 1_200) {
 
 // Each step's place, start and liters, as in "A Mon 08:36 1140", or "A untimed 1140".
 fn timed_steps(truck: Int) -> List<Text> {
-  list = admin().get("/trucks/{truck}/list")
-  List.filled_by(list.int_at("steps.size"), i => {
-    field = if list.text_at("steps.{i}.place") == "home" { "home.address" } else { "place" }
-    is_timed = list.json_at("steps.{i}").contains("starts_at")
-    start = if is_timed { local(list.text_at("steps.{i}.starts_at")) } else { "untimed" }
-    "{list.text_at("steps.{i}.{field}")} {start} {list.int_at("steps.{i}.liters")}"
+  list_of(truck).map(step => {
+    start = step.starts_at.map(stamp => local(stamp)) else "untimed"
+    "{step.name()} {start} {step.liters}"
   })
 }
 
@@ -1382,7 +1387,7 @@ test "no step is planned on closed roads, and the list looks past the shifts tha
   with_server(() => {
     skip_to("Mon", 8h)
     truck = add_scheduled_truck()
-    closing = admin().put("/blizzard", `{"hours":72,"starts_in_hours":1}`)
+    closing = announce_blizzard(72, starts_in_hours: 1)
     expect local(closing.text_at("starts_at")) == "Mon 09:00"
     add_families([100, 200, 300, 400, 500, 600])
     add_families([2_050, 2_051], capacity: 3_000)
@@ -1393,8 +1398,8 @@ test "no step is planned on closed roads, and the list looks past the shifts tha
     expect timed_steps(truck) == first_five + ["F Thu 08:00 1200", "G Thu 08:12 2755"]
     expect shortfall_now() == ["F water Tue 08:00, 1 at Thu 08:00"]
 
-    _ = admin().put("/blizzard", `{"hours":0}`)
-    _ = admin().put("/blizzard", `{"hours":72}`)
+    _ = announce_blizzard(0)
+    _ = announce_blizzard(72)
     expect timed_steps(truck) == first_five + ["F Mon 09:00 625"]
     expect shortfall_now().is_empty()
   })
@@ -1601,7 +1606,7 @@ test "a sewage truck drains before the roads close" {
     skip_to("Mon", 8h)
     truck = add_pumper()
     add_filling_tanks(4)
-    _ = admin().put("/blizzard", `{"hours":72,"starts_in_hours":1}`)
+    _ = announce_blizzard(72, starts_in_hours: 1)
     expect timed_steps(truck) == [
       "A Mon 08:00 1400",
       "B Mon 08:12 1305",
@@ -1613,8 +1618,8 @@ test "a sewage truck drains before the roads close" {
     expect shortfall_now()
       == ["C sewage Mon 20:00, 1 at Thu 08:00", "D sewage Tue 00:00, 1 at Thu 08:12"]
 
-    _ = admin().put("/blizzard", `{"hours":0}`)
-    _ = admin().put("/blizzard", `{"hours":72}`)
+    _ = announce_blizzard(0)
+    _ = announce_blizzard(72)
     expect timed_steps(truck) == [
       "A Mon 08:00 1400",
       "B Mon 08:12 1305",
@@ -1656,7 +1661,7 @@ test "waiting for a shift to start adds no trip" {
     expect timed_steps(truck) == ["A Mon 08:00 1425", "lagoon Mon 08:12 4425"]
 
     // But the roads' closing parks a truck even between shifts.
-    _ = admin().put("/blizzard", `{"hours":25,"starts_in_hours":1}`)
+    _ = announce_blizzard(25, starts_in_hours: 1)
     expect timed_steps(truck)
       == ["lagoon Tue 08:00 3000", "A Tue 08:36 1500", "lagoon Tue 08:48 1500"]
   })
@@ -1770,10 +1775,10 @@ test "if some truck has no schedule, a dispatch deals evenly, even to one whose 
 
 // ## Changing a blizzard's end
 
-fn announce_blizzard(hours: Int, starts_in_hours: Int? = none) -> Reply {
+fn announce_blizzard(hours: Int, starts_in_hours: Int? = none, by: TestClient = admin()) -> Reply {
   body = json.object().put("hours", hours)
-  wait = starts_in_hours else return admin().put("/blizzard", body.finish())
-  admin().put("/blizzard", body.put("starts_in_hours", wait).finish())
+  wait = starts_in_hours else return by.put("/blizzard", body.finish())
+  by.put("/blizzard", body.put("starts_in_hours", wait).finish())
 }
 
 // As in "Mon 08:00 to Thu 08:00", or "open to Thu 08:00" if it has no start.
@@ -1838,12 +1843,14 @@ test "a dispatcher who extends a blizzard doesn't undo the start that another gi
   with_server(() => {
     skip_to("Mon", 8h)
     dispatchers = [admin(), add_dispatcher("dee")]
-    bodies = [`{"hours":96}`, `{"hours":72,"starts_in_hours":1}`]
+    announcements: List<(Int, Int?)> = [(96, none), (72, 1)]
     _ = announce_blizzard(72, starts_in_hours: 24)
-    expect tasks.map_index(
-      2,
-      i => dispatchers[i].put("/blizzard", bodies[(first + i) % 2]).status(),
-    ) == [200, 200]
+    statuses = tasks.map_index(2, i => {
+      (hours, starts_in_hours) = announcements[(first + i) % 2]
+      announce_blizzard(hours, starts_in_hours, by: dispatchers[i]).status()
+    })
+
+    expect statuses == [200, 200]
     expect ["Mon 09:00 to Thu 08:00", "Mon 09:00 to Fri 08:00"].has(closure_now())
   })
 }
@@ -1961,7 +1968,7 @@ fn set_up_household(name: Str) -> Customer {
 
   truck = add_truck("{name}'s truck", "water", 5_000)
   set_schedule(truck, schedule())
-  _ = admin().put("/blizzard", `{"hours":12,"starts_in_hours":6}`)
+  _ = announce_blizzard(12, starts_in_hours: 6)
   _ = load(admin(), truck, 1_000)
   _ = drain(admin(), truck, 1)
   _ = deliver(admin(), truck, id, 10)
