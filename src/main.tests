@@ -76,9 +76,15 @@ fn add_home(address: Str, water: Int, sewage: Int, residents: Int = 4) -> Int {
 // The liters of water and of sewage in a home.
 fn levels(home: Reply) -> (Int, Int) { (home.int_at("water.liters"), home.int_at("sewage.liters")) }
 
-fn add_truck(name: Str, kind: Str, capacity: Int) -> Int {
+fn add_truck(name: Str, kind: Str, capacity: Int, aboard: Int = 0) -> Int {
   body = json.object().put("name", name).put("kind", kind).put("capacity", capacity).finish()
-  admin().post("/trucks", body).int_at("id")
+  truck = admin().post("/trucks", body).int_at("id")
+  if aboard > 0 { expect load(admin(), truck, aboard).status() == 201 }
+  truck
+}
+
+fn take_off_duty(truck: Int) {
+  expect admin().put("/trucks/{truck}/duty", `{"is_on_duty":false}`).status() == 200
 }
 
 fn load(driver: TestClient, truck: Int, liters: Int) -> Reply {
@@ -441,12 +447,6 @@ test "a delivery that's sent again counts once, whatever fails" {
 
 // ## Taps that a driver found stopped
 
-fn add_loaded_truck() -> Int {
-  truck = add_truck("W1", "water", 9_000)
-  _ = load(admin(), truck, 9_000)
-  truck
-}
-
 // Its water tank is full, and has had the first fill, from which its use is measured.
 fn add_filled_home(address: Str, truck: Int, water: Int, sewage: Int, residents: Int = 4) -> Int {
   home = add_home_with(address, (water, water), (0, sewage), residents)
@@ -459,7 +459,8 @@ fn daily_use(visit: Reply) -> Int { visit.int_at("home.daily_liters_per_person")
 test "both logs show whether a visit found the taps stopped, even at a vacant home" {
   residents = each(0, 4)
   with_server(() => {
-    (water, sewage) = (add_loaded_truck(), add_truck("S1", "sewage", 9_000))
+    water = add_truck("W1", "water", 9_000, aboard: 9_000)
+    sewage = add_truck("S1", "sewage", 9_000)
     home = add_home("House 1", 0, 1_200, residents)
     _ = deliver(admin(), water, home, 800, taps_stopped: true)
     _ = deliver(admin(), water, home, 0)
@@ -484,7 +485,7 @@ test "both logs show whether a visit found the taps stopped, even at a vacant ho
 
 test "a stop that the estimate missed raises the daily use, at one fill" {
   with_server(() => {
-    truck = add_loaded_truck()
+    truck = add_truck("W1", "water", 9_000, aboard: 9_000)
     reported = add_filled_home("Reported", truck, water: 1_000, sewage: 100_000, residents: 1)
     silent = add_filled_home("Silent", truck, water: 1_000, sewage: 100_000, residents: 1)
     skip(204h)
@@ -497,7 +498,7 @@ test "a stop that the estimate missed raises the daily use, at one fill" {
 
 test "a stop that the estimate foresaw keeps the daily use from falling" {
   with_server(() => {
-    truck = add_loaded_truck()
+    truck = add_truck("W1", "water", 9_000, aboard: 9_000)
     reported = add_filled_home("Reported", truck, water: 1_200, sewage: 5_000)
     silent = add_filled_home("Silent", truck, water: 1_200, sewage: 5_000)
     skip(96h)
@@ -509,7 +510,8 @@ test "a stop that the estimate foresaw keeps the daily use from falling" {
 
 test "a report at a pump-out counts at the next fill, and two reports raise the daily use once" {
   with_server(() => {
-    (water, sewage) = (add_loaded_truck(), add_truck("S1", "sewage", 9_000))
+    water = add_truck("W1", "water", 9_000, aboard: 9_000)
+    sewage = add_truck("S1", "sewage", 9_000)
     cases = [(800, true, 125), (1_200, true, 150), (800, false, 125)]
     homes = List.filled_by(cases.size, i => add_filled_home("House {i}", water, 1_200, 5_000))
     skip(48h)
@@ -523,7 +525,8 @@ test "a report at a pump-out counts at the next fill, and two reports raise the 
 
 test "a new survey drops a report that hasn't counted yet" {
   with_server(() => {
-    (truck, home) = (add_loaded_truck(), add_home("House 1", 1_000, 0))
+    truck = add_truck("W1", "water", 9_000, aboard: 9_000)
+    home = add_home("House 1", 1_000, 0)
     _ = deliver(admin(), truck, home, 0, taps_stopped: true)
     _ = admin().put("/homes/{home}", survey("House 1", 1_000, 0))
     _ = deliver(admin(), truck, home, 0)
@@ -536,7 +539,7 @@ test "a new survey drops a report that hasn't counted yet" {
 
 test "a fill raises the daily use no further than its liters over all the time since the last" {
   with_server(() => {
-    truck = add_loaded_truck()
+    truck = add_truck("W1", "water", 9_000, aboard: 9_000)
     cases = [
       (800, false, 100),
       (800, true, 100),
@@ -557,7 +560,8 @@ test "a fill raises the daily use no further than its liters over all the time s
 
 test "a family that's back from an unreported trip keeps its daily use" {
   with_server(() => {
-    (water, sewage) = (add_loaded_truck(), add_truck("S1", "sewage", 9_000))
+    water = add_truck("W1", "water", 9_000, aboard: 9_000)
+    sewage = add_truck("S1", "sewage", 9_000)
     home = add_home("House 1", water: 1_000, sewage: 300)
     skip(48h)
     _ = deliver(admin(), water, home, 0)
@@ -578,7 +582,7 @@ test "a sample from before stopped time was kept carries on, and counts that tim
     """
 
   test_db.run(main, database.Migrations.steps[..19], inserts: [history], () => {
-    truck = add_loaded_truck()
+    truck = add_truck("W1", "water", 9_000, aboard: 9_000)
     skip(17h)
     _ = admin().post("/homes/1/readings", `{"tank":"sewage","liters":1500}`)
     skip(24h)
@@ -592,7 +596,8 @@ test "a sample from before stopped time was kept carries on, and counts that tim
 
 // The levels that a home shows after a partial visit that finds 600 liters estimated in each tank.
 fn after_partial_visit(kind: Str, liters: Int) -> (Int, Int) {
-  (water, sewage) = (add_loaded_truck(), add_truck("S1", "sewage", 9_000))
+  water = add_truck("W1", "water", 9_000, aboard: 9_000)
+  sewage = add_truck("S1", "sewage", 9_000)
   home = add_home_with("House 1", water: (700, 1_200), sewage: (500, 1_500))
   skip(6h)
   if kind == "water" {
@@ -617,7 +622,8 @@ test "a tank that wasn't filled isn't shown as full" {
 test "use that one truck's meter shows counts in full, just after the other's partial visit" {
   is_pump_out_first = each(true, false)
   with_server(() => {
-    (water, sewage) = (add_loaded_truck(), add_truck("S1", "sewage", 9_000))
+    water = add_truck("W1", "water", 9_000, aboard: 9_000)
+    sewage = add_truck("S1", "sewage", 9_000)
     home = add_home_with("House 1", water: (1_500, 1_500), sewage: (0, 1_500))
     skip(36h)
     if is_pump_out_first {
@@ -960,7 +966,7 @@ test "homes that run dry with nobody reporting go to the head of the list, by lo
 
 // A has been dry for two days, and B for one. Then A gets some water, at 09:00 on March 3.
 fn give_a_little(liters: Int) -> Int {
-  truck = add_loaded_truck()
+  truck = add_truck("W1", "water", 9_000, aboard: 9_000)
   _ = add_home_with("B", water: (400, 1_200), sewage: (0, 1_500))
   home = add_home_with("A", water: (0, 1_200), sewage: (0, 1_500))
   skip(48h)
@@ -983,7 +989,7 @@ test "a few liters don't cost a home its place" {
     expect first.text_at("steps.0.home.taps_stop_at") == "2027-03-03T12:00:00Z"
     expect admin().get("/outlook?hours=0").text_at("items.0.home.address") == "B"
 
-    _ = admin().put("/trucks/{truck}/duty", `{"is_on_duty":false}`)
+    take_off_duty(truck)
     expect admin().get("/lists").json_at("unserved.water.0") == first.json_at("steps.0.home")
   })
 }
@@ -1021,7 +1027,8 @@ test "a wait outlasts a reading or a survey, and goes on if the other tank stops
 test "a wait ends if the home is vacant, even for a moment" {
   is_survey = each(true, false)
   with_server(() => {
-    (truck, home) = (add_loaded_truck(), add_home("House 1", 0, 0))
+    truck = add_truck("W1", "water", 9_000, aboard: 9_000)
+    home = add_home("House 1", 0, 0)
     skip(24h)
     for residents in [0, 4] {
       _ = if is_survey {
@@ -1038,7 +1045,8 @@ test "a wait ends if the home is vacant, even for a moment" {
 test "taps that a driver found stopped haven't run on end" {
   is_reported = each(true, false)
   with_server(() => {
-    (truck, home) = (add_loaded_truck(), add_home("House 1", 0, 0))
+    truck = add_truck("W1", "water", 9_000, aboard: 9_000)
+    home = add_home("House 1", 0, 0)
     sewage = add_truck("S1", "sewage", 5_000)
     _ = deliver(admin(), truck, home, 250, filled: false)
     skip(6h)
@@ -1082,13 +1090,13 @@ test "a truck that goes off duty hands its homes on, or they're shown as unserve
     expect steps_of(first) == ["B 1200/1200", "lagoon 1200/0"]
     expect steps_of(second) == ["A 1000/1000", "lagoon 1000/0"]
 
-    _ = admin().put("/trucks/{first}/duty", `{"is_on_duty":false}`)
+    take_off_duty(first)
     expect steps_of(first).is_empty()
     expect steps_of(second) == ["B 1200/1200", "A 1000/2200", "lagoon 2200/0"]
     expect admin().get("/lists").int_at("lists.0.steps.size") == 3
     expect admin().get("/lists").json_at("unserved") == `{"water":[],"sewage":[]}`
 
-    _ = admin().put("/trucks/{second}/duty", `{"is_on_duty":false}`)
+    take_off_duty(second)
     lists = admin().get("/lists")
     expect lists.int_at("lists.size") == 0 and lists.int_at("unserved.sewage.size") == 2
     expect lists.text_at("unserved.sewage.0.address") == "B"
@@ -1113,7 +1121,7 @@ test "a dispatch shares the homes without service among the trucks" {
     _ = load(admin(), first, 5_000)
     _ = deliver(admin(), first, 1, 1_000)
     expect steps_of(first) == ["D 900/3100"]
-    _ = admin().put("/trucks/{second}/duty", `{"is_on_duty":false}`)
+    take_off_duty(second)
     expect steps_of(first) == ["C 1000/3000", "D 900/2100", "B 800/1300"]
   })
 }
@@ -1283,19 +1291,30 @@ fn skip_to(day: Str, since_midnight: Duration) {
   skip(monday + 24h * days + since_midnight - Clock.now())
 }
 
-// It's full, with 20,000 liters.
-fn add_scheduled_truck(name: Str = "W1", body: Str = schedule()) -> Int {
-  truck = add_truck(name, "water", 20_000)
-  _ = load(admin(), truck, 20_000)
-  set_schedule(truck, body)
+// It's ready for work, so a water truck is full and a sewage truck is empty.
+fn add_scheduled_truck(
+  name: Str,
+  kind: Str,
+  shifts: Str = schedule(),
+  capacity: Int = 20_000,
+) -> Int {
+  truck = add_truck(name, kind, capacity, aboard: if kind == "water" { capacity } else { 0 })
+  set_schedule(truck, shifts)
   truck
 }
 
-// Homes named A, B and so on, each with this much water, and six people who use 25 liters an hour.
-fn add_families(water: [Int], capacity: Int = 1_200) {
-  for liters in water {
-    letter = Char(u8('A' + admin().get("/homes").int_at("items.size")))
-    _ = add_home_with("{letter}", (liters, capacity), (0, 100_000), residents: 6)
+// Homes named A to Z and then AA, BB and so on, each with six people, who use 25 liters an hour.
+// Their tanks of this kind hold these liters, and their other tanks will last for months.
+fn add_families(kind: Str, contents: [Int], capacity: Int = 1_200) {
+  first = admin().get("/homes").int_at("items.size")
+  for at, liters in contents {
+    number = first + at
+    address = "{Char(u8('A' + number % 26))}".repeat(number / 26 + 1)
+    _ = if kind == "water" {
+      add_home_with(address, (liters, capacity), (0, 100_000), residents: 6)
+    } else {
+      add_home_with(address, (100_000, 100_000), (liters, capacity), residents: 6)
+    }
   }
 }
 
@@ -1328,7 +1347,7 @@ test "a scheduled truck's steps have times, and plan the liters that will be nee
     skip_to("Mon", 7h)
     truck = add_truck("W1", "water", 2_000)
     set_schedule(truck, schedule())
-    add_families([100, 200, 300])
+    add_families("water", [100, 200, 300])
     expect timed_steps(truck) == [
       "plant Mon 08:00 2000",
       "A Mon 08:36 1140",
@@ -1355,8 +1374,8 @@ test "a scheduled truck's steps have times, and plan the liters that will be nee
 test "a visit that wouldn't end by the end of the shift waits for the next" {
   with_server(() => {
     skip_to("Sat", 17h + 36m)
-    truck = add_scheduled_truck()
-    add_families([100, 200, 300])
+    truck = add_scheduled_truck("W1", "water")
+    add_families("water", [100, 200, 300])
     expect timed_steps(truck) == ["A Sat 17:36 1100", "B Sat 17:48 1005", "C Mon+1 08:00 1200"]
     expect shortfall_now() == ["C water Sun 05:36, 1 at Mon+1 08:00"]
 
@@ -1376,7 +1395,7 @@ test "a night shift runs past midnight, and the last trip to the lagoon has to f
     skip_to("Mon", 5h)
     truck = add_truck("S1", "sewage", 9_000)
     set_schedule(truck, schedule(["sun", "mon"], "22:00-05:00", hours: 8, per_home: 30))
-    _ = add_home_with("A", (100_000, 100_000), (1_000, 1_500), residents: 6)
+    add_families("sewage", [1_000], capacity: 1_500)
     expect timed_steps(truck) == ["A Mon 22:00 1425", "lagoon Mon 22:30 1425"]
     skip_to("Tue", 4h + 54m)
     expect timed_steps(truck) == ["A Tue 04:54 1500", "lagoon Tue 05:24 1500"]
@@ -1386,11 +1405,11 @@ test "a night shift runs past midnight, and the last trip to the lagoon has to f
 test "no step is planned on closed roads, and the list looks past the shifts that they take" {
   with_server(() => {
     skip_to("Mon", 8h)
-    truck = add_scheduled_truck()
+    truck = add_scheduled_truck("W1", "water")
     closing = announce_blizzard(72, starts_in_hours: 1)
     expect local(closing.text_at("starts_at")) == "Mon 09:00"
-    add_families([100, 200, 300, 400, 500, 600])
-    add_families([2_050, 2_051], capacity: 3_000)
+    add_families("water", [100, 200, 300, 400, 500, 600])
+    add_families("water", [2_050, 2_051], capacity: 3_000)
     first_five = [
       "A Mon 08:00 1100", "B Mon 08:12 1005", "C Mon 08:24 910", "D Mon 08:36 815",
       "E Mon 08:48 720",
@@ -1410,8 +1429,8 @@ test "no step is planned on closed roads, and the list looks past the shifts tha
 test "on Saturday, a tank is due if it won't outlast Monday's shift" {
   with_server(() => {
     skip_to("Sat", 8h)
-    truck = add_scheduled_truck()
-    add_families([1_450, 1_451], capacity: 3_000)
+    truck = add_scheduled_truck("W1", "water")
+    add_families("water", [1_450, 1_451], capacity: 3_000)
     _ = add_truck("S1", "sewage", 9_000)
     expect addresses_on(truck) == ["A"]
 
@@ -1423,9 +1442,9 @@ test "on Saturday, a tank is due if it won't outlast Monday's shift" {
     set_schedule(other, schedule(["sat", "sun"]))
     expect addresses_on(truck).is_empty() and addresses_on(other).is_empty()
 
-    _ = admin().put("/trucks/{other}/duty", `{"is_on_duty":false}`)
+    take_off_duty(other)
     expect addresses_on(truck) == ["A"]
-    _ = admin().put("/trucks/{truck}/duty", `{"is_on_duty":false}`)
+    take_off_duty(truck)
     expect admin().get("/lists").int_at("unserved.water.size") == 0
   })
 }
@@ -1441,8 +1460,8 @@ test "a shift that a blizzard cuts short at either end doesn't hide a home" {
 
   with_server(() => {
     skip_to("Mon", now)
-    truck = add_scheduled_truck()
-    add_families([2_150], capacity: 3_000)
+    truck = add_scheduled_truck("W1", "water")
+    add_families("water", [2_150], capacity: 3_000)
     _ = announce_blizzard(hours, closes_in)
     expect timed_steps(truck) == planned
   })
@@ -1451,8 +1470,10 @@ test "a shift that a blizzard cuts short at either end doesn't hide a home" {
 test "if the second shift is cut short, the look ahead runs to the end of the next whole one" {
   with_server(() => {
     skip_to("Mon", 8h + 5m)
-    truck = add_scheduled_truck()
-    add_families([2_647, 2_648], capacity: 3_000)  // At 25 an hour, Friday 18:00 is 2,647.9 away.
+    truck = add_scheduled_truck("W1", "water")
+
+    // At 25 an hour, Friday 18:00 is 2,647.9 away.
+    add_families("water", [2_647, 2_648], capacity: 3_000)
     _ = announce_blizzard(82, starts_in_hours: 24)
     expect addresses_on(truck) == ["A"]
   })
@@ -1461,17 +1482,18 @@ test "if the second shift is cut short, the look ahead runs to the end of the ne
 test "shifts never shorten the 36 hours of looking ahead" {
   with_server(() => {
     skip_to("Tue", 8h)
-    truck = add_scheduled_truck()
-    add_families([900, 901], capacity: 3_000)
+    truck = add_scheduled_truck("W1", "water")
+    add_families("water", [900, 901], capacity: 3_000)
     expect addresses_on(truck) == ["A"]
   })
 }
 
 test "homes that weren't dispatched go to the trucks at work, or to all on duty if none is" {
   with_server(() => {
-    (first, second) = (add_scheduled_truck(), add_scheduled_truck("W2", schedule(["tue"])))
+    first = add_scheduled_truck("W1", "water")
+    second = add_scheduled_truck("W2", "water", schedule(["tue"]))
     skip_to("Mon", 8h - 1s)
-    add_families([100, 200, 300, 400, 500, 600])
+    add_families("water", [100, 200, 300, 400, 500, 600])
     expect addresses_on(first) == ["B", "D", "F"] and addresses_on(second) == ["A", "C", "E"]
     skip(1s)
     expect addresses_on(first).size == 6 and addresses_on(second).is_empty()
@@ -1491,8 +1513,9 @@ test "homes that weren't dispatched go to the trucks at work, or to all on duty 
 test "a dispatch gives each home to the truck that would get there soonest" {
   with_server(() => {
     skip_to("Mon", 8h)
-    (first, second) = (add_scheduled_truck(), add_scheduled_truck("W2", schedule(per_home: 24)))
-    add_families([100, 200, 300, 400, 500, 600])
+    first = add_scheduled_truck("W1", "water")
+    second = add_scheduled_truck("W2", "water", schedule(per_home: 24))
+    add_families("water", [100, 200, 300, 400, 500, 600])
     _ = admin().post("/dispatch", "")
     expect addresses_on(first) == ["A", "C", "D", "F"] and addresses_on(second) == ["B", "E"]
 
@@ -1507,9 +1530,10 @@ test "a dispatch gives each home to the truck that would get there soonest" {
 test "a dispatch counts the trip that a truck would have to make first" {
   with_server(() => {
     skip_to("Mon", 8h)
-    (empty, full) = (add_scheduled_truck(), add_scheduled_truck("W2"))
+    empty = add_scheduled_truck("W1", "water")
+    full = add_scheduled_truck("W2", "water")
     _ = drain(admin(), empty, 20_000)
-    add_families([100, 200, 300, 400, 500])
+    add_families("water", [100, 200, 300, 400, 500])
     _ = admin().post("/dispatch", "")
     expect timed_steps(empty) == ["plant Mon 08:00 20000", "D Mon 08:36 815"]
     expect addresses_on(full) == ["A", "B", "C", "E"]
@@ -1522,9 +1546,9 @@ test "a tank falls short if its visit starts just as it runs out, or no truck is
   liters = each(5, 6)
   with_server(() => {
     skip_to("Mon", 8h)
-    truck = add_scheduled_truck()
+    truck = add_scheduled_truck("W1", "water")
     home = add_home_with("A", (0, 1_200), (1_400, 1_500), residents: 6)
-    add_families([liters])
+    add_families("water", [liters])
     expect timed_steps(truck) == ["A Mon 08:00 1200", "B Mon 08:12 {1_205 - liters}"]
 
     var expected: List<Text> = [
@@ -1560,24 +1584,11 @@ test "tanks that ran out together go by home, and then water first" {
 
 // ## Parking sewage trucks empty
 
-fn add_pumper(name: Str = "S1", body: Str = schedule(), capacity: Int = 9_000) -> Int {
-  truck = add_truck(name, "sewage", capacity)
-  set_schedule(truck, body)
-  truck
-}
-
-// The first few of A, B, C and D, whose sewage tanks of 1,500 hold 1,400, 1,300, 1,200 and 1,100.
-fn add_filling_tanks(count: Int) {
-  for at, address in ["A", "B", "C", "D"][..count] {
-    _ = add_home_with(address, (100_000, 100_000), (1_400 - 100 * at, 1_500), residents: 6)
-  }
-}
-
 test "a sewage truck drains before its shift ends, and the other homes wait for the next" {
   with_server(() => {
     skip_to("Mon", 16h + 48m)
-    truck = add_pumper()
-    add_filling_tanks(4)
+    truck = add_scheduled_truck("S1", "sewage")
+    add_families("sewage", [1_400, 1_300, 1_200, 1_100], capacity: 1_500)
     expect timed_steps(truck) == [
       "A Mon 16:48 1400",
       "B Mon 17:00 1305",
@@ -1604,8 +1615,8 @@ test "a sewage truck drains before its shift ends, and the other homes wait for 
 test "a sewage truck drains before the roads close" {
   with_server(() => {
     skip_to("Mon", 8h)
-    truck = add_pumper()
-    add_filling_tanks(4)
+    truck = add_scheduled_truck("S1", "sewage")
+    add_families("sewage", [1_400, 1_300, 1_200, 1_100], capacity: 1_500)
     _ = announce_blizzard(72, starts_in_hours: 1)
     expect timed_steps(truck) == [
       "A Mon 08:00 1400",
@@ -1633,8 +1644,12 @@ test "a sewage truck drains before the roads close" {
 test "a sewage truck drains between shifts, even if the next follows at once" {
   with_server(() => {
     skip_to("Tue", 7h + 12m)
-    truck = add_pumper("S1", schedule(["mon", "tue", "wed", "thu", "fri", "sat", "sun"], hours: 24))
-    add_filling_tanks(2)
+    truck = add_scheduled_truck(
+      "S1",
+      "sewage",
+      schedule(["mon", "tue", "wed", "thu", "fri", "sat", "sun"], hours: 24),
+    )
+    add_families("sewage", [1_400, 1_300], capacity: 1_500)
     expect timed_steps(truck)
       == ["A Tue 07:12 1400", "lagoon Tue 07:24 1400", "B Tue 08:00 1320", "lagoon Tue 08:12 1320"]
   })
@@ -1643,8 +1658,8 @@ test "a sewage truck drains between shifts, even if the next follows at once" {
 test "sewage that's already aboard is drained before parking, and an empty truck makes no trip" {
   with_server(() => {
     skip_to("Mon", 17h + 20m)
-    truck = add_pumper()
-    add_filling_tanks(1)
+    truck = add_scheduled_truck("S1", "sewage")
+    add_families("sewage", [1_400], capacity: 1_500)
     expect timed_steps(truck) == ["A Tue 08:00 1500", "lagoon Tue 08:12 1500"]
     _ = load(admin(), truck, 3_000)
     expect timed_steps(truck)
@@ -1655,9 +1670,9 @@ test "sewage that's already aboard is drained before parking, and an empty truck
 test "waiting for a shift to start adds no trip" {
   with_server(() => {
     skip_to("Mon", 7h)
-    truck = add_pumper()
+    truck = add_scheduled_truck("S1", "sewage")
     _ = load(admin(), truck, 3_000)
-    add_filling_tanks(1)
+    add_families("sewage", [1_400], capacity: 1_500)
     expect timed_steps(truck) == ["A Mon 08:00 1425", "lagoon Mon 08:12 4425"]
 
     // But the roads' closing parks a truck even between shifts.
@@ -1670,9 +1685,9 @@ test "waiting for a shift to start adds no trip" {
 test "if it's too late to drain what's aboard, the trip still keeps to a shift" {
   with_server(() => {
     skip_to("Mon", 17h + 24m)
-    truck = add_pumper()
+    truck = add_scheduled_truck("S1", "sewage")
     _ = load(admin(), truck, 3_000)
-    add_filling_tanks(1)
+    add_families("sewage", [1_400], capacity: 1_500)
     expect timed_steps(truck)[0] == "lagoon Mon 17:24 3000"
     skip(1s)
     expect timed_steps(truck)
@@ -1687,8 +1702,9 @@ test "if it's too late to drain what's aboard, the trip still keeps to a shift" 
 test "a dispatch goes by the times that leave a sewage truck empty" {
   with_server(() => {
     skip_to("Mon", 16h + 48m)
-    (day, night) = (add_pumper(), add_pumper("S2", schedule(start: "22:00-05:00", hours: 8)))
-    add_filling_tanks(4)
+    day = add_scheduled_truck("S1", "sewage")
+    night = add_scheduled_truck("S2", "sewage", schedule(start: "22:00-05:00", hours: 8))
+    add_families("sewage", [1_400, 1_300, 1_200, 1_100], capacity: 1_500)
     _ = admin().post("/dispatch", "")
     expect timed_steps(day)
       == ["A Mon 16:48 1400", "B Mon 17:00 1305", "C Mon 17:12 1210", "lagoon Mon 17:24 3915"]
@@ -1699,8 +1715,8 @@ test "a dispatch goes by the times that leave a sewage truck empty" {
 test "a visit after a trip for room also has to leave time for the lagoon" {
   with_server(() => {
     skip_to("Mon", 16h + 48m)
-    truck = add_pumper(capacity: 2_000)
-    add_filling_tanks(2)
+    truck = add_scheduled_truck("S1", "sewage", capacity: 2_000)
+    add_families("sewage", [1_400, 1_300], capacity: 1_500)
     expect timed_steps(truck)
       == ["A Mon 16:48 1400", "lagoon Mon 17:00 1400", "B Tue 08:00 1500", "lagoon Tue 08:12 1500"]
   })
@@ -1709,8 +1725,8 @@ test "a visit after a trip for room also has to leave time for the lagoon" {
 test "a home without service waits too, if there'd be no time for the lagoon after it" {
   with_server(() => {
     skip_to("Mon", 17h + 20m)
-    truck = add_pumper()
-    _ = add_home_with("A", (100_000, 100_000), (1_500, 1_500), residents: 6)
+    truck = add_scheduled_truck("S1", "sewage")
+    add_families("sewage", [1_500], capacity: 1_500)
     expect timed_steps(truck) == ["A Tue 08:00 1500", "lagoon Tue 08:12 1500"]
   })
 }
@@ -1719,7 +1735,7 @@ test "a truck without a schedule, or one that carries water, leaves no time for 
   with_server(() => {
     skip_to("Mon", 16h + 48m)
     unscheduled = add_truck("S1", "sewage", 9_000)
-    add_filling_tanks(4)
+    add_families("sewage", [1_400, 1_300, 1_200, 1_100], capacity: 1_500)
     expect timed_steps(unscheduled) == [
       "A untimed 1400",
       "B untimed 1300",
@@ -1729,8 +1745,8 @@ test "a truck without a schedule, or one that carries water, leaves no time for 
     ]
 
     skip_to("Mon", 17h + 48m)
-    water = add_scheduled_truck()
-    add_families([100, 200])
+    water = add_scheduled_truck("W1", "water")
+    add_families("water", [100, 200])
     expect timed_steps(water) == ["E Mon 17:48 1100", "F Tue 08:00 1200"]
   })
 }
@@ -1738,8 +1754,8 @@ test "a truck without a schedule, or one that carries water, leaves no time for 
 test "if a shift is too short for a home and a trip, its homes have no times and fall short" {
   with_server(() => {
     skip_to("Mon", 8h)
-    short = add_pumper("S1", schedule(hours: 1, per_home: 24))
-    add_filling_tanks(1)
+    short = add_scheduled_truck("S1", "sewage", schedule(hours: 1, per_home: 24))
+    add_families("sewage", [1_400], capacity: 1_500)
     expect timed_steps(short) == ["A Mon 08:00 1400", "lagoon Mon 08:24 1400"]
 
     set_schedule(short, schedule(hours: 1, per_home: 25))
@@ -1748,13 +1764,13 @@ test "if a shift is too short for a home and a trip, its homes have no times and
     expect shortfall_now() == ["A sewage Mon 12:00, 1 at null"]
 
     // A dispatch prefers any truck that has a time for the home, however late.
-    other = add_pumper("S2", schedule(["sun"]))
+    other = add_scheduled_truck("S2", "sewage", schedule(["sun"]))
     _ = admin().post("/dispatch", "")
     expect timed_steps(short).is_empty()
     expect timed_steps(other) == ["A Sun 08:00 1500", "lagoon Sun 08:12 1500"]
 
     // What's already aboard can still be drained in time.
-    _ = admin().put("/trucks/{other}/duty", `{"is_on_duty":false}`)
+    take_off_duty(other)
     _ = load(admin(), short, 500)
     expect timed_steps(short) == ["lagoon Mon 08:00 500", "A untimed 1400", "lagoon untimed 1400"]
   })
@@ -1763,9 +1779,10 @@ test "if a shift is too short for a home and a trip, its homes have no times and
 test "if some truck has no schedule, a dispatch deals evenly, even to one whose shift is too short" {
   with_server(() => {
     skip_to("Mon", 8h)
-    (short, usual) = (add_pumper("S1", schedule(hours: 1, per_home: 25)), add_pumper("S2"))
+    short = add_scheduled_truck("S1", "sewage", schedule(hours: 1, per_home: 25))
+    usual = add_scheduled_truck("S2", "sewage")
     unscheduled = add_truck("S3", "sewage", 9_000)
-    add_filling_tanks(3)
+    add_families("sewage", [1_400, 1_300, 1_200], capacity: 1_500)
     _ = admin().post("/dispatch", "")
     expect timed_steps(short) == ["A untimed 1400", "lagoon untimed 1400"]
     expect addresses_on(usual) == ["B"] and addresses_on(unscheduled) == ["C"]
@@ -1797,8 +1814,8 @@ test "extending a blizzard keeps the roads closed" {
   body = each(`{"hours":96}`, `{"hours":96,"starts_in_hours":null}`)
   with_server(() => {
     skip_to("Mon", 8h)
-    truck = add_scheduled_truck()
-    add_families([600], capacity: 3_000)
+    truck = add_scheduled_truck("W1", "water")
+    add_families("water", [600], capacity: 3_000)
     _ = announce_blizzard(72, starts_in_hours: 0)
     skip(1h)
     extended = admin().put("/blizzard", body)
@@ -1857,26 +1874,16 @@ test "a dispatcher who extends a blizzard doesn't undo the start that another gi
 
 // ## Before the roads close
 
-// Homes named 1, 2 and so on, each with six people, and this reserve in its tank of this kind.
-fn add_numbered_homes(kind: Str, reserves: [Level]) {
-  for at, (reserve, capacity) in reserves {
-    _ = if kind == "water" {
-      add_home_with("{at + 1}", (reserve, capacity), (0, 100_000), residents: 6)
-    } else {
-      add_home_with("{at + 1}", (100_000, 100_000), (capacity - reserve, capacity), residents: 6)
-    }
-  }
-}
-
 test "a driver who follows the list before a blizzard reaches every home, and tops up none" {
   with_server(() => {
     skip_to("Mon", 8h)
-    truck = add_scheduled_truck()
+    truck = add_scheduled_truck("W1", "water")
     _ = announce_blizzard(72, starts_in_hours: 10)
-    add_numbered_homes("water", List.filled(25, (600, 1_200)) + List.filled(5, (1_500, 3_000)))
+    add_families("water", List.filled(25, 600))
+    add_families("water", List.filled(5, 1_500), capacity: 3_000)
     planned = timed_steps(truck)
     expect [planned[0], planned[4], planned[5]]
-      == ["26 Mon 08:00 1500", "30 Mon 08:48 1520", "1 Mon 09:00 625"]
+      == ["Z Mon 08:00 1500", "DD Mon 08:48 1520", "A Mon 09:00 625"]
 
     var visited = List<Int>(), free_at = 8h, last_start = ""
     while visited.size < 30 {
@@ -1899,21 +1906,21 @@ test "a driver who follows the list before a blizzard reaches every home, and to
   })
 }
 
-// Against roads that close in 10 hours and open in 72: the fifth is without service, the third runs
-// out just as they close, and a visit would get the second and the seventh through.
-const mixed_reserves: [Level] = [
-  (600, 1_200),
-  (1_500, 3_000),
-  (250, 1_200),
-  (251, 1_200),
-  (0, 1_200),
-  (1_000, 1_800),
-  (1_000, 1_801),
-  (2_000, 3_000),
-]
-
-fn add_truck_of(kind: Str, name: Str) -> Int {
-  if kind == "water" { add_scheduled_truck(name) } else { add_pumper(name, capacity: 20_000) }
+// Against roads that close in 10 hours and open in 72: E is without service, C runs out just as
+// they close, and a visit would get B and G through.
+fn add_mixed_families(kind: Str) {
+  for (reserve, capacity) in [
+    (600, 1_200),
+    (1_500, 3_000),
+    (250, 1_200),
+    (251, 1_200),
+    (0, 1_200),
+    (1_000, 1_800),
+    (1_000, 1_801),
+    (2_000, 3_000),
+  ] {
+    add_families(kind, [if kind == "water" { reserve } else { capacity - reserve }], capacity)
+  }
 }
 
 fn order_on(truck: Int) -> Text { addresses_on(truck).join(" ") }
@@ -1922,19 +1929,19 @@ test "tanks that a visit would save move up the list, only while the roads are y
   kind = each("water", "sewage")
   with_server(() => {
     skip_to("Mon", 8h)
-    truck = add_truck_of(kind, "T1")
-    add_numbered_homes(kind, mixed_reserves)
+    truck = add_scheduled_truck("T1", kind)
+    add_mixed_families(kind)
     _ = announce_blizzard(72)
-    expect order_on(truck) == "5 3 4 1 6 7 2"
+    expect order_on(truck) == "E C D A F G B"
     _ = announce_blizzard(72, starts_in_hours: 0)
-    expect order_on(truck) == "5 3 4 1 6 7 2 8"
+    expect order_on(truck) == "E C D A F G B H"
     _ = announce_blizzard(72, starts_in_hours: 10)
-    expect order_on(truck) == "5 3 7 2 4 1 6 8"
+    expect order_on(truck) == "E C G B D A F H"
 
     _ = admin().delete("/trucks/{truck}/schedule")
-    expect order_on(truck) == "5 3 7 2 4 1 6"
+    expect order_on(truck) == "E C G B D A F"
 
-    _ = admin().put("/trucks/{truck}/duty", `{"is_on_duty":false}`)
+    take_off_duty(truck)
     lists = admin().get("/lists")
     expect List.filled_by(lists.int_at("unserved.{kind}.size"), at => {
       lists.int_at("unserved.{kind}.{at}.id")
@@ -1946,15 +1953,16 @@ test "a dispatch deals out the tanks that a visit would save before the rest" {
   kind = each("water", "sewage")
   with_server(() => {
     skip_to("Mon", 8h)
-    (first, second) = (add_truck_of(kind, "T1"), add_truck_of(kind, "T2"))
-    add_numbered_homes(kind, mixed_reserves)
+    first = add_scheduled_truck("T1", kind)
+    second = add_scheduled_truck("T2", kind)
+    add_mixed_families(kind)
     _ = announce_blizzard(72, starts_in_hours: 10)
     _ = admin().post("/dispatch", "")
-    expect (order_on(first), order_on(second)) == ("5 7 4 6", "3 2 1 8")
+    expect (order_on(first), order_on(second)) == ("E G D F", "C B A H")
 
     _ = admin().delete("/trucks/{second}/schedule")
     _ = admin().post("/dispatch", "")
-    expect (order_on(first), order_on(second)) == ("5 7 4 6", "3 2 1")
+    expect (order_on(first), order_on(second)) == ("E G D F", "C B A")
   })
 }
 
