@@ -21,6 +21,16 @@ with Keys, KeyChecks =
 
 fn with_server(scene: fn()) { test_db.run(main, database.Migrations.steps, scene) }
 
+// The server starts on the rows that `history` wrote just before one migration, and has to run the
+// rest. A migration's name is private to the library, so `before` is a phrase from its statement.
+fn with_old_data(history: Sql, before: Str, scene: fn()) {
+  steps = database.Migrations.steps
+  statements = steps.map(step => step.statement().with_placeholders())
+  expect statements.count(text => text.contains(before)) == 1
+  at = statements.find_where(text => text.contains(before)) else panic("one has the phrase")
+  test_db.run(main, steps[..at], inserts: [history], scene)
+}
+
 fn with_token(name: Str, token: Str) -> TestClient {
   as_user(name).with_header("authorization", "Bearer {token}")
 }
@@ -581,7 +591,7 @@ test "a sample from before stopped time was kept carries on, and counts that tim
       (1, 'House 1', now(), 4, 100, 1200, 1100 * 86400, now(), 1500, 0, now(), now(), 0, 86400)
     """
 
-  test_db.run(main, database.Migrations.steps[..19], inserts: [history], () => {
+  with_old_data(history, before: "add column sample_stopped_person_seconds", () => {
     truck = add_truck("W1", "water", 9_000, aboard: 9_000)
     skip(17h)
     _ = admin().post("/homes/1/readings", `{"tank":"sewage","liters":1500}`)
@@ -821,7 +831,7 @@ test "trucks that were at work before the logbook was tallied carry on" {
       (1, 'drain', 1, null, 20), (1, 'pump_out', 2, 1, 70), (1, 'water_reading', null, 1, 0)
     """
 
-  test_db.run(main, database.Migrations.steps[..9], inserts: [history], () => {
+  with_old_data(history, before: "add constraint meter_records_are_whole", () => {
     _ = (deliver(admin(), 1, 1, 80), drain(admin(), 2, 70), load(admin(), 3, 5))
     expect [books(1), books(2), books(3)] == [[900, 380, 20, 500], [70, 0, 70, 0], [5, 0, 0, 5]]
   })
@@ -833,7 +843,7 @@ test "a token that was stored for the admin is dropped, and no other can be" {
     insert into account (name, role, token_hash) values ('dan', 'driver', 'b')
     """
 
-  test_db.run(main, database.Migrations.steps[..14], inserts: [accounts], () => {
+  with_old_data(accounts, before: "add constraint admin_has_no_token", () => {
     expect test_db.rows("select name from account where token_hash is not null") == [["dan"]]
     expect refusal(["update account set token_hash = 'c' where id = 1"]) == "admin_has_no_token"
   })
@@ -1070,7 +1080,7 @@ test "homes and visits from before waits were kept carry on" {
       values (1, 'load', 1, null, 5000), (1, 'delivery', 1, 1, 50)
     """
 
-  test_db.run(main, database.Migrations.steps[..15], inserts: [history], () => {
+  with_old_data(history, before: "logbook add column taps_stopped", () => {
     skip(3h)
     expect addresses_on(1) == ["Topped up", "Running low"]
     expect waiting_since(1).starts_with("2027-02-27T08:00:")
@@ -1267,7 +1277,7 @@ test "a blizzard shows when the roads close, until it's over or called off" {
 
 test "a blizzard from before roads could close leaves them open" {
   history: Sql = "update blizzard set ends_at = '2027-03-04T09:00:00Z'"
-  test_db.run(main, database.Migrations.steps[..18], inserts: [history], () => {
+  with_old_data(history, before: "blizzard add column starts_at", () => {
     expect admin().get("/blizzard").body == `{"starts_at":null,"ends_at":"2027-03-04T09:00:00Z"}`
   })
 }
