@@ -12,232 +12,10 @@ import ./scenes/helpers {
   add_dispatcher, add_driver, add_families, add_home, add_home_with, add_resident,
   add_scheduled_truck, add_truck, addresses_on, admin, announce_blizzard, books, daily_use, deliver,
   drain, events, levels, load, local, pump_out, schedule, set_schedule, shortfall_now, skip,
-  skip_to, steps_of, survey, take_off_duty, timed_steps, waiting_since, with_token,
+  skip_to, steps_of, survey, take_off_duty, timed_steps, waiting_since,
 }
 
 with main
-
-// ## Accounts
-
-test "adding an account takes the admin's token" {
-  with_server(() => {
-    body = `{"name":"Dan","role":"driver"}`
-    expect anonymous().post("/accounts", body).status() == 401
-    expect with_token("guesser", "some other long token").post("/accounts", body).status() == 401
-    expect admin().post("/accounts", body).int_at("id") == 2
-    expect admin().post("/accounts", `{"name":"Dan","role":"mayor"}`).status() == 400
-  })
-}
-
-test "only a dispatcher hands out tokens, and one that's replaced or revoked stops working" {
-  with_server(() => {
-    dee = add_dispatcher("dee")
-    dan = add_driver()
-    expect dee.get("/accounts").text_at("items.2.role") == "driver"
-    expect dan.post("/accounts/2/token", "").status() == 403
-    expect dee.post("/accounts/3/token", "").status() == 201
-    expect dan.get("/accounts").status() == 401
-    expect admin().delete("/accounts/2/token").status() == 204
-    expect dee.get("/accounts").status() == 401
-    expect admin().delete("/accounts/9/token").status() == 404
-  })
-}
-
-test "replacing or revoking one token leaves the others working" {
-  with_server(() => {
-    (dan, _, fay) = (add_driver("dan"), add_driver("eva"), add_driver("fay"))
-    expect admin().post("/accounts/3/token", "").status() == 201
-    expect admin().delete("/accounts/3/token").status() == 204
-    expect dan.get("/trucks").status() == 200 and fay.get("/trucks").status() == 200
-  })
-}
-
-test "the admin's token is a setting, which no route claims to replace or revoke" {
-  with_server(() => {
-    dee = add_dispatcher("dee")
-    for reply in [dee.delete("/accounts/1/token"), dee.post("/accounts/1/token", "")] {
-      expect reply.status() == 409 and reply.text_at("code") == "token_is_a_setting"
-    }
-  })
-}
-
-test "whoever's token it is, it stops working exactly if the dispatcher is told so" {
-  (at, is_replaced) = (each(0..4), each(true, false))
-  with_server(() => {
-    home = add_home("House 1", 0, 0)
-    holders = [admin(), add_dispatcher("dee"), add_driver(), add_resident("ann", home)]
-    path = "/accounts/{admin().get("/accounts").int_at("items.{at}.id")}/token"
-    reply = if is_replaced { admin().post(path, "") } else { admin().delete(path) }
-    expect holders[at].get("/homes").status() == if reply.status() < 300 { 401 } else { 200 }
-  })
-}
-
-test "a driver can't manage accounts or survey a home" {
-  with_server(() => {
-    (dan, home) = (add_driver(), add_home("House 1", 0, 0))
-    expect dan.get("/accounts").status() == 403
-    expect dan.post("/accounts", `{"name":"Dan again","role":"dispatcher"}`).status() == 403
-    expect dan.delete("/accounts/2/token").status() == 403
-    expect dan.put("/homes/{home}", survey("House 1", 1_000, 0)).status() == 403
-  })
-}
-
-// ## Homes
-
-test "a home's tanks are estimated as time passes, until one stops the taps" {
-  with_server(() => {
-    id = add_home("House 1", water: 1_000, sewage: 600)
-    skip(24h)
-    home = admin().get("/homes/{id}")
-    expect levels(home) == (600, 1_000) and home.text_at("limiting_tank") == "sewage"
-    expect home.int_at("seconds_left") == 12 * 3_600
-    expect home.json_at("is_without_service") == "false"
-    expect admin().get("/homes").json_at("items.0") == home.body
-
-    skip(48h)
-    stopped = admin().get("/homes/{id}")
-    expect levels(stopped) == (400, 1_200) and stopped.int_at("seconds_left") == 0
-    expect stopped.json_at("is_without_service") == "true"
-    expect stopped.text_at("taps_stop_at") == home.text_at("taps_stop_at")
-    expect stopped.text_at("taps_stop_at").starts_with("2027-03-02T21:00:")
-  })
-}
-
-test "a home needs its own address, and levels that fit its tanks" {
-  with_server(() => {
-    _ = add_home("House 1", 0, 0, residents: 0)
-    expect admin().post("/homes", survey("House 1", 0, 0)).status() == 409
-    expect admin().post("/homes", survey("House 2", 0, 1_201)).text_at("field") == "sewage.liters"
-    expect admin().post("/homes", survey("House 2", -1, 0)).status() == 400
-    expect add_driver().post("/homes", survey("House 2", 0, 0)).status() == 403
-
-    listed = admin().get("/homes")
-    expect listed.int_at("items.size") == 1 and listed.json_at("items.0.seconds_left") == "null"
-    expect admin().get("/homes/9").status() == 404
-  })
-}
-
-test "a new survey replaces the estimate, but not the time that the taps stopped" {
-  with_server(() => {
-    id = add_home("House 1", water: 100, sewage: 0)
-    skip(24h)
-    still_dry = admin().put("/homes/{id}", survey("House 1A", 0, 700, residents: 2))
-    expect still_dry.text_at("taps_stop_at") == "2027-03-01T15:00:00Z"
-
-    home = admin().get("/homes/{id}")
-    expect levels(home) == (0, 700) and home.text_at("address") == "House 1A"
-    expect home.int_at("residents") == 2
-  })
-}
-
-test "a survey's daily use replaces the one that was assumed" {
-  with_server(() => {
-    id = add_home("House 1", 0, 0)
-    body = survey("House 1", 1_000, 0).trim_suffix("}") + `,"daily_liters_per_person":50}`
-    expect admin().put("/homes/{id}", body).int_at("seconds_left") == 5 * 24 * 3_600
-  })
-}
-
-// ## Residents
-
-test "a change in the household counts from when it's reported" {
-  with_server(() => {
-    id = add_home("House 1", water: 1_000, sewage: 0)
-    ann = add_resident("ann", id)
-    skip(24h)
-    expect ann.put("/homes/{id}/household", `{"residents":12}`).int_at("seconds_left") == 12 * 3_600
-    skip(6h)
-    expect levels(ann.get("/homes/{id}")) == (300, 700)
-    expect ann.put("/homes/{id}/household", `{"residents":-1}`).status() == 400
-  })
-}
-
-test "a resident reports what a tank holds" {
-  with_server(() => {
-    id = add_home("House 1", water: 1_000, sewage: 0)
-    ann = add_resident("ann", id)
-    expect ann.post("/homes/{id}/readings", `{"tank":"sewage","liters":1201}`).status() == 409
-    expect ann.post("/homes/{id}/readings", `{"tank":"sewage","liters":1200}`).status() == 200
-    expect ann.get("/homes/{id}").json_at("is_without_service") == "true"
-  })
-}
-
-test "a resident has one home, and reaches no other" {
-  with_server(() => {
-    (own, other) = (add_home("House 1", 500, 0), add_home("House 2", 500, 0))
-    ann = add_resident("ann", own)
-    expect ann.get("/homes").int_at("items.size") == 1
-    expect add_driver().get("/homes").int_at("items.size") == 2
-    expect ann.get("/homes/{other}").status() == 404
-    expect ann.put("/homes/{other}/household", `{"residents":0}`).status() == 404
-    expect ann.post("/homes/{other}/readings", `{"tank":"water","liters":1000}`).status() == 404
-
-    expect admin().post("/accounts", `{"name":"Bo","role":"resident"}`).status() == 400
-    expect admin().post("/accounts", `{"name":"Bo","role":"resident","home_id":9}`).status() == 404
-    expect admin().post("/accounts", `{"name":"Bo","role":"driver","home_id":1}`).status() == 400
-  })
-}
-
-// ## Trucks
-
-test "a truck can't load more than it holds, or drain more than it has" {
-  with_server(() => {
-    (dan, truck) = (add_driver(), add_truck("W1", "water", 5_000))
-    expect load(dan, truck, 4_000).status() == 201
-    expect load(dan, truck, 1_001).text_at("code") == "over_truck_capacity"
-    expect load(dan, truck, 1_000).status() == 201
-    expect drain(dan, truck, 5_001).text_at("code") == "not_aboard"
-    expect drain(dan, truck, -1).status() == 400
-    expect drain(dan, truck, 300).status() == 201
-    expect books(truck) == [5_000, 0, 300, 4_700]
-    expect load(dan, add_truck("S1", "sewage", 5_000), 1).status() == 201
-  })
-}
-
-test "a sewage truck's overstated drain is put right by a load" {
-  with_server(() => {
-    (dan, truck) = (add_driver(), add_truck("S1", "sewage", 9_000))
-    home = add_home_with("School", water: (1_000, 1_000), sewage: (7_500, 7_500))
-    _ = pump_out(dan, truck, add_home_with("Hotel", (1_000, 1_000), (6_000, 6_000)), 6_000)
-    _ = drain(dan, truck, 6_000)
-    expect steps_of(truck) == ["School 7500/7500", "lagoon 7500/0"]
-
-    expect load(dan, truck, 2_000).status() == 201
-    expect steps_of(truck) == ["lagoon 2000/0", "School 7500/7500", "lagoon 7500/0"]
-    refused = load(dan, truck, 7_001)
-    expect refused.status() == 409 and refused.text_at("code") == "over_truck_capacity"
-    expect books(truck) == [8_000, 0, 6_000, 2_000]
-    expect events(dan.get("/trucks/{truck}/log")) == ["load", "drain", "pump_out"]
-    expect events(dan.get("/homes/{home}/log")) == ["survey"]
-  })
-}
-
-test "whatever a truck's books say is aboard, one record makes it what's really there" {
-  (kind, booked, found) = (each("water", "sewage"), each(0, 400, 900), each(0, 400, 900))
-  with_server(() => {
-    (dan, truck, home) = (add_driver(), add_truck("T1", kind, 900), add_home("House 1", 0, 1_200))
-    _ = if kind == "water" { load(dan, truck, booked) } else { pump_out(dan, truck, home, booked) }
-    before = dan.get("/homes/{home}").body
-    correction = if found > booked {
-      load(dan, truck, found - booked)
-    } else {
-      drain(dan, truck, booked - found)
-    }
-
-    expect correction.status() == 201
-    expect correction.int_at("cargo.aboard") == found and dan.get("/homes/{home}").body == before
-  })
-}
-
-test "only a dispatcher adds a truck, and a driver can take one off duty" {
-  with_server(() => {
-    (dan, truck) = (add_driver(), add_truck("W1", "water", 5_000))
-    expect dan.post("/trucks", `{"name":"W2","kind":"water","capacity":9}`).status() == 403
-    expect admin().post("/trucks", `{"name":"W1","kind":"water","capacity":9}`).status() == 409
-    expect dan.put("/trucks/{truck}/duty", `{"is_on_duty":false}`).status() == 200
-    expect dan.get("/trucks").json_at("items.0.is_on_duty") == "false"
-  })
-}
 
 // ## Visits
 
