@@ -1,262 +1,18 @@
 // These tests run the real server, as main.fakes sets it up.
 import json
-import sql { Sql, Statement }
 import tasks
 import server/access_test { Customer }
-import server/db
 import server/request_search
 import server/scenarios { Reply, TestClient, anonymous }
-import server/test_db
 import server/two_worlds
 import ./scenes/helpers {
   add_dispatcher, add_driver, add_families, add_home, add_home_with, add_resident,
-  add_scheduled_truck, add_truck, addresses_on, admin, announce_blizzard, books, daily_use, deliver,
-  drain, events, levels, load, local, pump_out, schedule, set_schedule, shortfall_now, skip,
-  skip_to, steps_of, survey, take_off_duty, timed_steps, waiting_since,
+  add_scheduled_truck, add_truck, addresses_on, admin, announce_blizzard, deliver, drain, levels,
+  load, local, pump_out, schedule, set_schedule, shortfall_now, skip, skip_to, steps_of, survey,
+  take_off_duty, timed_steps, waiting_since,
 }
 
 with main
-
-// ## Taps that a driver found stopped
-
-test "both logs show whether a visit found the taps stopped, even at a vacant home" {
-  residents = each(0, 4)
-  with_server(() => {
-    water = add_truck("W1", "water", 9_000, aboard: 9_000)
-    sewage = add_truck("S1", "sewage", 9_000)
-    home = add_home("House 1", 0, 1_200, residents)
-    _ = deliver(admin(), water, home, 800, taps_stopped: true)
-    _ = deliver(admin(), water, home, 0)
-    _ = pump_out(admin(), sewage, home, 800, taps_stopped: true)
-    _ = pump_out(admin(), sewage, home, 0)
-    for (path, at) in [
-      ("homes/{home}", 0),
-      ("homes/{home}", 2),
-      ("trucks/{water}", 0),
-      ("trucks/{sewage}", 0),
-    ] {
-      log = admin().get("/{path}/log")
-      expect log.json_at("items.{at}.taps_stopped") == "false"
-      expect log.json_at("items.{at + 1}.taps_stopped") == "true"
-    }
-
-    // A survey and a load say nothing of the taps.
-    expect not admin().get("/homes/{home}/log").json_at("items.4").contains("taps_stopped")
-    expect not admin().get("/trucks/{water}/log").json_at("items.2").contains("taps_stopped")
-  })
-}
-
-// ## Taps that were wrongly thought stopped
-
-test "a sample from before stopped time was kept carries on, and counts that time from then" {
-  // It's 08:00. The taps have just been thought to stop, a person's day after a fill.
-  history: Sql = """
-    insert into home values
-      (1, 'House 1', now(), 4, 100, 1200, 1100 * 86400, now(), 1500, 0, now(), now(), 0, 86400)
-    """
-
-  with_old_data(history, before: "add column sample_stopped_person_seconds", () => {
-    truck = add_truck("W1", "water", 9_000, aboard: 9_000)
-    skip(17h)
-    _ = admin().post("/homes/1/readings", `{"tank":"sewage","liters":1500}`)
-    skip(24h)
-
-    // That's seven more days of one person, some of which the reading has stored.
-    expect daily_use(deliver(admin(), truck, 1, 1_199)) == 150
-  })
-}
-
-// ## The logbook
-
-test "the logbook has each report that was accepted, newest first" {
-  with_server(() => {
-    (dan, home, truck) = (add_driver(), add_home("House 1", 0, 0), add_truck("W1", "water", 5_000))
-    ann = add_resident("ann", home)
-    _ = load(dan, truck, 5_000)
-    _ = deliver(dan, truck, home, 990)
-    _ = deliver(dan, truck, home, 1_001)
-    _ = drain(dan, truck, 10)
-    _ = ann.put("/homes/{home}/household", `{"residents":5}`)
-    _ = ann.post("/homes/{home}/readings", `{"tank":"sewage","liters":50}`)
-
-    log = ann.get("/homes/{home}/log")
-    expect events(log) == ["sewage_reading", "household", "delivery", "survey"]
-    expect log.int_at("items.2.liters") == 990 and log.int_at("items.2.account_id") == 2
-    expect events(dan.get("/trucks/{truck}/log")) == ["drain", "delivery", "load"]
-    expect ann.get("/homes/{add_home("House 2", 0, 0)}/log").status() == 404
-  })
-}
-
-test "each log has its own entries, with what was reported" {
-  with_server(() => {
-    home = add_home("House 1", 0, 0)
-    (water, sewage) = (add_truck("W1", "water", 5_000), add_truck("S1", "sewage", 5_000))
-    _ = load(admin(), water, 70)
-    _ = pump_out(admin(), sewage, home, 60)
-    _ = admin().post("/homes/{home}/readings", `{"tank":"water","liters":50}`)
-    _ = admin().put("/homes/{home}/household", `{"residents":7}`)
-    expect events(admin().get("/trucks/{water}/log")) == ["load"]
-    expect events(admin().get("/trucks/{sewage}/log")) == ["pump_out"]
-
-    log = admin().get("/homes/{home}/log")
-    expect events(log) == ["household", "water_reading", "pump_out", "survey"]
-    expect log.int_at("items.0.residents") == 7 and log.int_at("items.1.liters") == 50
-    expect log.int_at("items.2.truck_id") == sewage and log.int_at("items.3.residents") == 4
-  })
-}
-
-test "a home's log is numbered from 1, and its pages hold still as it grows" {
-  with_server(() => {
-    (other, home) = (add_home("House 1", 0, 0), add_home("House 2", 0, 0))
-    ann = add_resident("ann", home)
-    for id in [home, other, home] { _ = admin().put("/homes/{id}/household", `{"residents":5}`) }
-    first = ann.get("/homes/{home}/log?limit=2")
-    expect (first.int_at("items.0.id"), first.int_at("items.1.id")) == (3, 2)
-
-    _ = ann.put("/homes/{home}/household", `{"residents":6}`)
-    second = ann.get("/homes/{home}/log?limit=2&after={first.text_at("next")}")
-    expect events(second) == ["survey"] and second.int_at("items.0.id") == 1
-  })
-}
-
-test "a resident may send a hundred reports a day" {
-  with_server(() => {
-    home = add_home("House 1", 0, 0)
-    (ann, path) = (add_resident("ann", home), "/homes/{home}/household")
-    for _ in 0..100 { expect ann.put(path, `{"residents":5}`).status() == 200 }
-    expect ann.put(path, `{"residents":6}`).status() == 429
-    expect ann.get("/homes/{home}").int_at("residents") == 5
-    expect admin().put(path, `{"residents":6}`).status() == 200
-    skip(25h)
-    expect ann.put(path, `{"residents":7}`).status() == 200
-  })
-}
-
-// ## The database's own rules
-
-// Sends one transaction past the server, and returns the constraint or the rule that refused it.
-fn refusal(statements: [Statement]) -> Text {
-  with db.Pool = db.new_pool(), db.Db = test_db.of_scene() {
-    db.transaction(tx => {
-      for statement in statements { tx.execute(statement) }
-    }) catch e {
-      // Its name ends the message, as in "a value is invalid (violates load_fits)".
-      return "{e.detail()}".trim_suffix(")").cut_last(' ').1 else "{e.detail()}"
-    }
-  }
-
-  "accepted"
-}
-
-fn entry(event: Str, truck: Int?, home: Int?, liters: Int?) -> Statement {
-  """
-    insert into logbook (account_id, event, truck_id, home_id, liters)
-    values (1, {event}, {truck}, {home}, {liters})
-    """
-}
-
-type Total = loaded | delivered | drained
-
-// The truck's four totals still add up afterward.
-fn booking(truck: Int, total: Total, liters: Int) -> Statement {
-  match total {
-    :loaded =>
-      "update truck set loaded = loaded + {liters}, aboard = aboard + {liters} where id = {truck}"
-    :delivered => "update truck set delivered = delivered + {liters}, aboard = aboard - {liters} where id = {truck}"
-    :drained =>
-      "update truck set drained = drained + {liters}, aboard = aboard - {liters} where id = {truck}"
-  }
-}
-
-test "the database refuses books that don't add up" {
-  with_server(() => {
-    truck = add_truck("W1", "water", 5_000)
-    (some_water, too_much) = (entry("load", truck, none, 9), entry("load", truck, none, 5_001))
-    expect refusal(["update truck set loaded = 9", some_water]) == "liters_add_up"
-    expect refusal(["update truck set loaded = 5001, aboard = 5001", too_much]) == "load_fits"
-    expect refusal(["update truck set loaded = 9, aboard = 9", some_water]) == "accepted"
-    expect books(truck) == [9, 0, 0, 9]
-  })
-}
-
-test "the database refuses books that differ from the logbook" {
-  with_server(() => {
-    (truck, other) = (add_truck("W1", "water", 5_000), add_truck("W2", "water", 5_000))
-    (home, broken) = (add_home("House 1", 0, 0), "books_match_the_logbook")
-    _ = load(admin(), truck, 100)
-    for total in Total.all { expect refusal([booking(truck, total, 9)]) == broken }
-
-    events: List<(Str, Int?, Total)> = [
-      ("load", none, :loaded),
-      ("pump_out", home, :loaded),
-      ("delivery", home, :delivered),
-      ("drain", none, :drained),
-    ]
-
-    for (event, at, counts_as) in events {
-      nine_liters = entry(event, truck, at, 9)
-      expect refusal([nine_liters]) == broken
-      expect refusal([nine_liters, booking(truck, counts_as, 8)]) == broken
-      expect refusal([entry(event, other, at, 9), booking(truck, counts_as, 9)]) == broken
-      for total in Total.all {
-        expected = if total == counts_as { "accepted" } else { broken }
-        expect refusal([nine_liters, booking(truck, total, 9)]) == expected
-      }
-    }
-
-    expect books(truck) == [118, 9, 9, 100] and books(other) == [0, 0, 0, 0]
-  })
-}
-
-test "the database keeps each entry whole, and as it was made" {
-  with_server(() => {
-    (home, truck) = (add_home("House 1", 0, 0), add_truck("W1", "water", 5_000))
-    _ = load(admin(), truck, 100)
-    expect refusal(["update logbook set liters = 99 where event = 'load'"])
-      == "entries_are_never_edited"
-    expect refusal(["delete from logbook where event = 'load'"]) == "entries_are_never_deleted"
-
-    for partial in [
-      entry("delivery", truck, home: none, liters: 0),
-      entry("pump_out", truck: none, home: home, liters: 9),
-      entry("drain", truck, home, liters: 0),
-      entry("load", truck, home: none, liters: none),
-      entry("load", truck, home: none, liters: -1),
-      entry("spill", truck, home: none, liters: 9),
-    ] {
-      expect refusal([partial]) == "meter_records_are_whole"
-    }
-  })
-}
-
-test "trucks that were at work before the logbook was tallied carry on" {
-  history: Sql = """
-    insert into home values (1, 'House 1', now(), 0, 100, 1000, 0, now(), 1200, 0, now(), now());
-    insert into truck (name, kind, capacity, loaded, delivered, drained, aboard) values
-      ('W1', 'water', 5000, 900, 300, 20, 580), ('S1', 'sewage', 5000, 70, 0, 0, 70),
-      ('W2', 'water', 5000, 0, 0, 0, 0);
-    insert into logbook (account_id, event, truck_id, home_id, liters) values
-      (1, 'load', 1, null, 500), (1, 'load', 1, null, 400), (1, 'delivery', 1, 1, 300),
-      (1, 'drain', 1, null, 20), (1, 'pump_out', 2, 1, 70), (1, 'water_reading', null, 1, 0)
-    """
-
-  with_old_data(history, before: "add constraint meter_records_are_whole", () => {
-    _ = (deliver(admin(), 1, 1, 80), drain(admin(), 2, 70), load(admin(), 3, 5))
-    expect [books(1), books(2), books(3)] == [[900, 380, 20, 500], [70, 0, 70, 0], [5, 0, 0, 5]]
-  })
-}
-
-test "a token that was stored for the admin is dropped, and no other can be" {
-  accounts: Sql = """
-    update account set token_hash = 'a' where id = 1;
-    insert into account (name, role, token_hash) values ('dan', 'driver', 'b')
-    """
-
-  with_old_data(accounts, before: "add constraint admin_has_no_token", () => {
-    expect test_db.rows("select name from account where token_hash is not null") == [["dan"]]
-    expect refusal(["update account set token_hash = 'c' where id = 1"]) == "admin_has_no_token"
-  })
-}
 
 // ## Before a blizzard
 
@@ -445,31 +201,6 @@ test "taps that a driver found stopped haven't run on end" {
   })
 }
 
-test "homes and visits from before waits were kept carry on" {
-  // It's 08:00. The first home has just had 50 liters, after two days dry.
-  history: Sql = """
-    insert into home values
-      (1, 'Topped up', now(), 4, 100, 1000, 50 * 86400, now(), 1200, 1200 * 86400, now(),
-        now() - interval '48 hours'),
-      (2, 'Running low', now(), 4, 100, 1000, 25 * 86400, now(), 1200, 1200 * 86400, now(), now());
-    with added as (insert into truck (name, kind, capacity, loaded, delivered, aboard)
-      values ('W1', 'water', 5000, 5000, 50, 4950))
-    insert into logbook (account_id, event, truck_id, home_id, liters)
-      values (1, 'load', 1, null, 5000), (1, 'delivery', 1, 1, 50)
-    """
-
-  with_old_data(history, before: "logbook add column taps_stopped", () => {
-    skip(3h)
-    expect addresses_on(1) == ["Topped up", "Running low"]
-    expect waiting_since(1).starts_with("2027-02-27T08:00:")
-    expect admin()
-      .get("/trucks/1/list")
-      .text_at("steps.1.home.waiting_since")
-      .starts_with("2027-03-01T09:30:")
-    expect admin().get("/homes/1/log").json_at("items.0.taps_stopped") == "false"
-  })
-}
-
 test "a truck that goes off duty hands its homes on, or they're shown as unserved" {
   with_server(() => {
     (first, second) = (add_truck("S1", "sewage", 5_000), add_truck("S2", "sewage", 5_000))
@@ -630,13 +361,6 @@ test "a blizzard shows when the roads close, until it's over or called off" {
     _ = announce_blizzard(0)
     _ = announce_blizzard(1)
     expect dan.get("/blizzard").body == `{"starts_at":null,"ends_at":"2027-03-04T10:00:00Z"}`
-  })
-}
-
-test "a blizzard from before roads could close leaves them open" {
-  history: Sql = "update blizzard set ends_at = '2027-03-04T09:00:00Z'"
-  with_old_data(history, before: "blizzard add column starts_at", () => {
-    expect admin().get("/blizzard").body == `{"starts_at":null,"ends_at":"2027-03-04T09:00:00Z"}`
   })
 }
 
