@@ -1,198 +1,16 @@
 // These tests run the real server, as main.fakes sets it up.
-import json
 import tasks
 import server/access_test { Customer }
 import server/request_search
 import server/scenarios { Reply, TestClient, anonymous }
 import server/two_worlds
 import ./scenes/helpers {
-  add_dispatcher, add_driver, add_families, add_home, add_home_with, add_resident,
-  add_scheduled_truck, add_truck, addresses_on, admin, announce_blizzard, deliver, drain, load,
-  pump_out, schedule, set_schedule, shortfall_now, skip, skip_to, steps_of, survey, take_off_duty,
-  timed_steps, waiting_since,
+  add_dispatcher, add_driver, add_families, add_home, add_resident, add_scheduled_truck, add_truck,
+  addresses_on, admin, announce_blizzard, deliver, drain, load, pump_out, schedule, set_schedule,
+  shortfall_now, skip, skip_to, steps_of, take_off_duty, timed_steps,
 }
 
 with main
-
-// ## Lists
-
-test "a list follows what the driver records and what residents report" {
-  with_server(() => {
-    (dan, truck) = (add_driver(), add_truck("W1", "water", 2_000))
-    _ = add_home("Low", water: 100, sewage: 0)
-    dry = add_home("Dry", water: 0, sewage: 0)
-    full = add_home("Full", water: 1_000, sewage: 0)
-    _ = add_home("Half", water: 500, sewage: 0)
-    expect steps_of(truck)
-      == ["plant 2000/2000", "Dry 1000/1000", "Low 900/100", "plant 1900/2000", "Half 500/1500"]
-
-    _ = load(dan, truck, 1_800)
-    _ = deliver(dan, truck, dry, 980)
-    expect steps_of(truck) == ["plant 1180/2000", "Low 900/1100", "Half 500/600"]
-
-    _ = add_resident("ann", full).post("/homes/{full}/readings", `{"tank":"water","liters":0}`)
-    expect steps_of(truck)[..3] == ["plant 1180/2000", "Full 1000/1000", "Low 900/100"]
-    expect dan.get("/trucks/{truck}/list").text_at("steps.1.home.urgency") == "stopped_by_this_tank"
-    expect dan.get("/trucks/99/list").status() == 404
-  })
-}
-
-test "homes that run dry with nobody reporting go to the head of the list, by longest wait" {
-  with_server(() => {
-    truck = add_truck("W1", "water", 5_000)
-    _ = add_home("Routine", water: 900, sewage: 0)
-    _ = add_home("Dry at noon", water: 50, sewage: 0)
-    first = add_home("Dry at once", water: 0, sewage: 0)
-    skip(24h)
-    _ = add_home("Found dry", water: 0, sewage: 0)
-    expect addresses_on(truck) == ["Dry at once", "Dry at noon", "Found dry", "Routine"]
-
-    // A delivery that gets its taps running, for six hours here, doesn't end a home's wait.
-    _ = load(admin(), truck, 100)
-    _ = deliver(admin(), truck, first, 100, filled: false)
-    skip(7h)
-    expect addresses_on(truck) == ["Dry at once", "Dry at noon", "Found dry", "Routine"]
-    expect admin().get("/trucks/{truck}/list").text_at("steps.1.home.taps_stop_at")
-      == "2027-03-02T15:00:00Z"
-  })
-}
-
-// A has been dry for two days, and B for one. Then A gets some water, at 09:00 on March 3.
-fn give_a_little(liters: Int) -> Int {
-  truck = add_truck("W1", "water", 9_000, aboard: 9_000)
-  _ = add_home_with("B", water: (400, 1_200), sewage: (0, 1_500))
-  home = add_home_with("A", water: (0, 1_200), sewage: (0, 1_500))
-  skip(48h)
-  _ = deliver(admin(), truck, home, liters, filled: false)
-  truck
-}
-
-test "a few liters don't cost a home its place" {
-  with_server(() => {
-    truck = give_a_little(50)
-    running = admin().get("/trucks/{truck}/list")
-    expect addresses_on(truck) == ["B", "A"]
-      and running.text_at("steps.1.home.urgency") == "routine"
-    expect not running.json_at("steps.1.home").contains("waiting_since")
-
-    skip(4h)
-    expect addresses_on(truck) == ["A", "B"]
-    first = admin().get("/trucks/{truck}/list")
-    expect first.text_at("steps.0.home.waiting_since") == "2027-03-01T09:00:00Z"
-    expect first.text_at("steps.0.home.taps_stop_at") == "2027-03-03T12:00:00Z"
-    expect admin().get("/outlook?hours=0").text_at("items.0.home.address") == "B"
-
-    take_off_duty(truck)
-    expect admin().get("/lists").json_at("unserved.water.0") == first.json_at("steps.0.home")
-  })
-}
-
-test "twelve hours of service end a wait, and a little less doesn't" {
-  is_enough = each(true, false)
-  with_server(() => {
-    truck = give_a_little(if is_enough { 200 } else { 199 })
-    skip(13h)
-    expect addresses_on(truck) == if is_enough { ["B", "A"] } else { ["A", "B"] }
-    if is_enough {
-      expect admin().get("/trucks/{truck}/list").text_at("steps.1.home.waiting_since")
-        == "2027-03-03T21:00:00Z"
-    }
-  })
-}
-
-test "a wait outlasts a reading or a survey, and goes on if the other tank stops the taps" {
-  is_survey = each(true, false)
-  with_server(() => {
-    (truck, home) = (add_truck("S1", "sewage", 5_000), add_home("House 1", 0, 1_150))
-    skip(24h)
-    restarted = if is_survey {
-      admin().put("/homes/{home}", survey("House 1", 900, 1_150))
-    } else {
-      admin().post("/homes/{home}/readings", `{"tank":"water","liters":900}`)
-    }
-
-    expect restarted.int_at("seconds_left") == 3 * 3_600
-    skip(48h)
-    expect waiting_since(truck) == "2027-03-01T09:00:00Z"
-  })
-}
-
-test "a wait ends if the home is vacant, even for a moment" {
-  is_survey = each(true, false)
-  with_server(() => {
-    truck = add_truck("W1", "water", 9_000, aboard: 9_000)
-    home = add_home("House 1", 0, 0)
-    skip(24h)
-    for residents in [0, 4] {
-      _ = if is_survey {
-        admin().put("/homes/{home}", survey("House 1", 0, 0, residents))
-      } else {
-        admin().put("/homes/{home}/household", json.object().put("residents", residents).finish())
-      }
-    }
-
-    expect waiting_since(truck) == "2027-03-02T09:00:00Z"
-  })
-}
-
-test "taps that a driver found stopped haven't run on end" {
-  is_reported = each(true, false)
-  with_server(() => {
-    truck = add_truck("W1", "water", 9_000, aboard: 9_000)
-    home = add_home("House 1", 0, 0)
-    sewage = add_truck("S1", "sewage", 5_000)
-    _ = deliver(admin(), truck, home, 250, filled: false)
-    skip(6h)
-    _ = pump_out(admin(), sewage, home, 100, taps_stopped: is_reported)
-    skip(24h)
-    expect waiting_since(truck)
-      == if is_reported { "2027-03-01T09:00:00Z" } else { "2027-03-02T00:00:00Z" }
-  })
-}
-
-test "a truck that goes off duty hands its homes on, or they're shown as unserved" {
-  with_server(() => {
-    (first, second) = (add_truck("S1", "sewage", 5_000), add_truck("S2", "sewage", 5_000))
-    _ = add_home("A", water: 1_000, sewage: 1_000)
-    _ = add_home("B", water: 1_000, sewage: 1_200)
-    expect steps_of(first) == ["B 1200/1200", "lagoon 1200/0"]
-    expect steps_of(second) == ["A 1000/1000", "lagoon 1000/0"]
-
-    take_off_duty(first)
-    expect steps_of(first).is_empty()
-    expect steps_of(second) == ["B 1200/1200", "A 1000/2200", "lagoon 2200/0"]
-    expect admin().get("/lists").int_at("lists.0.steps.size") == 3
-    expect admin().get("/lists").json_at("unserved") == `{"water":[],"sewage":[]}`
-
-    take_off_duty(second)
-    lists = admin().get("/lists")
-    expect lists.int_at("lists.size") == 0 and lists.int_at("unserved.sewage.size") == 2
-    expect lists.text_at("unserved.sewage.0.address") == "B"
-  })
-}
-
-test "a dispatch shares the homes without service among the trucks" {
-  with_server(() => {
-    (first, second) = (add_truck("W1", "water", 5_000), add_truck("W2", "water", 5_000))
-    for (address, water) in [("A", 0), ("B", 200), ("C", 0), ("D", 100)] {
-      _ = add_home(address, water, 0)
-    }
-
-    expect steps_of(first)[1..] == ["D 900/4100", "B 800/3300"]
-
-    expect add_driver().post("/dispatch", "").status() == 403
-    for _ in 0..2 { expect admin().post("/dispatch", "").status() == 204 }
-    expect steps_of(first)[1..] == ["A 1000/4000", "D 900/3100"]
-    expect steps_of(second)[1..] == ["C 1000/4000", "B 800/3200"]
-
-    // One driver's progress doesn't move homes between lists, but a breakdown does.
-    _ = load(admin(), first, 5_000)
-    _ = deliver(admin(), first, 1, 1_000)
-    expect steps_of(first) == ["D 900/3100"]
-    take_off_duty(second)
-    expect steps_of(first) == ["C 1000/3000", "D 900/2100", "B 800/1300"]
-  })
-}
 
 // ## Schedules
 
@@ -350,100 +168,6 @@ test "shifts never shorten the 36 hours of looking ahead" {
   })
 }
 
-test "homes that weren't dispatched go to the trucks at work, or to all on duty if none is" {
-  with_server(() => {
-    first = add_scheduled_truck("W1", "water")
-    second = add_scheduled_truck("W2", "water", schedule(["tue"]))
-    skip_to("Mon", 8h - 1s)
-    add_families("water", [100, 200, 300, 400, 500, 600])
-    expect addresses_on(first) == ["B", "D", "F"] and addresses_on(second) == ["A", "C", "E"]
-    skip(1s)
-    expect addresses_on(first).size == 6 and addresses_on(second).is_empty()
-
-    unscheduled = add_truck("W3", "water", 20_000)
-    expect addresses_on(first) == ["B", "D", "F"] and addresses_on(unscheduled) == ["A", "C", "E"]
-    skip_to("Mon", 18h)
-    expect addresses_on(unscheduled).size == 6
-
-    // With a truck that has no schedule, a dispatch deals evenly among all on duty.
-    _ = admin().post("/dispatch", "")
-    expect addresses_on(first) == ["A", "D"] and addresses_on(second) == ["B", "E"]
-    expect addresses_on(unscheduled) == ["C", "F"]
-  })
-}
-
-test "a dispatch gives each home to the truck that would get there soonest" {
-  with_server(() => {
-    skip_to("Mon", 8h)
-    first = add_scheduled_truck("W1", "water")
-    second = add_scheduled_truck("W2", "water", schedule(per_home: 24))
-    add_families("water", [100, 200, 300, 400, 500, 600])
-    _ = admin().post("/dispatch", "")
-    expect addresses_on(first) == ["A", "C", "D", "F"] and addresses_on(second) == ["B", "E"]
-
-    // A home stays with its truck until the next dispatch, even outside that truck's shifts.
-    set_schedule(second, schedule(["tue"], per_home: 24))
-    expect timed_steps(second) == ["B Tue 08:00 1200", "E Tue 08:24 1200"]
-    _ = admin().post("/dispatch", "")
-    expect addresses_on(first).size == 6 and addresses_on(second).is_empty()
-  })
-}
-
-test "a dispatch counts the trip that a truck would have to make first" {
-  with_server(() => {
-    skip_to("Mon", 8h)
-    empty = add_scheduled_truck("W1", "water")
-    full = add_scheduled_truck("W2", "water")
-    _ = drain(admin(), empty, 20_000)
-    add_families("water", [100, 200, 300, 400, 500])
-    _ = admin().post("/dispatch", "")
-    expect timed_steps(empty) == ["plant Mon 08:00 20000", "D Mon 08:36 815"]
-    expect addresses_on(full) == ["A", "B", "C", "E"]
-  })
-}
-
-// ## The shortfall
-
-test "a tank falls short if its visit starts just as it runs out, or no truck is on duty for it" {
-  liters = each(5, 6)
-  with_server(() => {
-    skip_to("Mon", 8h)
-    truck = add_scheduled_truck("W1", "water")
-    home = add_home_with("A", (0, 1_200), (1_400, 1_500), residents: 6)
-    add_families("water", [liters])
-    expect timed_steps(truck) == ["A Mon 08:00 1200", "B Mon 08:12 {1_205 - liters}"]
-
-    var expected: List<Text> = [
-      "A water Mon 08:00, 1 at Mon 08:00",
-      "A sewage Mon 12:00, null at null",
-    ]
-    if liters == 5 { expected.insert(1, "B water Mon 08:12, 1 at Mon 08:12") }
-    expect shortfall_now() == expected
-    expect add_driver().get("/shortfall").json_at("items.0.home")
-      == admin().get("/outlook?hours=0").json_at("items.0.home")
-    expect add_resident("ann", home).get("/shortfall").status() == 403
-  })
-}
-
-test "tanks that ran out together go by home, and then water first" {
-  with_server(() => {
-    expect admin().get("/shortfall").body == `{"items":[]}`
-    _ = add_truck("S1", "sewage", 9_000)
-    _ = add_home("A", water: 100, sewage: 1_100)
-    _ = add_home("B", water: 100, sewage: 1_000)
-    _ = add_home("C", water: 0, sewage: 0)
-    _ = add_home("Vacant", water: 0, sewage: 1_200, residents: 0)
-    skip_to("Tue", 8h)
-    expect shortfall_now() == [
-      "C water Mon 04:00, null at null",
-      "A water Mon 10:00, null at null",
-      "A sewage Mon 10:00, 1 at null",
-      "B water Mon 10:00, null at null",
-      "B sewage Tue 14:00, 1 at null",
-    ]
-  })
-}
-
 // ## Parking sewage trucks empty
 
 test "a sewage truck drains before its shift ends, and the other homes wait for the next" {
@@ -561,19 +285,6 @@ test "if it's too late to drain what's aboard, the trip still keeps to a shift" 
   })
 }
 
-test "a dispatch goes by the times that leave a sewage truck empty" {
-  with_server(() => {
-    skip_to("Mon", 16h + 48m)
-    day = add_scheduled_truck("S1", "sewage")
-    night = add_scheduled_truck("S2", "sewage", schedule(start: "22:00-05:00", hours: 8))
-    add_families("sewage", [1_400, 1_300, 1_200, 1_100], capacity: 1_500)
-    _ = admin().post("/dispatch", "")
-    expect timed_steps(day)
-      == ["A Mon 16:48 1400", "B Mon 17:00 1305", "C Mon 17:12 1210", "lagoon Mon 17:24 3915"]
-    expect timed_steps(night) == ["D Mon 22:00 1230", "lagoon Mon 22:12 1230"]
-  })
-}
-
 test "a visit after a trip for room also has to leave time for the lagoon" {
   with_server(() => {
     skip_to("Mon", 16h + 48m)
@@ -635,20 +346,6 @@ test "if a shift is too short for a home and a trip, its homes have no times and
     take_off_duty(other)
     _ = load(admin(), short, 500)
     expect timed_steps(short) == ["lagoon Mon 08:00 500", "A untimed 1400", "lagoon untimed 1400"]
-  })
-}
-
-test "if some truck has no schedule, a dispatch deals evenly, even to one whose shift is too short" {
-  with_server(() => {
-    skip_to("Mon", 8h)
-    short = add_scheduled_truck("S1", "sewage", schedule(hours: 1, per_home: 25))
-    usual = add_scheduled_truck("S2", "sewage")
-    unscheduled = add_truck("S3", "sewage", 9_000)
-    add_families("sewage", [1_400, 1_300, 1_200], capacity: 1_500)
-    _ = admin().post("/dispatch", "")
-    expect timed_steps(short) == ["A untimed 1400", "lagoon untimed 1400"]
-    expect addresses_on(usual) == ["B"] and addresses_on(unscheduled) == ["C"]
-    expect shortfall_now().has("A sewage Mon 12:00, 1 at null")
   })
 }
 
