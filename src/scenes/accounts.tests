@@ -1,7 +1,9 @@
 // Accounts, and their tokens.
 import server/scenarios { anonymous }
 import ../main { with_server }
-import ./helpers { add_dispatcher, add_driver, add_home, add_resident, admin, survey, with_token }
+import ./helpers {
+  add_dispatcher, add_driver, add_home, add_resident, admin, events, survey, with_token,
+}
 
 with main
 
@@ -35,6 +37,22 @@ test "replacing or revoking one token leaves the others working" {
     expect admin().post("/accounts/3/token", "").status() == 201
     expect admin().delete("/accounts/3/token").status() == 204
     expect dan.get("/trucks").status() == 200 and fay.get("/trucks").status() == 200
+  })
+}
+
+test "a new tenant reads the old log, and the old tenant's token works until it's revoked" {
+  with_server(() => {
+    home = add_home("House 1", 0, 0)
+    ann = add_resident("ann", home)
+    _ = ann.put("/homes/{home}/household", `{"residents":0}`)
+    bo = add_resident("bo", home)
+    log = bo.get("/homes/{home}/log")
+    expect events(log) == ["household", "survey"]
+    expect log.int_at("items.0.residents") == 0 and log.int_at("items.0.account_id") == 2
+
+    expect ann.get("/homes/{home}").status() == 200
+    _ = admin().delete("/accounts/2/token")
+    expect ann.get("/homes/{home}").status() == 401 and bo.get("/homes/{home}").status() == 200
   })
 }
 

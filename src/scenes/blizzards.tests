@@ -46,6 +46,12 @@ test "a blizzard shows when the roads close, until it's over or called off" {
   })
 }
 
+test "a blizzard may last a year, and no longer" {
+  with_server(() => {
+    expect announce_blizzard(8_761).status() == 400 and announce_blizzard(8_760).status() == 200
+  })
+}
+
 test "extending a blizzard keeps the roads closed" {
   body = each(`{"hours":96}`, `{"hours":96,"starts_in_hours":null}`)
   with_server(() => {
@@ -59,6 +65,22 @@ test "extending a blizzard keeps the roads closed" {
     expect shortfall_now() == ["A water Tue 08:00, 1 at Fri 09:00"]
     expect closure_now() == "Mon 08:00 to Fri 09:00"
     expect extended.body == admin().get("/blizzard").body
+  })
+}
+
+test "a new start replaces the old one, even if the roads were closed" {
+  with_server(() => {
+    skip_to("Mon", 8h)
+    truck = add_scheduled_truck("W1", "water")
+    add_families("water", [600], capacity: 3_000)
+    _ = announce_blizzard(72, starts_in_hours: 0)
+    skip(1h)
+    expect timed_steps(truck) == ["A Thu 08:00 3000"]
+    expect shortfall_now() == ["A water Tue 08:00, 1 at Thu 08:00"]
+
+    _ = announce_blizzard(72, starts_in_hours: 2)
+    expect closure_now() == "Mon 11:00 to Thu 09:00"
+    expect timed_steps(truck) == ["A Mon 09:00 2425"] and shortfall_now().is_empty()
   })
 }
 

@@ -7,6 +7,13 @@ import ./helpers {
 
 with main
 
+// Its water tank is full, and has had the first fill, from which its use is measured.
+fn add_filled_home(address: Str, truck: Int, water: Int, sewage: Int, residents: Int = 4) -> Int {
+  home = add_home_with(address, (water, water), (0, sewage), residents)
+  _ = deliver(admin(), truck, home, 0)
+  home
+}
+
 test "what the meter teaches is kept, even through a new survey" {
   with_server(() => {
     (dan, home, truck) = (add_driver(), add_home("House 1", 0, 0), add_truck("W1", "water", 5_000))
@@ -20,14 +27,56 @@ test "what the meter teaches is kept, even through a new survey" {
   })
 }
 
-// ## Taps that a driver found stopped
-
-// Its water tank is full, and has had the first fill, from which its use is measured.
-fn add_filled_home(address: Str, truck: Int, water: Int, sewage: Int, residents: Int = 4) -> Int {
-  home = add_home_with(address, (water, water), (0, sewage), residents)
-  _ = deliver(admin(), truck, home, 0)
-  home
+test "a fill that's too soon to count adds its liters to the next" {
+  with_server(() => {
+    water = add_truck("W1", "water", 9_000, aboard: 9_000)
+    sewage = add_truck("S1", "sewage", 9_000)
+    home = add_home_with("House 1", water: (1_200, 1_200), sewage: (1_450, 1_500))
+    _ = deliver(admin(), water, home, 0)
+    skip(24h)
+    expect daily_use(deliver(admin(), water, home, 600)) == 100
+    expect daily_use(pump_out(admin(), sewage, home, 1_500)) == 100
+    skip(24h)
+    filled = deliver(admin(), water, home, 1_000)
+    expect daily_use(filled) == 200 and filled.int_at("home.seconds_left") == 15 * 3_600
+  })
 }
+
+test "after a dry spell, the daily use catches up at a fill that comes before the taps stop" {
+  with_server(() => {
+    truck = add_truck("W1", "water", 9_000, aboard: 9_000)
+    home = add_filled_home("House 1", truck, water: 800, sewage: 100_000)
+    skip(24h)
+    _ = admin().post("/homes/{home}/readings", `{"tank":"water","liters":0}`)
+    skip(24h)
+    expect daily_use(deliver(admin(), truck, home, 800)) == 100
+    skip(12h)
+    expect daily_use(deliver(admin(), truck, home, 400)) == 200
+  })
+}
+
+test "water that's let out of a vacant home counts as used, unless a survey records the return" {
+  (is_surveyed, learned, sewage, minutes_left) =
+    each((false, 1_000, 1_000, 72), (true, 100, 100, 60 * 60))
+  with_server(() => {
+    truck = add_truck("W1", "water", 9_000, aboard: 9_000)
+    home = add_filled_home("House 1", truck, water: 1_000, sewage: 1_200)
+    skip(6h)
+    _ = admin().put("/homes/{home}/household", `{"residents":0}`)
+    skip(10 * 24h)
+    _ = if is_surveyed {
+      admin().put("/homes/{home}", survey("House 1", water: 0, sewage: 100))
+    } else {
+      admin().put("/homes/{home}/household", `{"residents":4}`)
+    }
+
+    filled = deliver(admin(), truck, home, 1_000)
+    expect daily_use(filled) == learned and filled.int_at("home.sewage.liters") == sewage
+    expect filled.int_at("home.seconds_left") == minutes_left * 60
+  })
+}
+
+// ## Taps that a driver found stopped
 
 test "a stop that the estimate missed raises the daily use, at one fill" {
   with_server(() => {

@@ -95,6 +95,24 @@ test "a dispatch gives each home to the truck that would get there soonest" {
   })
 }
 
+test "a dispatch outlives its visit, until the next dispatch" {
+  with_server(() => {
+    skip_to("Mon", 8h)
+    mondays = add_scheduled_truck("W1", "water", schedule(["mon"]))
+    usual = add_scheduled_truck("W2", "water")
+    add_families("water", [100])
+    _ = admin().post("/dispatch", "")
+    expect timed_steps(mondays) == ["A Mon 08:00 1100"]
+    _ = deliver(admin(), mondays, home: 1, liters: 1_100)
+
+    skip_to("Thu", 8h)
+    expect timed_steps(mondays) == ["A Mon+1 08:00 1200"]
+    expect shortfall_now() == ["A water Wed 08:00, 1 at Mon+1 08:00"]
+    _ = admin().post("/dispatch", "")
+    expect timed_steps(usual) == ["A Thu 08:00 1200"] and timed_steps(mondays).is_empty()
+  })
+}
+
 test "a dispatch counts the trip that a truck would have to make first" {
   with_server(() => {
     skip_to("Mon", 8h)

@@ -1,4 +1,5 @@
 // Registering and surveying homes, and what their residents report.
+import json
 import ../main { with_server }
 import ./helpers { add_driver, add_home, add_resident, admin, levels, skip, survey }
 
@@ -36,6 +37,25 @@ test "a home needs its own address, and levels that fit its tanks" {
     listed = admin().get("/homes")
     expect listed.int_at("items.size") == 1 and listed.json_at("items.0.seconds_left") == "null"
     expect admin().get("/homes/9").status() == 404
+  })
+}
+
+test "a home's residents, daily use and tanks each have a limit" {
+  (residents, daily_liters, capacity, status) = each(
+    (1_000, 10_000, 1_000_000, 201),
+    (1_001, 10_000, 1_000_000, 400),
+    (1_000, 10_001, 1_000_000, 400),
+    (1_000, 10_000, 1_000_001, 400),
+  )
+
+  with_server(() => {
+    body = json.object()
+      .put("address", "House 1")
+      .put("residents", residents)
+      .put("daily_liters_per_person", daily_liters)
+      .object("water", json.object().put("capacity", capacity).put("liters", 0))
+      .object("sewage", json.object().put("capacity", 1_200).put("liters", 0))
+    expect admin().post("/homes", body.finish()).status() == status
   })
 }
 

@@ -122,6 +122,17 @@ test "if it's too late to drain what's aboard, the trip still keeps to a shift" 
   })
 }
 
+test "sewage aboard a truck that's off duty shows only on its own list" {
+  with_server(() => {
+    skip_to("Mon", 8h)
+    truck = add_scheduled_truck("S1", "sewage")
+    _ = load(admin(), truck, 3_000)
+    take_off_duty(truck)
+    expect timed_steps(truck) == ["lagoon Mon 08:00 3000"]
+    expect admin().get("/lists").int_at("lists.size") == 0 and shortfall_now().is_empty()
+  })
+}
+
 test "a visit after a trip for room also has to leave time for the lagoon" {
   with_server(() => {
     skip_to("Mon", 16h + 48m)

@@ -21,6 +21,18 @@ test "a truck can't load more than it holds, or drain more than it has" {
   })
 }
 
+test "a load that's sent again counts once, and its key can't be used for another" {
+  with_server(() => {
+    truck = add_truck("W1", "water", 20_000)
+    retrying = add_driver().with_header("idempotency-key", "first load")
+    for _ in 0..2 { expect load(retrying, truck, 500).status() == 201 }
+    refused = load(retrying, truck, 600)
+    expect refused.status() == 409 and refused.text_at("code") == "key_reused"
+    expect books(truck) == [500, 0, 0, 500]
+    expect events(admin().get("/trucks/{truck}/log")) == ["load"]
+  })
+}
+
 test "a sewage truck's overstated drain is put right by a load" {
   with_server(() => {
     (dan, truck) = (add_driver(), add_truck("S1", "sewage", 9_000))
