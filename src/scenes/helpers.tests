@@ -222,10 +222,10 @@ pub fn announce_blizzard(
 
 data ShownHome { address: Text }
 data ShownStep { place: Text, home: ShownHome?, liters: Int, aboard: Int, starts_at: Text? }
-data ShownList { steps: List<ShownStep> }
+data ShownList is Json { steps: List<ShownStep> }
 
-// What a list hasn't got is left out, and never null.
-ShownList is Json { null_is_none = false }
+// What a step hasn't got is left out, and never null.
+ShownStep is Json { null_is_none = false }
 
 fn list_of(truck: Int) -> List<ShownStep> {
   json.decode<ShownList>(admin().get("/trucks/{truck}/list").body).steps
