@@ -13,6 +13,7 @@ import ./access { Role }
 import ./accounts
 import ./blizzards
 import ./database
+import ./dispatches
 import ./estimates { Estimate }
 import ./home_routes
 import ./homes
@@ -52,6 +53,7 @@ fn add_routes(edit router: http.Router<Text>) {
   router.with(http.Options { cpu: 5s }, group => {
     outlook.add_routes(edit group)
     lists.add_routes(edit group)
+    dispatches.add_routes(edit group)
     shortfall.add_routes(edit group)
   })
 

@@ -7,9 +7,10 @@ import server/verbs { Verbs }
 import ./access { Crew }
 import ./estimates { Estimate }
 import ./homes { Home }
-import ./lists { Town }
 import ./needs
 import ./tanks { Kind, Seconds }
+import ./town_rows { load_town }
+import ./towns { Town }
 import ./trucks { Truck }
 
 pub fn add_routes(edit router: http.Router<Text>) { router.query("GET /shortfall", show_shortfall) }
@@ -192,9 +193,7 @@ fn Shortfall.new(town: Town) -> Shortfall {
 }
 
 fn show_shortfall(crew: Crew, edit tx: Tx) -> Shortfall {
-  claim if succeeds {
-    last lists.load_town returned town and result == Shortfall(town)
-  }
+  claim if succeeds { last load_town returned town and result == Shortfall(town) }
 
-  Shortfall(lists.load_town(crew, edit tx))
+  Shortfall(load_town(crew, edit tx))
 }

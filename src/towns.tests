@@ -1,10 +1,15 @@
-// A whole town, whose true tanks the service can't see, is served once a day by its lists.
+// Whole towns, with no server: one that's simulated for months, and drawn ones whose lists are
+// compared with a plain model's.
 import time
 import server/row_ids { Id }
 import ./access { Trucks }
 import ./cargo { Cargo }
+import ./dispatches
 import ./estimates { Estimate, Visit }
 import ./samples { day, hour }
+
+// ## A simulated town
+// The service can't see its true tanks, which are served once a day by the lists.
 
 // What's really in a home's tanks, in liters. They hold 1,500 and 1,800.
 data Truth { daily_liters: Int, water: Int = 1_500, sewage: Int = 0 }
@@ -316,7 +321,7 @@ fn model_queues(town: Town, kind: Kind, on_duty: [Truck], is_dispatched: Bool) -
 
 test "what's due, who goes and when agree with a plain model" (drawn: Drawn, is_dispatched: Bool) {
   var town = drawn.town()
-  if is_dispatched { town.assignments = town.deal(drawn.kind) }
+  if is_dispatched { town.assignments = dispatches.deal(town, drawn.kind) }
   on_duty = town.fleet.filter(truck => truck.is_on_duty)
   if on_duty.is_empty() { return }
 
