@@ -100,10 +100,7 @@ fn TruckList.new(town: Town, truck: Truck) -> TruckList {
   claim result.steps.size == town.steps(truck).size
   claim every at, step in town.steps(truck) { result.steps[at].shows(step, truck.kind) }
   claim every home in town.homes {
-    if needs.is_due(home.estimate, truck.kind, town.horizon(truck.kind))
-        and town.roster(truck.kind).truck_for(home.id) == some(truck.id.value) {
-      result.calls_at(home.id)
-    }
+    if town.is_job_for(truck.id.value, home, truck.kind) { result.calls_at(home.id) }
   }
 
   claim every id: Int {
@@ -149,16 +146,14 @@ fn unserved_homes(town: Town, kind: Kind) -> List<HomeInLine> {
     result.is_empty()
   } else {
     every home in town.homes {
-      if needs.is_due(home.estimate, kind, town.horizon(kind)) {
+      if town.is_due(home, kind) {
         any shown in result { shown.shows(home, kind) }
       }
     }
   }
 
   claim every shown in result {
-    any home in town.homes {
-      needs.is_due(home.estimate, kind, town.horizon(kind)) and shown.shows(home, kind)
-    }
+    any home in town.homes { town.is_due(home, kind) and shown.shows(home, kind) }
   }
 
   town.queue(kind, truck_id: none).map(home => in_line(home, kind))
@@ -185,7 +180,7 @@ fn Lists.new(town: Town) -> Lists {
   // No tank that's due is forgotten.
   claim every kind: Kind {
     every home in town.homes {
-      if needs.is_due(home.estimate, kind, town.horizon(kind)) {
+      if town.is_due(home, kind) {
         if town.has_truck_on_duty(kind) {
           result.sends_truck(kind, home.id)
         } else {
@@ -210,7 +205,7 @@ fn Lists.new(town: Town) -> Lists {
   unserved = Unserved { water: unserved_homes(town, :water), sewage: unserved_homes(town, :sewage) }
   prove every kind: Kind {
     every home in town.homes {
-      if town.has_truck_on_duty(kind) and needs.is_due(home.estimate, kind, town.horizon(kind)) {
+      if town.has_truck_on_duty(kind) and town.is_due(home, kind) {
         any list in lists {
           list.truck.kind == kind and list.truck.is_on_duty and list.calls_at(home.id)
         }

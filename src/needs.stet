@@ -156,15 +156,15 @@ pub spec fn puts_saving_visits_first(
 }
 
 // The homes whose tank of this kind is due, in the order to visit them. Ties keep their order.
-pub fn queue(town: [Home], kind: Kind, horizon: Horizon) -> List<Home> {
-  claim is_permutation(result, town.filter(home => is_due(home.estimate, kind, horizon)))
+pub fn queue(homes: [Home], kind: Kind, horizon: Horizon) -> List<Home> {
+  claim is_permutation(result, homes.filter(home => is_due(home.estimate, kind, horizon)))
   claim puts_stopped_homes_first(result)
   claim is_in_order_of_need(result, kind, horizon)
   claim if horizon.closing > 0 {
     puts_saving_visits_first(result, kind, horizon.closing, horizon.blizzard)
   }
 
-  town
+  homes
     .filter(home => is_due(home.estimate, kind, horizon))
     .sorted_by(home => place_in_line(home.estimate, kind, horizon))
 }

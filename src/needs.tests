@@ -1,8 +1,8 @@
 import ./estimates { Visit }
-import ./samples { day, home, hour, town }
+import ./samples { day, home, hour, numbered_homes }
 
 fn order(estimates: [Estimate], kind: Kind, blizzard: Seconds = 0) -> List<Int> {
-  queue(town(estimates), kind, Horizon { blizzard }).map(due => due.id)
+  queue(numbered_homes(estimates), kind, Horizon { blizzard }).map(due => due.id)
 }
 
 test "routine visits go by how long the truck's own tank lasts" {
@@ -36,7 +36,7 @@ test "a tank that's nearly full is only topped up if that gets it through the bl
 }
 
 test "waiting for a second shift doesn't make a tank that's nearly full due" {
-  homes = town([home(901, 0), home(900, 0)])
+  homes = numbered_homes([home(901, 0), home(900, 0)])
   expect queue(homes, :water, Horizon { second_shift: 58 * hour }).map(due => due.id) == [1]
 }
 

@@ -11,16 +11,16 @@ import ./tanks { Kind, Seconds }
 pub fn add_routes(edit router: http.Router<Text>) { router.query("GET /outlook", show_outlook) }
 
 // The homes whose taps stop within `seconds`, soonest first.
-fn at_risk(town: [Home], seconds: Seconds) -> List<Home> {
-  claim every home in town { result.has(home) == home.estimate.stops_within(seconds) }
-  claim is_permutation(result, town.filter(home => home.estimate.stops_within(seconds)))
+fn at_risk(homes: [Home], seconds: Seconds) -> List<Home> {
+  claim every home in homes { result.has(home) == home.estimate.stops_within(seconds) }
+  claim is_permutation(result, homes.filter(home => home.estimate.stops_within(seconds)))
   claim every later in 0..result.size {
     every earlier in 0..later {
       (result[earlier].estimate.stops_at() else 0) <= (result[later].estimate.stops_at() else 0)
     }
   }
 
-  town
+  homes
     .filter(home => home.estimate.stops_within(seconds))
     .sorted_by(home => home.estimate.stops_at() else panic("a vacant home's taps never stop"))
 }
@@ -61,27 +61,27 @@ fn describe(home: Home, seconds: Seconds) -> AtRisk {
   }
 }
 
-fn Outlook.new(town: [Home], hours: Hours) -> Outlook {
-  claim result.items.size == at_risk(town, hours * 3_600).size
-  claim every at, home in at_risk(town, hours * 3_600) {
+fn Outlook.new(homes: [Home], hours: Hours) -> Outlook {
+  claim result.items.size == at_risk(homes, hours * 3_600).size
+  claim every at, home in at_risk(homes, hours * 3_600) {
     result.items[at].describes(home, hours * 3_600)
   }
 
   // No home that would run out is missing, and the dispatcher is told what to send to each.
-  claim every home in town {
+  claim every home in homes {
     if home.estimate.stops_within(hours * 3_600) {
       any item in result.items { item.home.id.value == home.id and not item.needs.is_empty() }
     }
   }
 
   seconds = hours * 3_600
-  Outlook { items: at_risk(town, seconds).map(home => describe(home, seconds)) }
+  Outlook { items: at_risk(homes, seconds).map(home => describe(home, seconds)) }
 }
 
 fn show_outlook(crew: Crew, edit tx: Tx, forecast: Forecast) -> Outlook {
   claim before homes.all(_, _, time) { last homes.now returned now and time == now }
   claim if succeeds {
-    last homes.all returned town and result == Outlook(town, forecast.hours)
+    last homes.all returned found and result == Outlook(found, forecast.hours)
   }
 
   Outlook(homes.all(edit tx, access.homes(crew.caller), homes.now()), forecast.hours)

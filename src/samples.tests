@@ -25,7 +25,7 @@ pub fn levels(estimate: Estimate) -> (Int, Int) {
 }
 
 // Each home's id is its position.
-pub fn town(estimates: [Estimate]) -> List<Home> {
+pub fn numbered_homes(estimates: [Estimate]) -> List<Home> {
   List.filled_by(estimates.size, id => Home { id, address: "House {id}", estimate: estimates[id] })
 }
 

@@ -7,7 +7,6 @@ import server/verbs { Verbs }
 import ./access { Crew }
 import ./estimates { Estimate }
 import ./homes { Home }
-import ./needs
 import ./tanks { Kind, Seconds }
 import ./town_rows { load_town }
 import ./towns { Town }
@@ -56,13 +55,9 @@ spec fn includes(due: [Prospect], home: Home, kind: Kind) -> Bool {
   any prospect in due { prospect.home == home and prospect.tank == kind }
 }
 
-// It has every tank that's due and falls to this truck, or with none, to no truck at all.
 spec fn covers(due: [Prospect], town: Town, kind: Kind, truck_id: Int?) -> Bool {
   every home in town.homes {
-    if needs.is_due(home.estimate, kind, town.horizon(kind))
-        and town.roster(kind).truck_for(home.id) == truck_id {
-      includes(due, home, kind)
-    }
+    if town.is_job_for(truck_id, home, kind) { includes(due, home, kind) }
   }
 }
 
@@ -102,7 +97,7 @@ fn prospects(town: Town) -> List<Prospect> {
   // No tank that's due is left out.
   claim every kind: Kind {
     every home in town.homes {
-      if needs.is_due(home.estimate, kind, town.horizon(kind)) { includes(result, home, kind) }
+      if town.is_due(home, kind) { includes(result, home, kind) }
     }
   } by {
     spec chosen = town.roster(kind).truck_for(home.id)

@@ -126,7 +126,16 @@ pub fn Town.horizon(self, kind: Kind) -> Horizon {
   Horizon { closing, blizzard, second_shift: soonest - @now }
 }
 
-// The homes that are due and fall to this truck, or with none, to no truck at all.
+pub spec fn Town.is_due(self, home: Home, kind: Kind) -> Bool {
+  needs.is_due(home.estimate, kind, @horizon(kind))
+}
+
+// The home's tank is due and falls to this truck, or with none, to no truck at all.
+pub spec fn Town.is_job_for(self, truck_id: Int?, home: Home, kind: Kind) -> Bool {
+  @is_due(home, kind) and @roster(kind).truck_for(home.id) == truck_id
+}
+
+// A truck's homes in the order to visit them, or with none, those that no truck is on duty for.
 pub fn Town.queue(self, kind: Kind, truck_id: Int?) -> List<Home> {
   claim needs.puts_stopped_homes_first(result)
   claim needs.is_in_order_of_need(result, kind, @horizon(kind))
@@ -134,11 +143,7 @@ pub fn Town.queue(self, kind: Kind, truck_id: Int?) -> List<Home> {
     needs.puts_saving_visits_first(result, kind, start - @now, @blizzard.ends_at - @now)
   }
 
-  claim every home in @homes {
-    result.has(home)
-      == (needs.is_due(home.estimate, kind, @horizon(kind))
-        and @roster(kind).truck_for(home.id) == truck_id)
-  }
+  claim every home in @homes { result.has(home) == @is_job_for(truck_id, home, kind) }
 
   claim every home in result { @homes.has(home) }
   claim if @homes.all_distinct(home => home.id) { result.all_distinct(home => home.id) }
@@ -186,8 +191,7 @@ pub fn Town.steps(self, truck: Truck) -> List<Step> {
   claim needs.puts_stopped_homes_first(result.filter_map(step => step.home()))
   claim every home in @homes {
     result.filter_map(step => step.home()).has(home)
-      == (needs.is_due(home.estimate, truck.kind, @horizon(truck.kind))
-        and @roster(truck.kind).truck_for(home.id) == some(truck.id.value))
+      == @is_job_for(truck.id.value, home, truck.kind)
   }
 
   @planner(truck).plan(@queue(truck.kind, truck.id.value))

@@ -54,7 +54,7 @@ fn World.new() -> World {
   World {
     town: Town {
       now: 0,
-      homes: samples.town(estimates),
+      homes: samples.numbered_homes(estimates),
       fleet,
       schedules: Map(),
       assignments: [],
@@ -167,7 +167,14 @@ fn Drawn.town(self) -> Town {
     ends_at: ((@closed_from else 0) + @blizzard_hours + 1) * hour,
   }
 
-  Town { now, homes: samples.town(estimates), fleet, schedules, assignments: [], blizzard }
+  Town {
+    now,
+    homes: samples.numbered_homes(estimates),
+    fleet,
+    schedules,
+    assignments: [],
+    blizzard,
+  }
 }
 
 // The start and end of each shift, for longer than any of these lists can take.
@@ -347,7 +354,7 @@ test "just before a blizzard, a crowded town's queues agree with that model" (
   storm: StormHours,
 ) {
   var town = drawn.town()
-  town.homes = samples.town(List.filled_by(36, at => {
+  town.homes = samples.numbered_homes(List.filled_by(36, at => {
     Estimate { ..samples.home(at % 6 * 200, at % 5 * 300, residents: at / 6 + 1), as_of: town.now }
   }))
 

@@ -1,11 +1,11 @@
 import ./estimates { Estimate }
-import ./samples { home, town }
+import ./samples { home, numbered_homes }
 import ./tanks { Capacity }
 
 fn planned(kind: Kind, capacity: Capacity, aboard: Liters, queue: [Estimate]) -> Text {
   var truck = Cargo(capacity)
   truck.record(:load, aboard)
-  Planner { kind, cargo: truck }.plan(town(queue))
+  Planner { kind, cargo: truck }.plan(numbered_homes(queue))
     .map(step => match step.place {
       :plant => "plant {step.liters}"
       :lagoon => "lagoon {step.liters}"
