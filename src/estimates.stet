@@ -25,7 +25,7 @@ pub data Estimate {
 }
   where water.known_at <= as_of
     and sewage.known_at <= as_of
-    and (sample?.all_person_seconds() else 0) <= max_residents * as_of
+    and (sample?.time.total() else 0) <= max_residents * as_of
 
 pub fn Estimate.tank(self, kind: Kind) -> Tank {
   claim if kind == :water { result == @water } else { result == @sewage }
@@ -167,9 +167,8 @@ pub fn Estimate.at(self, now: Seconds) -> Estimate {
   claim if @sample is some(before) and result.sample is some(after) {
     ran = (@remaining()?.seconds else 0) - (result.remaining()?.seconds else 0)
     after.liters == before.liters
-      and after.person_seconds == before.person_seconds + ran * @residents
-      and after.all_person_seconds()
-        == before.all_person_seconds() + (result.as_of - @as_of) * @residents
+      and after.time.running == before.time.running + ran * @residents
+      and after.time.total() == before.time.total() + (result.as_of - @as_of) * @residents
   }
 
   elapsed = max(now - @as_of, 0)
@@ -190,8 +189,8 @@ pub fn Estimate.at(self, now: Seconds) -> Estimate {
   }
 
   if edit later.sample is some(sample) {
-    sample.person_seconds += running * @residents
-    sample.stopped_person_seconds += (elapsed - running) * @residents
+    sample.time.running += running * @residents
+    sample.time.stopped += (elapsed - running) * @residents
   }
 
   spec (before, after) = (@remaining()?.seconds else 0, later.remaining()?.seconds else 0)
@@ -297,16 +296,15 @@ spec fn learns_from(before: Estimate, after: Estimate, visit: Visit) -> Bool {
 
   liters = sample.liters + if visit.kind == :water { visit.liters } else { 0 }
   next = after.sample else return false
-  if is_fill and sample.person_seconds >= 24 * 3_600 {
-    usage.is_revision(before.daily_use, after.daily_use, liters, sample, stop)
+  if is_fill and sample.time.running >= 24 * 3_600 {
+    usage.is_revision(before.daily_use, after.daily_use, liters, sample.time, stop)
       and after.reported_stop is none
       and next == Sample {}
   } else {
     after.daily_use == before.daily_use
       and after.reported_stop == stop
       and next.liters == liters
-      and next.person_seconds == sample.person_seconds
-      and next.stopped_person_seconds == sample.stopped_person_seconds
+      and next.time == sample.time
   }
 }
 
@@ -374,7 +372,7 @@ pub fn Estimate.record_visit(edit self, visit: Visit) {
   // the time between fills, rounded up.
   claim if @daily_use > old @daily_use and not visit.taps_stopped and old @reported_stop is none {
     (old self).sample is some(sample)
-      and (@daily_use - 1) * sample.all_person_seconds() < (sample.liters + visit.liters) * 86_400
+      and (@daily_use - 1) * sample.time.total() < (sample.liters + visit.liters) * 86_400
   }
 
   // Serving one tank never makes the other look better.

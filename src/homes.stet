@@ -10,7 +10,7 @@ import server/row_ids { Id }
 import ./access { Homes }
 import ./estimates { Estimate, MoreThanTheTankHolds, Residents, Wait }
 import ./tanks { Capacity, Drops, Kind, Liters, Seconds, Tank }
-import ./usage { DailyUse, ReportedStop, Sample }
+import ./usage { DailyUse, PersonSeconds, ReportedStop, Sample }
 
 pub data Home { id: Int, address: Text, estimate: Estimate }
 
@@ -31,7 +31,7 @@ pub data Columns is Row {
   sewage_known_at: Moment,
   served_until: Moment,
   sample_liters: Size?,
-  sample_person_seconds: Size?,
+  sample_person_seconds: Size?,         // Only the time that the taps were thought to run.
   sample_stopped_person_seconds: Size,  // It's 0 if there's no sample.
   reported_stop: ReportedStop?,
   waiting_since: Moment?,
@@ -57,8 +57,8 @@ fn Columns.new(address: Str, estimate: Estimate) -> Columns {
     sewage_known_at: Moment.from_seconds(estimate.sewage.known_at),
     served_until: Moment.from_seconds(estimate.served_until),
     sample_liters: estimate.sample?.liters,
-    sample_person_seconds: estimate.sample?.person_seconds,
-    sample_stopped_person_seconds: estimate.sample?.stopped_person_seconds else 0,
+    sample_person_seconds: estimate.sample?.time.running,
+    sample_stopped_person_seconds: estimate.sample?.time.stopped else 0,
     reported_stop: estimate.reported_stop,
     waiting_since: estimate.wait.map(wait => Moment.from_seconds(wait.since)),
     last_stopped_at: estimate.wait.map(wait => Moment.from_seconds(wait.last_stopped_at)),
@@ -68,8 +68,10 @@ fn Columns.new(address: Str, estimate: Estimate) -> Columns {
 fn Columns.sample(self) -> Sample? {
   Sample {
     liters: try @sample_liters,
-    person_seconds: try @sample_person_seconds,
-    stopped_person_seconds: @sample_stopped_person_seconds,
+    time: PersonSeconds {
+      running: try @sample_person_seconds,
+      stopped: @sample_stopped_person_seconds,
+    },
   }
 }
 
