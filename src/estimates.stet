@@ -1,6 +1,6 @@
 // The estimate of a home's two tanks. Whatever leaves the water tank enters the sewage tank, at a
 // steady rate, until one of them stops the taps. Then both stand still.
-import ./tanks { Drops, Kind, Liters, Seconds, Tank, drops_per_liter }
+import ./tanks { Capacity, Drops, Kind, Liters, Seconds, Tank, drops_per_liter }
 import ./usage { DailyUse, ReportedStop, Sample }
 
 const max_residents = 1_000
@@ -225,7 +225,7 @@ pub proof fn taps_stop_when_the_time_is_up(home: Estimate, now: Seconds) {
 }
 
 // ## Reports
-// Each takes effect at `as_of`, so bring the estimate up to date first.
+// A reading or a visit takes effect at `as_of`, so bring the estimate up to date first.
 
 pub data MoreThanTheTankHolds {}
 
@@ -272,15 +272,158 @@ pub fn Estimate.record_reading(edit self, kind: Kind, liters: Liters) {
   @correct(kind, seen)
 }
 
+// Replaces a tank's estimate with what was found. If the household has used more than was
+// estimated, that has passed through the other tank too. If it has used less, the other tank is
+// left as it is, since a visit that's early does less harm than one that's late.
+fn Estimate.correct(edit self, kind: Kind, found: Tank) {
+  var other = @tank(tanks.other(kind))
+  missed = min(max(@tank(kind).reserve - found.reserve, 0), @most_use_since(other.known_at))
+  other.reserve -= min(missed, other.reserve)
+  (water, sewage) = if kind == :water { (found, other) } else { (other, found) }
+  @water = water
+  @sewage = sewage
+}
+
+// In drops. A larger surprise than this means that an earlier level was wrong, and says nothing
+// about a tank that was seen at `time`. A home that's vacant now may not have been then.
+fn Estimate.most_use_since(self, time: Seconds) -> Int {
+  (@as_of - time) * max(@residents, 1) * usage.max_daily_use
+}
+
+// ## Visits
+
 // A metered delivery or pump-out. It's complete if it left the water tank full, or the sewage tank
 // empty. `taps_stopped` is true if the driver found them so on arrival.
 pub data Visit { kind: Kind, liters: Liters, is_complete: Bool, taps_stopped: Bool = false }
 
-// What drivers have reported since the daily use was last revised, up to and including this visit.
-spec fn stop_reported_by(before: Estimate, visit: Visit) -> ReportedStop? {
-  if not visit.taps_stopped or before.residents == 0 { return before.reported_stop }
-  if before.water.reserve > 0 and before.sewage.reserve > 0 { return :unforeseen }
-  before.reported_stop else :foreseen
+// A partial visit moves the level by the metered liters. If that would reach full or empty, it's
+// left short by half of what the meter leaves of the capacity, rounded up to a liter.
+spec fn is_partly_served(before: Tank, after: Tank, liters: Int) -> Bool {
+  if liters > 0 and liters >= before.visit_liters() {
+    after.reserve == (after.capacity - after.visit_liters()) * 86_400
+      and 0 <= after.visit_liters() * 2 - (after.capacity - liters) <= 1
+  } else {
+    after.reserve == before.reserve + liters * 86_400
+  }
+}
+
+// The claims go through what's refused, the visited tank, the other tank, the home's wait and its
+// daily use, in that order.
+pub fn Estimate.record_visit(edit self, visit: Visit) {
+  // Only more than a tankful is refused, and that changes nothing.
+  claim fails == (visit.liters > (old self).tank(visit.kind).capacity)
+  claim if fails { identical(self, old self) }
+
+  // The visited tank. A driver who says that the job isn't done is believed, unless the meter shows
+  // a whole tankful.
+  claim if succeeds and visit.is_complete { @tank(visit.kind).visit_liters() == 0 }
+  claim if succeeds and not visit.is_complete {
+    is_partly_served((old self).tank(visit.kind), @tank(visit.kind), visit.liters)
+  }
+
+  claim if not visit.is_complete and 0 < visit.liters < @tank(visit.kind).capacity {
+    @tank(visit.kind).level(visit.kind) != if visit.kind == :water { @water.capacity } else { 0 }
+  }
+
+  // Only a complete visit sees its level, and so restarts the limit on what it's charged.
+  claim if succeeds {
+    @tank(visit.kind).known_at
+      == if visit.is_complete { @as_of } else { (old self).tank(visit.kind).known_at }
+  }
+
+  // The other tank never looks better. Only the meter counts against it, and never a guess.
+  claim @tank(tanks.other(visit.kind)).reserve <= (old self).tank(tanks.other(visit.kind)).reserve
+  claim if succeeds {
+    room = @tank(visit.kind).capacity - visit.liters
+    charges_other_tank(old self, self, visit.kind, room * 86_400)
+  }
+
+  // The wait. A visit never changes when the taps stopped, unless they run again. And they do,
+  // after a single liter, if only this tank had stopped them.
+  claim is_same_home(old self, self)
+  claim if (old self).is_without_service() and @is_without_service() {
+    @stops_at() == (old self).stops_at()
+  }
+
+  claim if succeeds
+      and visit.liters > 0
+      and (old self).tank(visit.kind).reserve == 0
+      and (old self).tank(tanks.other(visit.kind)).reserve > 0 {
+    not @is_without_service()
+  }
+
+  // Taps that were found stopped haven't run on end since before this visit.
+  claim if succeeds and visit.taps_stopped and @residents > 0 {
+    if @wait is some(wait) { wait.last_stopped_at == @as_of }
+  } else {
+    @wait == old @wait
+  }
+
+  // The daily use. A household that's found without service is never taken to need less.
+  claim if succeeds { learns_from(old self, self, visit) }
+  claim if visit.taps_stopped and @residents > 0 { @daily_use >= old @daily_use }
+
+  // Unless stopped taps were reported, it never rises past what the meter shows over all the time
+  // between fills, rounded up.
+  claim if @daily_use > old @daily_use and not visit.taps_stopped and old @reported_stop is none {
+    (old self).sample is some(sample)
+      and (@daily_use - 1) * sample.time.total() < (sample.liters + visit.liters) * 86_400
+  }
+
+  if visit.liters > @tank(visit.kind).capacity { fail MoreThanTheTankHolds {} }
+  if visit.taps_stopped { @note_stopped_taps() }
+  @correct_by_meter(visit)
+  @serve_tank(visit)
+  if visit.kind == :water { @learn_from(visit) }
+}
+
+// This goes by the estimate as the driver arrived, so it has to come before the meter is read.
+fn Estimate.note_stopped_taps(edit self) {
+  if @residents == 0 { return }
+  if edit @wait is some(wait) { wait.last_stopped_at = @as_of }
+
+  // A stop that was foreseen doesn't replace an earlier one that wasn't.
+  @reported_stop = if @is_without_service() { @reported_stop else :foreseen } else { :unforeseen }
+}
+
+// The meter shows the most that the reserve can have been on arrival, and after a complete visit,
+// exactly what it was. A partial visit doesn't see the level.
+fn Estimate.correct_by_meter(edit self, visit: Visit) {
+  tank = @tank(visit.kind)
+  most = (tank.capacity - visit.liters) * drops_per_liter
+  if visit.is_complete {
+    @correct(visit.kind, Tank { ..tank, reserve: most, known_at: @as_of })
+  } else if most < tank.reserve {
+    @correct(visit.kind, Tank { ..tank, reserve: most })
+  }
+}
+
+fn Estimate.serve_tank(edit self, visit: Visit) {
+  edit served = if visit.kind == :water { @water } else { @sewage }
+  served.reserve += visit.liters * drops_per_liter
+  if not visit.is_complete and visit.liters > 0 and served.visit_liters() == 0 {
+    served.reserve -= guess_undone(served.capacity, visit.liters) * drops_per_liter
+  }
+}
+
+// The driver says that there's more to do, and the meter can't tell how many liters. So guess
+// halfway between none and the most that there can be.
+fn guess_undone(capacity: Capacity, metered: Liters) -> Int { (capacity - metered).ceil_div(2) }
+
+// ## Learning the daily use
+// This says when a sample ends and a report counts. usage.stet says what the new figure is.
+
+// A sample ends with a full tank. One that's still too short goes on to the next.
+fn Estimate.learn_from(edit self, delivery: Visit) {
+  if edit @sample is some(sample) { sample.liters += delivery.liters }
+  if not delivery.is_complete { return }
+
+  if @sample is some(sample) {
+    if not sample.is_long_enough() { return }
+    @daily_use = usage.revised(@daily_use, sample, @reported_stop.take())
+  }
+
+  @sample = Sample {}
 }
 
 // Only a fill changes the daily use, by all the water delivered since an earlier fill, and only
@@ -308,138 +451,11 @@ spec fn learns_from(before: Estimate, after: Estimate, visit: Visit) -> Bool {
   }
 }
 
-pub fn Estimate.record_visit(edit self, visit: Visit) {
-  claim fails == (visit.liters > (old self).tank(visit.kind).capacity)
-  claim if succeeds and visit.is_complete { @tank(visit.kind).visit_liters() == 0 }
-
-  // Only a complete visit sees the level, and so restarts the limit on what the tank is charged.
-  claim if succeeds {
-    @tank(visit.kind).known_at
-      == if visit.is_complete { @as_of } else { (old self).tank(visit.kind).known_at }
-  }
-
-  // A driver who says that the job isn't done is believed, unless the meter shows a whole tankful.
-  claim if not visit.is_complete and 0 < visit.liters < @tank(visit.kind).capacity {
-    @tank(visit.kind).level(visit.kind) != if visit.kind == :water { @water.capacity } else { 0 }
-  }
-
-  // A partial visit moves the level by the metered liters. If that would reach full or empty, it's
-  // left short by half of what the meter leaves of the capacity, rounded up to a liter.
-  claim if succeeds and not visit.is_complete {
-    (before, after) = ((old self).tank(visit.kind), @tank(visit.kind))
-    if visit.liters > 0 and visit.liters >= before.visit_liters() {
-      after.reserve == (after.capacity - after.visit_liters()) * 86_400
-        and 0 <= after.visit_liters() * 2 - (after.capacity - visit.liters) <= 1
-    } else {
-      after.reserve == before.reserve + visit.liters * 86_400
-    }
-  }
-
-  // Only the meter counts against the other tank, and never that guess.
-  claim if succeeds {
-    room = @tank(visit.kind).capacity - visit.liters
-    charges_other_tank(old self, self, visit.kind, room * 86_400)
-  }
-
-  claim is_same_home(old self, self)
-  claim if succeeds { learns_from(old self, self, visit) }
-  claim if fails { identical(self, old self) }
-
-  // Taps that were found stopped haven't run on end since before this visit.
-  claim if succeeds and visit.taps_stopped and @residents > 0 {
-    if @wait is some(wait) { wait.last_stopped_at == @as_of }
-  } else {
-    @wait == old @wait
-  }
-
-  // A visit never changes when the taps stopped, unless they run again. And they do, after a single
-  // liter, if only this tank had stopped them.
-  claim if (old self).is_without_service() and @is_without_service() {
-    @stops_at() == (old self).stops_at()
-  }
-
-  claim if succeeds
-      and visit.liters > 0
-      and (old self).tank(visit.kind).reserve == 0
-      and (old self).tank(tanks.other(visit.kind)).reserve > 0 {
-    not @is_without_service()
-  }
-
-  // A household that's found without service is never taken to need less.
-  claim if visit.taps_stopped and @residents > 0 { @daily_use >= old @daily_use }
-
-  // Unless stopped taps were reported, the daily use never rises past what the meter shows over all
-  // the time between fills, rounded up.
-  claim if @daily_use > old @daily_use and not visit.taps_stopped and old @reported_stop is none {
-    (old self).sample is some(sample)
-      and (@daily_use - 1) * sample.time.total() < (sample.liters + visit.liters) * 86_400
-  }
-
-  // Serving one tank never makes the other look better.
-  claim @tank(tanks.other(visit.kind)).reserve <= (old self).tank(tanks.other(visit.kind)).reserve
-
-  tank = @tank(visit.kind)
-  if visit.liters > tank.capacity { fail MoreThanTheTankHolds {} }
-  if visit.taps_stopped { @note_stopped_taps() }
-
-  // The meter shows the most that the reserve can have been, and after a complete visit, exactly
-  // what it was. A partial visit doesn't see the level.
-  most = (tank.capacity - visit.liters) * drops_per_liter
-  if visit.is_complete {
-    @correct(visit.kind, Tank { ..tank, reserve: most, known_at: @as_of })
-  } else if most < tank.reserve {
-    @correct(visit.kind, Tank { ..tank, reserve: most })
-  }
-
-  edit served = if visit.kind == :water { @water } else { @sewage }
-  served.reserve += visit.liters * drops_per_liter
-
-  // The driver says that there's more to do, and the meter can't tell how much. So guess halfway
-  // between none and the most that there can be.
-  if not visit.is_complete and visit.liters > 0 and served.visit_liters() == 0 {
-    served.reserve -= (served.capacity - visit.liters).ceil_div(2) * drops_per_liter
-  }
-
-  if visit.kind == :water { @learn_from(visit) }
-}
-
-fn Estimate.note_stopped_taps(edit self) {
-  if @residents == 0 { return }
-  if edit @wait is some(wait) { wait.last_stopped_at = @as_of }
-
-  // A stop that was foreseen doesn't replace an earlier one that wasn't.
-  @reported_stop = if @is_without_service() { @reported_stop else :foreseen } else { :unforeseen }
-}
-
-// A sample ends with a full tank. One that's still too short goes on to the next.
-fn Estimate.learn_from(edit self, delivery: Visit) {
-  if edit @sample is some(sample) { sample.liters += delivery.liters }
-  if not delivery.is_complete { return }
-
-  if @sample is some(sample) {
-    if not sample.is_long_enough() { return }
-    @daily_use = usage.revised(@daily_use, sample, @reported_stop.take())
-  }
-
-  @sample = Sample {}
-}
-
-// Replaces a tank's estimate with what was found. If the household has used more than was
-// estimated, that has passed through the other tank too. If it has used less, the other tank is
-// left as it is, since a visit that's early does less harm than one that's late.
-fn Estimate.correct(edit self, kind: Kind, found: Tank) {
-  var other = @tank(tanks.other(kind))
-  missed = min(max(@tank(kind).reserve - found.reserve, 0), @most_use_since(other.known_at))
-  other.reserve -= min(missed, other.reserve)
-  (water, sewage) = if kind == :water { (found, other) } else { (other, found) }
-  @water = water
-  @sewage = sewage
-}
-
-// In drops. A larger surprise than this means that an earlier level was wrong, and says nothing
-// about a tank that was seen at `time`. A home that's vacant now may not have been then.
-fn Estimate.most_use_since(self, time: Seconds) -> Int {
-  (@as_of - time) * max(@residents, 1) * usage.max_daily_use
+// What drivers have reported since the daily use was last revised, up to and including this visit.
+spec fn stop_reported_by(before: Estimate, visit: Visit) -> ReportedStop? {
+  if not visit.taps_stopped or before.residents == 0 { return before.reported_stop }
+  if before.water.reserve > 0 and before.sewage.reserve > 0 { return :unforeseen }
+  before.reported_stop else :foreseen
 }
 
 // ## What a report can't cost a household
