@@ -106,7 +106,10 @@ fn Schedule.earliest_start(self, from: Seconds, seconds: Seconds) -> Seconds {
   claim result >= from and @has_shift_for(result, seconds)
   claim every time in from..result { not @has_shift_for(time, seconds) }
 
-  max(from, @shift_from(from + seconds - 1).from)
+  // Look for the shift by the step's last second, and not its first. That skips one that would end
+  // too soon, but keeps one that ends just as the step does.
+  last_second = from + seconds - 1
+  max(from, @shift_from(last_second).from)
 }
 
 // ## Closed roads
@@ -161,7 +164,31 @@ pub fn Timetable.next_parking(self, after: Seconds) -> Int {
 }
 
 // ## Looking ahead
+// A tank may be left for later if it will outlast a truck's second shift. The first is the one
+// under way, or else the next, and needs only some open road. The second is the next with no closed
+// road.
 
+pub spec fn Timetable.ends_shift_with_some_open_road(self, end: Int) -> Bool {
+  start = end - @schedule.hours * 3_600
+  @schedule.starts_shift_at(start)
+    and if @closure is some(closed) { start < closed.from or closed.until < end }
+}
+
+pub spec fn Timetable.ends_shift_with_no_closed_road(self, end: Int) -> Bool {
+  start = end - @schedule.hours * 3_600
+  @schedule.starts_shift_at(start)
+    and if @closure is some(closed) { end <= closed.from or closed.until <= start }
+}
+
+pub spec fn Timetable.ends_second_shift_at(self, now: Int, end: Int) -> Bool {
+  @ends_shift_with_no_closed_road(end) and any first in now + 1..end {
+    @ends_shift_with_some_open_road(first)
+      and (every other in now + 1..first { not @ends_shift_with_some_open_road(other) })
+      and every other in first + 1..end { not @ends_shift_with_no_closed_road(other) }
+  }
+}
+
+// The truck can work one shift from its start to its end, between these times.
 pub spec fn Timetable.has_whole_shift_between(self, from: Int, until: Int) -> Bool {
   length = @schedule.hours * 3_600
   any start: Int {
@@ -169,18 +196,12 @@ pub spec fn Timetable.has_whole_shift_between(self, from: Int, until: Int) -> Bo
   }
 }
 
-// Whether a shift ends at this time, and doesn't have closed roads throughout.
-pub spec fn Timetable.ends_open_shift_at(self, end: Int) -> Bool {
-  start = end - @schedule.hours * 3_600
-  @schedule.starts_shift_at(start)
-    and if @closure is some(closed) { start < closed.from or closed.until < end }
-}
+// This skips every shift whose roads are closed throughout, even one that's under way.
+fn Timetable.first_shift_end(self, now: Seconds) -> Seconds {
+  claim now < result and @ends_shift_with_some_open_road(result)
+  claim every end in now + 1..result { not @ends_shift_with_some_open_road(end) }
 
-fn Timetable.next_shift_end(self, time: Seconds) -> Seconds {
-  claim time < result and @ends_open_shift_at(result)
-  claim every end in time + 1..result { not @ends_open_shift_at(end) }
-
-  shift = @schedule.shift_from(time)
+  shift = @schedule.shift_from(now)
   if @closure is some(closed) and closed.from <= shift.from and shift.until <= closed.until {
     return @schedule.shift_from(closed.until).until
   }
@@ -188,28 +209,13 @@ fn Timetable.next_shift_end(self, time: Seconds) -> Seconds {
   shift.until
 }
 
-// Whether a shift ends at this time, and has open roads throughout.
-pub spec fn Timetable.ends_whole_shift_at(self, end: Int) -> Bool {
-  start = end - @schedule.hours * 3_600
-  @schedule.starts_shift_at(start)
-    and if @closure is some(closed) { end <= closed.from or closed.until <= start }
-}
-
-// The first shift may be under way, and needs only some open road. The second is the next whole
-// one.
-pub spec fn Timetable.ends_second_shift_at(self, now: Int, end: Int) -> Bool {
-  @ends_whole_shift_at(end) and any first in now + 1..end {
-    @ends_open_shift_at(first)
-      and (every other in now + 1..first { not @ends_open_shift_at(other) })
-      and every other in first + 1..end { not @ends_whole_shift_at(other) }
-  }
-}
-
 pub fn Timetable.second_shift_end(self, now: Seconds) -> Seconds {
   claim now < result and @ends_second_shift_at(now, result)
   claim every end in now..result { not @ends_second_shift_at(now, end) }
   claim @has_whole_shift_between(now, result)
 
+  // A step that's as long as a shift only fits by filling one that has no closed road. So the
+  // earliest start of such a step is the start of the next such shift.
   length = @schedule.hours * 3_600
-  @earliest_start(@next_shift_end(now), length) + length
+  @earliest_start(@first_shift_end(now), length) + length
 }
