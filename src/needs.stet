@@ -4,14 +4,22 @@ import ./estimates { Estimate }
 import ./homes { Home }
 import ./tanks { Kind, Seconds, drops_per_liter }
 
+// ## What's due
+
 // From the start of one day's shift to the end of the next.
 const routine_lookahead = 36 * 3_600
 
-// What lies ahead of a tank. Each is a time from now, or 0.
+// What lies ahead of a tank. Each is in seconds from now, or 0 if there's no such thing ahead.
 pub data Horizon {
-  closing: Seconds = 0,       // Until a coming blizzard closes the roads.
-  blizzard: Seconds = 0,      // Until trucks can drive again after a coming blizzard.
-  second_shift: Seconds = 0,  // Until the soonest end of a truck's second shift.
+  roads_close_in: Seconds = 0,
+  blizzard_ends_in: Seconds = 0,
+  second_shift_ends_in: Seconds = 0,  // For the truck whose second shift ends soonest.
+}
+
+// The tank won't last the blizzard, but would if it were served now.
+fn visit_would_save(estimate: Estimate, kind: Kind, horizon: Horizon) -> Bool {
+  estimate.tank_lasts(kind) is some(lasts)
+    and lasts <= horizon.blizzard_ends_in < estimate.served_tank_lasts(kind)
 }
 
 pub fn is_due(estimate: Estimate, kind: Kind, horizon: Horizon) -> Bool {
@@ -21,15 +29,17 @@ pub fn is_due(estimate: Estimate, kind: Kind, horizon: Horizon) -> Bool {
   // Nor is one that will stop them soon, unless it's within a tenth of full, or of empty for
   // sewage.
   claim if estimate.tank_lasts(kind) is some(lasts)
-      and (lasts <= 36 * 3_600 or lasts <= horizon.second_shift or lasts <= horizon.blizzard)
+      and (lasts <= 36 * 3_600
+        or lasts <= horizon.second_shift_ends_in
+        or lasts <= horizon.blizzard_ends_in)
       and estimate.tank(kind).reserve * 10 <= estimate.tank(kind).capacity * drops_per_liter * 9 {
     result
   }
 
   // Nor one that a visit would get through the blizzard.
   claim if estimate.tank_lasts(kind) is some(lasts)
-      and lasts <= horizon.blizzard
-      and horizon.blizzard < estimate.served_tank_lasts(kind) {
+      and lasts <= horizon.blizzard_ends_in
+      and horizon.blizzard_ends_in < estimate.served_tank_lasts(kind) {
     result
   }
 
@@ -37,22 +47,27 @@ pub fn is_due(estimate: Estimate, kind: Kind, horizon: Horizon) -> Bool {
   // that's nearly full for no gain.
   claim if result {
     estimate.tank_lasts(kind) is some(lasts)
-      and (lasts <= 36 * 3_600 or lasts <= horizon.second_shift or lasts <= horizon.blizzard)
+      and (lasts <= 36 * 3_600
+        or lasts <= horizon.second_shift_ends_in
+        or lasts <= horizon.blizzard_ends_in)
       and (estimate.tank(kind).visit_liters() * 10 >= estimate.tank(kind).capacity
-        or lasts <= horizon.blizzard < estimate.served_tank_lasts(kind))
+        or lasts <= horizon.blizzard_ends_in < estimate.served_tank_lasts(kind))
   }
 
   // A tank that has just been filled or emptied isn't due again.
   claim if result { estimate.tank(kind).visit_liters() > 0 }
 
   lasts = estimate.tank_lasts(kind) else return false
-  if lasts <= horizon.blizzard < estimate.served_tank_lasts(kind) { return true }
+  if visit_would_save(estimate, kind, horizon) { return true }
 
   // Without this, a small tank would be back on the list as soon as the truck had left it.
   tank = estimate.tank(kind)
   is_worth_a_stop = tank.visit_liters() * 10 >= tank.capacity
-  is_worth_a_stop and lasts <= max(routine_lookahead, max(horizon.second_shift, horizon.blizzard))
+  lookahead = max(routine_lookahead, max(horizon.second_shift_ends_in, horizon.blizzard_ends_in))
+  is_worth_a_stop and lasts <= lookahead
 }
+
+// ## The order
 
 // The most urgent is first. A home that only its other tank has stopped is also without service,
 // but this truck can't restore it.
@@ -72,25 +87,51 @@ pub fn urgency(estimate: Estimate, kind: Kind) -> Urgency {
 // last.
 type Group = runs_out_by_closing | saved_by_a_visit | the_rest
 
-// Homes without service go by how long they've waited, and the others by their group, and then by
-// how long the tank lasts.
-fn place_in_line(estimate: Estimate, kind: Kind, horizon: Horizon) -> (Int, Int, Int) {
+// Homes are compared by these fields in turn. A variant has no order, so each is its position.
+data PlaceInLine {
+  urgency: Int,
+  waiting_since: Seconds = 0,  // This is for a home without service,
+  group: Int = 0,              // and these two are for a routine visit.
+  tank_lasts: Seconds = 0,
+}
+
+PlaceInLine is Ordered
+
+fn place_in_line(estimate: Estimate, kind: Kind, horizon: Horizon) -> PlaceInLine {
   rank = Int(urgency(estimate, kind))
-  if estimate.waiting_since() is some(since) { return (rank, 0, since) }
+  if estimate.waiting_since() is some(since) {
+    return PlaceInLine { urgency: rank, waiting_since: since }
+  }
 
   lasts = estimate.tank_lasts(kind) else panic("a vacant home is never due")
-  group: Group = if horizon.closing == 0 {
+  group: Group = if horizon.roads_close_in == 0 {
     :the_rest
-  } else if lasts <= horizon.closing {
+  } else if lasts <= horizon.roads_close_in {
     :runs_out_by_closing
-  } else if lasts <= horizon.blizzard < estimate.served_tank_lasts(kind) {
+  } else if visit_would_save(estimate, kind, horizon) {
     :saved_by_a_visit
   } else {
     :the_rest
   }
 
-  (rank, Int(group), lasts)
+  PlaceInLine { urgency: rank, group: Int(group), tank_lasts: lasts }
 }
+
+// The homes whose tank of this kind is due, in the order to visit them. Ties keep their order.
+pub fn queue(homes: [Home], kind: Kind, horizon: Horizon) -> List<Home> {
+  claim is_permutation(result, homes.filter(home => is_due(home.estimate, kind, horizon)))
+  claim puts_stopped_homes_first(result)
+  claim is_in_order_of_need(result, kind, horizon)
+  claim if horizon.roads_close_in > 0 {
+    puts_saving_visits_first(result, kind, horizon.roads_close_in, horizon.blizzard_ends_in)
+  }
+
+  homes
+    .filter(home => is_due(home.estimate, kind, horizon))
+    .sorted_by(home => place_in_line(home.estimate, kind, horizon))
+}
+
+// ## What's promised of the order
 
 pub spec fn puts_stopped_homes_first(line: [Home]) -> Bool {
   every later in 0..line.size {
@@ -100,7 +141,8 @@ pub spec fn puts_stopped_homes_first(line: [Home]) -> Bool {
   }
 }
 
-// The tank won't last this long, but would if it were served now.
+// The tank won't last this long, but would if it were served now. The code has its own
+// `visit_would_save`, so that a slip there doesn't change the claims too.
 spec fn is_saved_by_a_visit(estimate: Estimate, kind: Kind, seconds: Int) -> Bool {
   estimate.tank_lasts(kind) is some(lasts) and lasts <= seconds < estimate.served_tank_lasts(kind)
 }
@@ -112,9 +154,9 @@ pub spec fn may_precede(first: Estimate, second: Estimate, kind: Kind, horizon: 
   if first.is_without_service() != second.is_without_service() { return first.is_without_service() }
   if not first.is_without_service() {
     (first_lasts, second_lasts) = (first.tank_lasts(kind) else 0, second.tank_lasts(kind) else 0)
-    is_first_saved = is_saved_by_a_visit(first, kind, horizon.blizzard)
-    if 0 < horizon.closing < min(first_lasts, second_lasts)
-        and is_first_saved != is_saved_by_a_visit(second, kind, horizon.blizzard) {
+    is_first_saved = is_saved_by_a_visit(first, kind, horizon.blizzard_ends_in)
+    if 0 < horizon.roads_close_in < min(first_lasts, second_lasts)
+        and is_first_saved != is_saved_by_a_visit(second, kind, horizon.blizzard_ends_in) {
       return is_first_saved
     }
 
@@ -140,31 +182,17 @@ pub spec fn is_in_order_of_need(line: [Home], kind: Kind, horizon: Horizon) -> B
 pub spec fn puts_saving_visits_first(
   line: [Home],
   kind: Kind,
-  closes_in: Int,
-  opens_in: Int,
+  roads_close_in: Int,
+  blizzard_ends_in: Int,
 ) -> Bool {
   every later in 0..line.size {
     every earlier in 0..later {
       ahead = line[earlier].estimate
-      if is_saved_by_a_visit(line[later].estimate, kind, opens_in) {
+      if is_saved_by_a_visit(line[later].estimate, kind, blizzard_ends_in) {
         ahead.is_without_service()
-          or is_saved_by_a_visit(ahead, kind, opens_in)
-          or (ahead.tank_lasts(kind) is some(lasts) and lasts <= closes_in)
+          or is_saved_by_a_visit(ahead, kind, blizzard_ends_in)
+          or (ahead.tank_lasts(kind) is some(lasts) and lasts <= roads_close_in)
       }
     }
   }
-}
-
-// The homes whose tank of this kind is due, in the order to visit them. Ties keep their order.
-pub fn queue(homes: [Home], kind: Kind, horizon: Horizon) -> List<Home> {
-  claim is_permutation(result, homes.filter(home => is_due(home.estimate, kind, horizon)))
-  claim puts_stopped_homes_first(result)
-  claim is_in_order_of_need(result, kind, horizon)
-  claim if horizon.closing > 0 {
-    puts_saving_visits_first(result, kind, horizon.closing, horizon.blizzard)
-  }
-
-  homes
-    .filter(home => is_due(home.estimate, kind, horizon))
-    .sorted_by(home => place_in_line(home.estimate, kind, horizon))
 }

@@ -2,7 +2,7 @@ import ./estimates { Visit }
 import ./samples { day, home, hour, numbered_homes }
 
 fn order(estimates: [Estimate], kind: Kind, blizzard: Seconds = 0) -> List<Int> {
-  queue(numbered_homes(estimates), kind, Horizon { blizzard }).map(due => due.id)
+  queue(numbered_homes(estimates), kind, Horizon { blizzard_ends_in: blizzard }).map(due => due.id)
 }
 
 test "routine visits go by how long the truck's own tank lasts" {
@@ -37,7 +37,7 @@ test "a tank that's nearly full is only topped up if that gets it through the bl
 
 test "waiting for a second shift doesn't make a tank that's nearly full due" {
   homes = numbered_homes([home(901, 0), home(900, 0)])
-  expect queue(homes, :water, Horizon { second_shift: 58 * hour }).map(due => due.id) == [1]
+  expect queue(homes, :water, Horizon { second_shift_ends_in: 58 * hour }).map(due => due.id) == [1]
 }
 
 // ## Against a tank that stops the taps before it's empty

@@ -92,20 +92,21 @@ pub fn Town.goes_by_schedules(self, kind: Kind) -> Bool {
 }
 
 pub fn Town.horizon(self, kind: Kind) -> Horizon {
-  claim result.closing == if @blizzard.starts_at is some(start) { max(start - @now, 0) } else { 0 }
-  claim result.blizzard == max(@blizzard.ends_at - @now, 0)
-  claim if not @goes_by_schedules(kind) { result.second_shift == 0 }
+  claim result.roads_close_in
+    == if @blizzard.starts_at is some(start) { max(start - @now, 0) } else { 0 }
+  claim result.blizzard_ends_in == max(@blizzard.ends_at - @now, 0)
+  claim if not @goes_by_schedules(kind) { result.second_shift_ends_in == 0 }
 
   // It's the end of one truck's second shift, and no other's ends sooner.
   claim if @goes_by_schedules(kind) {
     any truck in @on_duty(kind) {
       @timetable(truck) is some(timetable)
-        and timetable.ends_second_shift_at(@now, @now + result.second_shift)
+        and timetable.ends_second_shift_at(@now, @now + result.second_shift_ends_in)
     }
   }
 
   claim every truck in @on_duty(kind) {
-    every end in @now..@now + result.second_shift {
+    every end in @now..@now + result.second_shift_ends_in {
       if @timetable(truck) is some(timetable) { not timetable.ends_second_shift_at(@now, end) }
     }
   }
@@ -115,15 +116,19 @@ pub fn Town.horizon(self, kind: Kind) -> Horizon {
   claim if @goes_by_schedules(kind) {
     any truck in @on_duty(kind) {
       @timetable(truck) is some(timetable)
-        and timetable.has_whole_shift_between(@now, @now + result.second_shift)
+        and timetable.has_whole_shift_between(@now, @now + result.second_shift_ends_in)
     }
   }
 
-  (closing, blizzard) = (@blizzard.seconds_until_closed(@now), @blizzard.seconds_until_over(@now))
-  if not @goes_by_schedules(kind) { return Horizon { closing, blizzard } }
+  horizon = Horizon {
+    roads_close_in: @blizzard.seconds_until_closed(@now),
+    blizzard_ends_in: @blizzard.seconds_until_over(@now),
+  }
+
+  if not @goes_by_schedules(kind) { return horizon }
   ends = @on_duty(kind).filter_map(truck => @timetable(truck)?.second_shift_end(@now))
   soonest = ends.min() else panic("a scheduled truck is on duty")
-  Horizon { closing, blizzard, second_shift: soonest - @now }
+  Horizon { ..horizon, second_shift_ends_in: soonest - @now }
 }
 
 pub spec fn Town.is_due(self, home: Home, kind: Kind) -> Bool {

@@ -297,8 +297,8 @@ fn model_queues(town: Town, kind: Kind, on_duty: [Truck], is_dispatched: Bool) -
   is_scheduled = schedules.size == on_duty.size
   soonest = schedules.map(schedule => model_second_shift_end(town, schedule)).min()
   horizon = Horizon {
-    blizzard: max(town.blizzard.ends_at - town.now, 0),
-    second_shift: if is_scheduled and soonest is some(end) { end - town.now } else { 0 },
+    blizzard_ends_in: max(town.blizzard.ends_at - town.now, 0),
+    second_shift_ends_in: if is_scheduled and soonest is some(end) { end - town.now } else { 0 },
   }
 
   everyone = List.filled_by(on_duty.size, at => at)
