@@ -8,9 +8,8 @@ import server/http
 import server/row
 import server/verbs { Verbs }
 import ./access { Crew, Dispatcher }
-import ./homes
 import ./shifts { Span }
-import ./tanks { Seconds }
+import ./times { Seconds }
 
 pub fn add_routes(edit router: http.Router<Text>) {
   router.query("GET /blizzard", show_blizzard)
@@ -49,12 +48,12 @@ View is Json { writes_null = true }
 fn Blizzard.view(self, now: Seconds) -> View {
   if @seconds_until_over(now) == 0 { return View {} }
   View {
-    starts_at: @starts_at.map(time => homes.timestamp(time)),
-    ends_at: homes.timestamp(@ends_at),
+    starts_at: @starts_at.map(time => times.timestamp(time)),
+    ends_at: times.timestamp(@ends_at),
   }
 }
 
-fn show_blizzard(crew: Crew, edit tx: Tx) -> View { announced(crew, edit tx).view(homes.now()) }
+fn show_blizzard(crew: Crew, edit tx: Tx) -> View { announced(crew, edit tx).view(times.now()) }
 
 data Announcement is Json { hours: Hours, starts_in_hours: Hours? = none }
   where if starts_in_hours is some(wait) { wait < hours } else { true },
@@ -109,13 +108,13 @@ fn Blizzard.after(self, announcement: Announcement, now: Seconds) -> Blizzard {
 fn announce(dispatcher: Dispatcher, edit tx: Tx, announcement: Announcement) -> View {
   claim if succeeds {
     last announced returned before
-      and last homes.now returned time
+      and last times.now returned time
       and last Blizzard.after(changed, given, at) returned blizzard
       and (changed, given, at) == (before, announcement, time)
       and result == blizzard.view(time)
   }
 
-  now = homes.now()
+  now = times.now()
   blizzard = announced(access.as_crew(dispatcher), edit tx).after(announcement, now)
   starts_at = blizzard.starts_at.map(time => Moment.from_seconds(time))
   tx.must_change("""

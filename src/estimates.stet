@@ -1,6 +1,7 @@
 // The estimate of a home's two tanks. Whatever leaves the water tank enters the sewage tank, at a
 // steady rate, until one of them stops the taps. Then both stand still.
-import ./tanks { Capacity, Drops, Kind, Liters, Seconds, Tank, drops_per_liter }
+import ./tanks { Capacity, Drops, Kind, Liters, Tank, drops_per_liter }
+import ./times { Seconds }
 import ./usage { DailyUse, ReportedStop, Sample }
 
 const max_residents = 1_000

@@ -9,7 +9,8 @@ import ./access { Dispatcher }
 import ./estimates { Estimate, Residents }
 import ./homes { Stored, View }
 import ./logbook { Event, Report }
-import ./tanks { Capacity, Kind, Liters, Seconds, Tank }
+import ./tanks { Capacity, Kind, Liters, Tank }
+import ./times { Seconds }
 import ./usage { DailyUse }
 
 pub fn add_routes(edit router: http.Router<Text>) {
@@ -23,12 +24,12 @@ pub fn add_routes(edit router: http.Router<Text>) {
 
 fn list_homes(user: SignedIn<Text>, paging: owned.Wanted<200>) -> Page<View> {
   page = db.page<Stored>(access.homes(user), "id", paging.page())
-  now = homes.now()
+  now = times.now()
   Page { items: page.items.map(stored => stored.at(now).view()), next: page.next }
 }
 
 fn show_home(user: SignedIn<Text>, id: Int) -> View {
-  error.found(db.find<Stored>(access.homes(user), id)).at(homes.now()).view()
+  error.found(db.find<Stored>(access.homes(user), id)).at(times.now()).view()
 }
 
 type Address = Text where 1 <= it.char_count() <= 200
@@ -93,7 +94,7 @@ fn Survey.report(self, home_id: Int) -> Report {
 
 // An address that's taken gets 409, from its unique key.
 fn add_home(dispatcher: Dispatcher, edit tx: Tx, survey: Survey) -> Created<View> {
-  estimate = survey.estimate(homes.now(), assumed_use: usage.typical_daily_use)
+  estimate = survey.estimate(times.now(), assumed_use: usage.typical_daily_use)
   home = homes.add(edit tx, access.homes_for_dispatcher(dispatcher), survey.address, estimate)
   logbook.add(http.caller_of_staff(dispatcher), edit tx, survey.report(home.id))
   Created(home.view())

@@ -9,12 +9,11 @@ import server/row
 import server/row_ids { Id }
 import ./access { Homes }
 import ./estimates { Estimate, MoreThanTheTankHolds, Residents, Wait }
-import ./tanks { Capacity, Drops, Kind, Liters, Seconds, Tank }
+import ./tanks { Capacity, Drops, Kind, Liters, Tank }
+import ./times { Seconds }
 import ./usage { DailyUse, PersonSeconds, ReportedStop, Sample }
 
 pub data Home { id: Int, address: Text, estimate: Estimate }
-
-pub fn now() -> Seconds { Clock.now().seconds() }
 
 // ## Rows
 
@@ -137,7 +136,7 @@ pub fn update(
   }
 
   before = error.found(tx.find_for_update<Stored>(rows, id))
-  var home = before.at(now())
+  var home = before.at(times.now())
   change(edit home) catch MoreThanTheTankHolds(_) {
     fail error.conflict("that's more than the home's tank holds", code: "over_tank_capacity")
   }
@@ -166,27 +165,6 @@ pub data View {
 
 pub View is Json { writes_null = true }
 
-// RFC 3339 ends with the year 9999.
-pub spec fn is_time(shown: Timestamp, time: Int) -> Bool {
-  if 0 <= time < 253_402_300_800 { shown.to_parts() == (time, 0) }
-}
-
-pub fn timestamp(time: Int) -> Timestamp {
-  claim is_time(result, time)
-
-  Timestamp.of(Moment.from_seconds(time))
-}
-
-pub spec fn shows_time(shown: Timestamp?, time: Seconds?) -> Bool {
-  seconds = time else return shown is none
-  shown is some(stamp) and is_time(stamp, seconds)
-}
-
-pub spec fn is_stop_time(shown: Timestamp?, estimate: Estimate) -> Bool {
-  time = estimate.stops_at() else return shown is none
-  shown is some(stamp) and is_time(stamp, time)
-}
-
 // Every field of the view is this home's.
 pub spec fn View.shows(self, home: Home) -> Bool {
   estimate = home.estimate
@@ -201,7 +179,7 @@ pub spec fn View.shows(self, home: Home) -> Bool {
     and @is_without_service == estimate.is_without_service()
     and @seconds_left == estimate.remaining()?.seconds
     and @limiting_tank == estimate.remaining()?.tank
-    and is_stop_time(@taps_stop_at, estimate)
+    and times.is_optional_time(@taps_stop_at, estimate.stops_at())
 }
 
 pub fn Home.view(self) -> View {
@@ -229,6 +207,6 @@ pub fn Home.view(self) -> View {
     is_without_service: estimate.is_without_service(),
     seconds_left: left?.seconds,
     limiting_tank: left?.tank,
-    taps_stop_at: estimate.stops_at().map(time => timestamp(time)),
+    taps_stop_at: estimate.stops_at().map(time => times.timestamp(time)),
   }
 }

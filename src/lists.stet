@@ -8,6 +8,7 @@ import ./access { Crew }
 import ./homes { Home }
 import ./needs { Urgency }
 import ./tanks { Kind, Liters }
+import ./times
 import ./town_rows { load_town }
 import ./towns { Town }
 import ./trips { Step }
@@ -32,12 +33,8 @@ spec fn HomeInLine.shows(self, home: Home, kind: Kind) -> Bool {
   @id == home.id
     and @address == home.address
     and @urgency == needs.urgency(home.estimate, kind)
-    and homes.is_stop_time(@taps_stop_at, home.estimate)
-    and if home.estimate.waiting_since() is some(time) {
-      @waiting_since is some(shown) and homes.is_time(shown, time)
-    } else {
-      @waiting_since is none
-    }
+    and times.is_optional_time(@taps_stop_at, home.estimate.stops_at())
+    and times.is_optional_time(@waiting_since, home.estimate.waiting_since())
 }
 
 fn in_line(home: Home, kind: Kind) -> HomeInLine {
@@ -47,8 +44,8 @@ fn in_line(home: Home, kind: Kind) -> HomeInLine {
     id: home.id,
     address: home.address,
     urgency: needs.urgency(home.estimate, kind),
-    taps_stop_at: home.estimate.stops_at().map(time => homes.timestamp(time)),
-    waiting_since: home.estimate.waiting_since().map(time => homes.timestamp(time)),
+    taps_stop_at: home.estimate.stops_at().map(time => times.timestamp(time)),
+    waiting_since: home.estimate.waiting_since().map(time => times.timestamp(time)),
   }
 }
 
@@ -61,7 +58,7 @@ data StepView is Json {
 }
 
 spec fn StepView.shows(self, step: Step, kind: Kind) -> Bool {
-  homes.shows_time(@starts_at, step.starts_at)
+  times.is_optional_time(@starts_at, step.starts_at)
     and @liters == step.liters
     and @aboard == step.aboard
     and match step.place {
@@ -85,7 +82,7 @@ fn step_view(step: Step, kind: Kind) -> StepView {
     home: step.home().map(home => in_line(home, kind)),
     liters: step.liters,
     aboard: step.aboard,
-    starts_at: step.starts_at.map(time => homes.timestamp(time)),
+    starts_at: step.starts_at.map(time => times.timestamp(time)),
   }
 }
 

@@ -2,7 +2,8 @@
 import json { Json }
 import ./estimates { Estimate }
 import ./homes { Home }
-import ./tanks { Kind, Seconds, drops_per_liter }
+import ./tanks { Kind, drops_per_liter }
+import ./times { Seconds }
 
 // ## What's due
 

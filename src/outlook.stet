@@ -6,7 +6,8 @@ import server/verbs { Verbs }
 import ./access { Crew }
 import ./blizzards { Hours }
 import ./homes { Home }
-import ./tanks { Kind, Seconds }
+import ./tanks { Kind }
+import ./times { Seconds }
 
 pub fn add_routes(edit router: http.Router<Text>) { router.query("GET /outlook", show_outlook) }
 
@@ -79,10 +80,10 @@ fn Outlook.new(homes: [Home], hours: Hours) -> Outlook {
 }
 
 fn show_outlook(crew: Crew, edit tx: Tx, forecast: Forecast) -> Outlook {
-  claim before homes.all(_, _, time) { last homes.now returned now and time == now }
+  claim before homes.all(_, _, time) { last times.now returned now and time == now }
   claim if succeeds {
     last homes.all returned found and result == Outlook(found, forecast.hours)
   }
 
-  Outlook(homes.all(edit tx, access.homes(crew.caller), homes.now()), forecast.hours)
+  Outlook(homes.all(edit tx, access.homes(crew.caller), times.now()), forecast.hours)
 }

@@ -2,7 +2,7 @@
 import json { Json }
 import sql { Row }
 import time { Offset, TimeOfDay }
-import ./tanks { Seconds }
+import ./times { Seconds }
 
 pub type Day = mon | tue | wed | thu | fri | sat | sun
 pub Day is Json

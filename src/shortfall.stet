@@ -7,7 +7,8 @@ import server/verbs { Verbs }
 import ./access { Crew }
 import ./estimates { Estimate }
 import ./homes { Home }
-import ./tanks { Kind, Seconds }
+import ./tanks { Kind }
+import ./times { Seconds }
 import ./town_rows { load_town }
 import ./towns { Town }
 import ./trucks { Truck }
@@ -150,9 +151,9 @@ Item is Json { writes_null = true }
 spec fn Item.shows(self, prospect: Prospect) -> Bool {
   @home.shows(prospect.home)
     and @tank == prospect.tank
-    and homes.is_time(@runs_out_at, prospect.runs_out_at())
+    and times.is_time(@runs_out_at, prospect.runs_out_at())
     and @truck_id == prospect.truck_id
-    and homes.shows_time(@visit_at, prospect.visit_at)
+    and times.is_optional_time(@visit_at, prospect.visit_at)
 }
 
 fn Prospect.item(self) -> Item {
@@ -161,9 +162,9 @@ fn Prospect.item(self) -> Item {
   Item {
     home: @home.view(),
     tank: @tank,
-    runs_out_at: homes.timestamp(@runs_out_at()),
+    runs_out_at: times.timestamp(@runs_out_at()),
     truck_id: @truck_id,
-    visit_at: @visit_at.map(time => homes.timestamp(time)),
+    visit_at: @visit_at.map(time => times.timestamp(time)),
   }
 }
 

@@ -1,6 +1,7 @@
 // A home's tank, of either kind, and the units that the estimates use.
 import json { Json }
 import sql { Row }
+import ./times { Seconds }
 
 pub type Kind = water | sewage
 pub Kind is Json
@@ -21,9 +22,6 @@ pub type Capacity = Int where 1 <= it <= max_liters
 // number of seconds is exact, so no rounding piles up between visits.
 pub const drops_per_liter = 86_400
 pub type Drops = Int where 0 <= it <= max_liters * drops_per_liter
-
-// Seconds since 1970, or between two times.
-pub type Seconds = Int where 0 <= it <= 1 << 38
 
 // `reserve` is how much the household can use before this tank stops its taps. That's the water in
 // a water tank, and the empty room in a sewage tank.

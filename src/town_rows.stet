@@ -6,18 +6,19 @@ import ./blizzards
 import ./homes
 import ./rosters { Assignment }
 import ./schedules
+import ./times
 import ./towns { Town }
 import ./trucks
 
 pub fn load_town(crew: Crew, edit tx: Tx) -> Town {
   // A home whose taps have stopped since its last report is known to be without service.
   claim if succeeds {
-    last homes.now returned time
+    last times.now returned time
       and result.now == time
       and every home in result.homes { home.estimate.as_of >= time }
   }
 
-  now = homes.now()
+  now = times.now()
   Town {
     now,
     homes: homes.all(edit tx, access.homes(crew.caller), now),

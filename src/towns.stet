@@ -5,7 +5,8 @@ import ./homes { Home }
 import ./needs { Horizon }
 import ./rosters { Assignment, Roster }
 import ./shifts { Schedule, Timetable }
-import ./tanks { Kind, Seconds }
+import ./tanks { Kind }
+import ./times { Seconds }
 import ./trips { Planner, Step }
 import ./trucks { Truck }
 

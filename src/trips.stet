@@ -9,7 +9,8 @@ part trips/promises, trips/lemmas
 import ./cargo { Cargo }
 import ./homes { Home }
 import ./shifts { Schedule, Timetable }
-import ./tanks { Kind, Liters, Seconds }
+import ./tanks { Kind, Liters }
+import ./times { Seconds }
 
 pub type Place = plant | lagoon | home(Home)
 
