@@ -40,7 +40,8 @@ pub data Columns is Row {
 pub data Stored is Row { id: Int, columns: Columns }
 
 fn Columns.new(address: Str, estimate: Estimate) -> Columns {
-  // An estimate reads back as it was stored.
+  // Any estimate can be stored, and reads back as it was.
+  claim never panics
   claim result.estimate() == estimate and result.address == address
 
   Columns {

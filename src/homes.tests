@@ -1,3 +1,0 @@
-test "an estimate reads back as it was stored" (estimate: Estimate) {
-  expect Columns("House 1", estimate).estimate() == estimate
-}
