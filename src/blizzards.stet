@@ -1,4 +1,5 @@
-// The dispatcher announces a blizzard, and the lists then take in every tank that won't outlast it.
+// The dispatcher announces a blizzard. The lists then look ahead to its end, and if it has a start,
+// they put no timed step on its closed roads.
 import error
 import json { Json }
 import sql { Row }

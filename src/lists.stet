@@ -54,7 +54,7 @@ data StepView is Json {
   home: HomeInLine?,
   liters: Liters,
   aboard: Liters,
-  starts_at: Timestamp?,  // It's left out if the truck has no schedule.
+  starts_at: Timestamp?,  // It's left out if the truck has no schedule, or too short a shift.
 }
 
 spec fn StepView.shows(self, step: Step, kind: Kind) -> Bool {

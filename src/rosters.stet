@@ -1,5 +1,7 @@
-// Which truck serves which home. Between dispatches that doesn't depend on the estimates, so a home
-// doesn't jump to another driver's list during a shift, while one is on the way to it.
+// Which truck serves which home. Between dispatches that doesn't depend on the estimates, so a
+// visit or a report never moves a home to another driver's list. A change of duty can, and so can
+// the start or end of any truck's shift, if no truck on duty was given the home by the last
+// dispatch.
 import sql { Row }
 import ./homes { Home }
 import ./tanks { Kind }
