@@ -34,13 +34,15 @@ Levels:
   stop them together, the water tank is named.
 - Water is shown rounded down, and sewage rounded up.
 - A home with no residents uses nothing, has no remaining time, and is on no list or outlook.
-- A fill, a complete pump-out or a reading sets that tank's level. A partial visit moves it by the metered liters,
-  unless that would reach full or empty, when the level is README.md's guess.
+- A fill, a complete pump-out or a reading sets that tank's level. A partial visit moves it by the metered liters. If
+  one of at least a liter would show the tank as full (or empty, for sewage), it's guessed to be short of that by half
+  of (capacity minus the metered liters), rounded up. So 700 liters from a 1,500 liter tank that was thought to hold
+  600 leave (1,500 - 700) / 2 = 400, and a whole tankful leaves nothing undone.
 - If a meter or a reading shows more use than was estimated, the other tank is charged that too, up to 10,000 liters
   a person a day since its own level was last seen. It's never charged for a guess. A survey, a reading or a complete
   visit sees a level, and a partial visit never does. For that limit, a vacant home counts as one person.
-- A new survey (`PUT /homes/:id`) starts the levels afresh, and drops a report of stopped taps that hasn't counted
-  yet. It keeps the daily use unless one is given, and a home that's waiting keeps its place in line.
+- A new survey (`PUT /homes/:id`) starts the levels and the count between fills afresh, and drops a report of stopped
+  taps that hasn't counted yet. It keeps the daily use unless one is given, and a waiting home keeps its place in line.
 
 Daily use:
 - It starts at 100 liters a person, unless the dispatcher gives a figure.
@@ -51,8 +53,8 @@ Daily use:
   liters per person over the time that the taps were thought to run, by at most a quarter at each fill.
 - A driver's report of stopped taps counts at the next fill that revises the daily use, which may be the same visit,
   and is then used up. That fill doesn't lower the daily use. If the estimate still had the taps running when a
-  report came, the fill raises it by at least a quarter, rounded up, but never past 10,000. Several reports raise it
-  once, and one on a vacant home is only logged.
+  report came, the fill raises it by a quarter, rounded up, unless the meter raises it more. Several reports raise it
+  once, and one on a vacant home is only logged. Nothing raises it past 10,000.
 
 What's due:
 - A tank is due if it won't last 36 hours, or until the announced blizzard ends. One that runs out at the very end

@@ -1,35 +1,81 @@
 # Water In, Sewage Out
 
-An HTTP service, on Postgres, for a town where trucks bring each house its water and take its sewage
-away. It estimates both tanks of every home from drivers' meters and residents' reports, gives each
-truck a list with its times and its trips to the plant or the lagoon, and shows which homes won't be
-reached in time or won't last through a blizzard. NOTES.md has the rules behind the estimates and the lists.
+In a town built on permafrost, trucks bring each house its water and take its sewage away. A household's taps stop
+when its water tank is empty, and also when its sewage tank is full. This HTTP service helps the town's drivers and
+dispatchers to get there first.
+
+It estimates both tanks of every home from drivers' meters and residents' reports. It gives each truck a list of the
+homes that are due, with those that have no service first, and with its trips to the water plant or the sewage lagoon.
+It also shows the dispatcher which homes won't be reached in time, and which won't last through a blizzard.
+NOTES.md has the exact rules.
 
 ## Running it
 It needs Postgres 14 or later. `stet run` builds it and serves it on a development database.
-`stet release` writes a program to out/, which uses the database in DATABASE_URL. HOST and PORT say
-where it listens. ADMIN_TOKEN signs in the first dispatcher, account 1. To replace that token, change the
-setting and restart every copy of the server.
 
     export ADMIN_TOKEN=$(openssl rand -hex 16)
+    echo $ADMIN_TOKEN
     stet run
 
-Then, in a shell with the same ADMIN_TOKEN:
+ADMIN_TOKEN signs in the first dispatcher, account 1. To replace that token, change the setting and restart every copy
+of the server. For real use, `stet release` writes a program to out/, which uses the database in DATABASE_URL. HOST and
+PORT say where it listens.
 
-    api() { path=$1; shift; curl -s "127.0.0.1:8080$path" -H "Authorization: Bearer $ADMIN_TOKEN" "$@"; echo; }
+## A first day
+Run these in a second shell with the same ADMIN_TOKEN, while the database is still empty. The replies are wrapped here,
+and `…` stands for what's left out.
+
+    api() { route=$1; shift; curl -s "127.0.0.1:8080$route" -H "Authorization: Bearer $ADMIN_TOKEN" "$@"; echo; }
+
+**Register a home.** Volumes are whole liters. This family of four has run out of water, so it's without service.
+
     api /homes --json '{"address": "House 12", "residents": 4,
-      "water": {"capacity": 1000, "liters": 300}, "sewage": {"capacity": 1200, "liters": 1200}}'
-    api /trucks --json '{"name": "Pumper 1", "kind": "sewage", "capacity": 9000}'
+      "water": {"capacity": 1000, "liters": 0}, "sewage": {"capacity": 1200, "liters": 600}}'
+    # {"id":1,"address":"House 12","residents":4,"daily_liters_per_person":100,…,
+    #  "is_without_service":true,"seconds_left":0,"limiting_tank":"water",…}
+
+**Add a water truck, and read its list.** The truck is empty, so it's sent to the plant before the home.
+
+    api /trucks --json '{"name": "Water 1", "kind": "water", "capacity": 9000}'
+    # {"id":1,"name":"Water 1","kind":"water","is_on_duty":true,…}
     api /trucks/1/list
-    api /trucks/1/pump-outs --json '{"home_id": 1, "liters": 1190, "emptied": true}'
-    api '/outlook?hours=72'
+    # {…,"steps":[{"place":"plant","liters":9000,"aboard":9000},
+    #  {"place":"home","home":{"id":1,"address":"House 12","urgency":"stopped_by_this_tank",…},
+    #  "liters":1000,"aboard":8000}]}
+
+**Record the load and the visit.** The taps run again, but only for 36 hours, since four people will then have filled
+the sewage tank. The truck's books show where its 9,000 liters are.
+
+    api /trucks/1/loads --json '{"liters": 9000}'
+    # {…,"cargo":{"capacity":9000,"loaded":9000,"delivered":0,"drained":0,"aboard":9000}}
+    api /trucks/1/deliveries --json '{"home_id": 1, "liters": 1000, "filled": true}'
+    # {"truck":{…,"loaded":9000,"delivered":1000,"drained":0,"aboard":8000}},
+    #  "home":{…,"is_without_service":false,"seconds_left":129600,"limiting_tank":"sewage",…}}
+
+**Check before a blizzard.** The outlook has the homes that won't last 48 hours without a truck. This one `needs` a
+pump-out, which would get it through.
+
+    api '/outlook?hours=48'
+    # {"items":[{"home":{"id":1,…},"needs":["sewage"],"seconds_if_served":216000,"lasts_if_served_now":true}]}
+
+**Announce the blizzard, and see who's left out.** The roads close in 6 hours and open in 48. The shortfall has the
+sewage tank with no `truck_id`, since the town has no sewage truck yet.
+
+    api /blizzard -X PUT --json '{"hours": 48, "starts_in_hours": 6}'
+    # {"starts_at":"…","ends_at":"…"}
+    api /shortfall
+    # {"items":[{"home":{"id":1,…},"tank":"sewage","runs_out_at":"…","truck_id":null,"visit_at":null}]}
+
+**Give the family a token,** with which it can see its home and report on it.
+
     api /accounts --json '{"name": "Ann", "role": "resident", "home_id": 1}'
+    # {"id":2,"name":"Ann","role":"resident","home_id":1}
     api /accounts/2/token -X POST
+    # {"token":"…"}
 
 ## Routes
-Each role may also do what the ones above it may. A resident reaches only their own home. Volumes are
-whole liters, and a tank or a truck's `kind` is `water` or `sewage`. Give a tank's `capacity` as the
-liters that can be used before it stops the taps, and not as its nominal size.
+Each role may also do what the ones above it may. A resident reaches only their own home. A tank or a truck's `kind` is
+`water` or `sewage`. Give a tank's `capacity` as the liters that can be used before it stops the taps, and not as its
+nominal size.
 
 | Role | Route | Body, or what it shows |
 |-|-|-|
@@ -58,147 +104,110 @@ liters that can be used before it stops the taps, and not as its nominal size.
 | | `GET /accounts`, `POST /accounts` | `name`, `role`, and for a resident `home_id` |
 | | `POST` or `DELETE /accounts/:id/token` | Replaces or revokes the account's token. Account 1 gets 409 |
 
-A driver who finds a home's taps stopped on arrival sends `"taps_stopped": true` with the visit. Left
-out, it's false. The visit's entry in both logs shows it. A stop that nobody foresaw or reported passes
-for thrift, so that the truck comes later the next time.
+A driver who finds a home's taps stopped on arrival sends `"taps_stopped": true` with the visit. Left out, it's false.
+The visit's entry in both logs shows it.
 
-In the lists and among the `unserved`, a home without service has `waiting_since`, by which it's ordered
-within its group. That's earlier than `taps_stop_at` if its taps have since run for under 12 hours.
+In the lists and among the `unserved`, a home without service has `waiting_since`, by which it's ordered within its
+group. That's earlier than `taps_stop_at` if its taps have since run for under 12 hours.
 
-Homes, accounts and logs come in pages: pass a reply's `next` as `?after=`. Send an `Idempotency-Key`
-header with a meter record, and a retry within a day won't count twice. `GET /healthz` needs no token.
+Homes, accounts and logs come in pages: pass a reply's `next` as `?after=`. Send an `Idempotency-Key` header with a
+meter record, and a retry within a day won't count twice. Another record with the same key gets 409. `GET /healthz`
+needs no token.
 
-## Schedules
+## Schedules and closed roads
+A schedule gives each step on a truck's list a `starts_at`, which is in UTC like all times in replies.
+
     api /trucks/1/schedule -X PUT --json '{"days": ["mon", "tue", "wed", "thu", "fri", "sat"],
       "start": "08:00-05:00", "hours": 10, "minutes_per_home": 12, "minutes_per_trip": 36}'
 
-A shift of 1 to 24 `hours` starts on each of the `days`, which are in the UTC offset of `start`. **The offset
-must be changed by hand for summer time,** and back again, on every truck. A visit to a home, or a trip to
-the plant or the lagoon, takes from a minute to a whole shift.
+A shift of 1 to 24 `hours` starts on each of the `days`, which are in the UTC offset of `start`. **The offset must be
+changed by hand for summer time,** and back again, on every truck. A visit to a home, or a trip to the plant or the
+lagoon, takes from a minute to a whole shift.
 
-A step on a scheduled truck's list has `starts_at`, in UTC like all times in replies. The roads are closed
-from a blizzard's `starts_at` until it ends, and stay open if it has none.
+Sewage freezes in a parked truck, so a scheduled sewage truck's list drains it before each shift ends and before the
+roads close. **So its shift has to hold a home and a trip together.** If it doesn't, the schedule is accepted, but the
+steps from the first home on have no `starts_at`.
 
-If `starts_in_hours` is left out or null, a blizzard that hasn't ended keeps its `starts_at`, past or future. A new
-end that's at or before that start gets 409, and changes nothing. One that's over or called off passes no start on,
-so to drop a start, call the blizzard off and announce it again.
+The roads are closed from a blizzard's `starts_at` until it ends. If `starts_in_hours` is left out or null, a blizzard
+that hasn't ended keeps its `starts_at`, past or future. A new end that's at or before that start gets 409, and changes
+nothing. One that's over or called off passes no start on, so to drop a start, call the blizzard off and announce it
+again.
 
-Sewage freezes in a parked truck, so a scheduled sewage truck's list drains it before each shift ends and before
-the roads close. Each visit leaves time for that trip. **So its shift has to hold a home and a trip together.** If
-it doesn't, the schedule is accepted, but the steps from the first home on have no `starts_at`.
+The shortfall has each due tank whose visit starts at or after the time it runs out, or has no time. So it has every
+tank on the list of a truck without a schedule, or with too short a shift, with a null `visit_at`. It also has every one
+that's `unserved`, with a null `truck_id` too.
 
-The shortfall has each due tank whose visit starts at or after the time it runs out, or has no time. So it has
-every tank on the list of a truck without a schedule, or with too short a shift, with a null `visit_at`, and
-every one that's `unserved`, with a null `truck_id` too.
-
-## Where the estimates guess
-The meter can't tell what a partial visit left undone. If one of at least a liter would show the tank as
-full (or empty, for sewage), it's left short of that by half of (capacity minus the metered liters),
-rounded up to a liter. So 700 liters from a 1,500 liter tank that was thought to hold 600 leave
-(1,500 - 700) / 2 = 400. A visit that meters the tank's whole capacity leaves nothing undone.
-
-Less use than was estimated isn't credited to the other tank. That tank may then be thought to have
-stopped taps that still run, and what's used meanwhile is missed, so a family that's back from an
-unreported trip can be shown 800 liters of water and have 200. A guess that leaves too much undone can
-likewise hide use from the other tank. In either case, a reading of each tank mends it.
-
-If the estimate had the taps stopped between two fills, nobody knows how long they really ran. So a fill raises the
-daily use no further than the liters delivered per person over *all* the time between the two, rounded up, and not at
-all if that's no more than the present figure. Where the taps did stop, that's too low. Four people who use 800
-liters in one day, and are then dry for a day, stay at 100 each and not 200. A reading doesn't mend that. The figure
-catches up at a fill that comes before the taps stop, or by a quarter if a driver reports a stop that wasn't
-foreseen, and a dispatcher can set it with `PUT /homes/:id`.
+## Limits, and what to do about them
+- **Nothing warns of sewage that's too late to drain, or that's aboard an off-duty truck.** A driver who's a minute
+  late for the day's last trip is just shown it for the next shift, and `GET /lists` leaves out a truck that's off duty.
+  Before a shift ends, the roads close or a truck goes off duty, look at each sewage truck's `aboard` in `GET /trucks`.
+- **A spare truck without a schedule turns off the longer look ahead for its kind, and makes a dispatch deal evenly.**
+  The lists then look ahead only 36 hours, or to a blizzard's end, even before a day off. Give the spare a schedule, or
+  keep it off duty until it's needed.
+- **A dispatch outlives its visit, and other homes move when a shift starts.** A home that was given to a truck on
+  Monday still waits for that truck on Thursday, even if it only works on Mondays. Dispatch each morning.
+- **A blizzard without a start leaves the roads open, and the order ordinary.** It makes more tanks due, but visits
+  are still planned during it, and those that would save a home don't move up. Give `starts_in_hours`.
+- **Water that's let out of a vacant home counts as used.** The next fill then shows far too much sewage and daily use.
+  Record the family's return with a new survey (`PUT /homes/:id`) before that fill. If it's too late for that, give the
+  survey a `daily_liters_per_person` too.
+- **A record from a server whose clock is ahead freezes that home's estimate** until the true time catches up. Nothing
+  warns of it, and a new survey doesn't mend it. Keep every server's clock in step. If one was far ahead, check the homes
+  that it recorded by hand until that time has passed.
+- **A new tenant can read the old log, and the old tenant's token works until it's revoked.** When a family moves out,
+  revoke its tokens with `DELETE /accounts/:id/token`. No route clears a log, so tell residents that it stays with the
+  house, and shows when the house was empty.
+- **Estimates can be too hopeful,** in these ways:
+  - Less use than was estimated isn't credited to the other tank. That tank may then be thought to have stopped taps
+    that still run, and what's used meanwhile is missed. So a family that's back from an unreported trip can be shown
+    800 liters of water and have 200. A reading of each tank mends it.
+  - The meter can't tell what a partial visit left undone, so that may be guessed. A guess that leaves too much undone
+    can hide use from the other tank. A reading of each tank mends that too.
+  - A stop that nobody foresaw or reported passes for thrift, so that the truck comes later the next time. Have drivers
+    send `taps_stopped`.
+  - If the taps really did stop between two fills, the daily use can stay too low. Four people who use 800 liters in
+    one day, and are then dry for a day, stay at 100 each and not 200. A reading doesn't mend that. The figure catches
+    up at a fill that comes before the taps stop, or by a quarter if a driver reports a stop that wasn't foreseen. A
+    dispatcher can also set it with `PUT /homes/:id`.
 
 ## What's checked
-**Proved,** for any homes and trucks that the database may return. The rules on lists and the shortfall
-are about the plan at the moment that it's read. A driver who runs late, or a shift's start or end, can change it.
-- *A home.* Its remaining time is that of whichever tank stops it first, and it's without service exactly
-  when that time is up. As time passes, the water tank loses the household's daily use and the sewage
-  tank gains it. The levels, `seconds_left`, `limiting_tank` and `taps_stop_at` in a home's view are the
-  estimate's.
-- *Reports.* A reading or a complete visit sets its tank's level, and a partial visit moves it by the
-  metered liters, or to the guess above. So one of at least a liter, and less than a tankful, never
-  shows the tank as full (or empty, for sewage). The other tank is charged any use that was missed, up to
-  the limit in NOTES.md, which a partial visit doesn't restart. While the taps stay stopped, neither a reading,
-  a visit nor time changes when they stopped.
-- *Daily use.* Of readings and visits, only a fill changes it. It rises to the liters per person over all the time
-  since an earlier fill, rounded up, and no further without a report. It falls to those over the time that the taps
-  were thought to run, but by at most a quarter. It never passes 10,000. After a report of stopped taps at an
-  occupied home it doesn't fall, and it rises by at least a quarter, up to that limit, if the estimate had them
-  running. A report is kept until that fill, and is then used up.
-- *Reporting stopped taps.* With the report, a visit leaves the same levels as without it, and no lower
-  daily use. So does the later fill at which it counts. From then until its next reading, visit, survey or
-  change of household, the home is never shown more water, less sewage or more time. After that, it can be.
-- *A wait.* No reading or visit changes when it began. As time passes, it ends only if the taps have run
-  for 12 hours on end or the home is vacant. So a home that's given less has the same `waiting_since` when
-  its taps stop again.
-- *The outlook.* It has a home exactly if its taps stop within the time asked about, soonest first. Its
-  `needs`, `seconds_if_served` and `lasts_if_served_now` agree with what the household would use.
-- *An announcement.* One that's accepted gives the blizzard the start and the end that "Schedules" says, and a new
-  end is too early just when it says. So changing only the end never opens the roads before that end. Saving the
-  blizzard, and leaving it alone after a 409, are only tested.
-- *What's due.* A tank is due just as NOTES.md says, with "a tenth" taken to within a liter. So an
-  occupied home's tank that has stopped its taps always is, and one that's just been filled or emptied
-  never is. The look ahead stretches to the soonest end of a second shift just when NOTES.md says. It
-  then takes in a whole shift with open roads that one of those trucks has yet to start.
-- *Who goes.* In `GET /lists`, each tank that's due is on the list of exactly one truck of its kind that's on
-  duty, or among the `unserved` if there's no such truck. No other tank is in either place. A dispatch chooses
-  a truck of the right kind that's on duty for each due tank, if there is one. That may not be a truck that can
-  get there in time, or at all.
-- *A list's order.* On each truck's list, every home without service comes before every routine visit. Those
-  that this truck can restore lead, each group goes by the `waiting_since` that's shown, and routine visits go
-  by how long the tank lasts. While the roads are yet to close, they do so within the three groups in NOTES.md. So
-  a visit that would get a tank through the blizzard if it were made now is behind no other routine visit, unless
-  that one would too, or its tank runs out by the closing. The truck may still not get there in time.
-- *A list's loads.* Starting from what's aboard, no step takes a truck over its capacity or below empty.
-  A home's liters are what the estimate says its tank will need when the step starts, or now if it has no time,
-  up to a truckload. The steps that a driver is shown are the ones that were planned.
-- *A list's trips.* A truck goes to the plant or the lagoon only if it hasn't the water or the room for the next
-  home, if it would be parked with sewage aboard before that home, or with the last of its sewage. Every sewage
-  list ends with the truck empty.
-- *A list's times.* Only a truck with a schedule has times. Each of its steps starts as early as it can after
-  the one before, and lies wholly within one shift, with the roads open. A sewage truck's visit also leaves time
-  for a trip to the lagoon. If its shift is too short for both, its steps have no times from the first home on.
-- *Parking.* A truck with a schedule is parked when a shift ends or the roads close. Sewage from a visit that has
-  a time is drained before then. So is sewage that's already aboard, with two exceptions, and no warning of either:
-  - If it's too late for a trip, the sewage stays aboard, and the lagoon is the first step once the truck can work.
-  - If the truck is already parked, the sewage stays aboard until it can work, and it may then visit homes first.
-- *The shortfall.* It has a due tank exactly if its visit has no time, or if it would run out by then with the
-  taps running. It says nothing of a tank that isn't due, or of how long one lasts after its visit.
-  Each item's `truck_id` and `visit_at` are those of the lists. Its `runs_out_at`, and the items' order, are as
-  NOTES.md says.
-- *A truck's books.* Its liters loaded equal those delivered, drained or aboard, and its books refuse a
-  record exactly if that would overfill or overdraw it.
-- *A visit.* Its liters count once each in the truck's books, the home's estimate and the logbook. The part
-  that's proved is that the same liters are handed to all three, in one transaction.
+The numbers are those of the rules in NOTES.md. `stet prove --list-claims` prints each claim in full.
 
-The proofs stop at the database and at the JSON. They don't see which rows a statement reads or writes. So what a
-reading or a visit does to an estimate is proved, but that it's done to the right home's, as of now, and then
-saved, is only tested.
+**These are proved,** for any homes and trucks that the database may return:
+- A home's remaining time is that of whichever tank stops it first (1). Time, readings and visits change its levels and
+  its daily use as NOTES.md says (16). Reporting stopped taps doesn't make it look better off, for as long as rule 9
+  says, and a little service doesn't cost it its place in line (10).
+- The outlook has just the homes whose taps stop within the time asked about (5). Changing only a blizzard's end doesn't
+  open its roads (14).
+- A tank is due just when NOTES.md says, with "a tenth" taken to within a liter. Each that's due is on the list of
+  exactly one truck of its kind that's on duty, or is `unserved` if there's none (6). That truck may not get there in
+  time, or at all.
+- Each list is in order of need, apart from ties (2, 15). No step overfills or overdraws the truck (3), and no trip is
+  wasted. A step that has a time starts as early as it can, within a shift and with the roads open (12).
+- A scheduled truck drains the sewage from each timed visit before it's parked (13). It does the same with what's
+  already aboard, unless it's too late for a trip, or it's parked already.
+- The shortfall has a due tank exactly if its visit has no time, or comes too late (11). It says nothing of a tank that
+  isn't due.
+- A truck's books add up (4), and a visit hands the same liters to those books, the home's estimate and the logbook, in
+  one transaction (8).
 
-**Checked by the database** on every write:
-- A truck's books add up, and its load and each tank's level are within their capacities.
-- A truck's liters loaded, delivered and drained are the sums of its entries in the logbook, and each
-  delivery or pump-out there names a home. No entry can be edited or deleted. The sums are kept in the
-  table `tally`, so someone who edits that by hand can get around this.
-- No token is stored for account 1.
+The proofs about lists are about the plan at the moment that it's read, and a driver who runs late can change it. All of
+the proofs stop at the database and at the JSON, and none says that an estimate is true.
 
-**Only tested:**
-- Storing and loading rows, reading requests, writing JSON, and which handler serves which route.
-- A change of household, and what a new survey keeps (such as a home's wait) or drops (a report of stopped
-  taps).
-- That a load or a drain puts right what's aboard either kind of truck.
-- Who may reach what, and that nothing a resident is sent depends on a neighbor's reports or visits.
-  How long a reply takes isn't compared.
-- That a refused visit changes nothing, and that retries and drivers who act at once count no liter twice.
-- Which of the trucks on duty gets a home, in a dispatch or without one. That's compared with a plain model,
-  as are the lists' times and liters.
-- That a driver who reads the list again after each step, before a blizzard, gets round to every home. That's tried
-  in one town, and doesn't follow from the order alone.
-- How ties are broken on a list, between homes or between tanks.
-- That a token stops working when a dispatcher is told that it's replaced or revoked.
-- How well the estimates follow the true tanks: in a simulated town, in a home that uses more than was
-  estimated, and in one whose tank stops the taps early. No proof says that an estimate is true, and it can
-  be too hopeful, as "Where the estimates guess" says.
+**The database checks** on every write that a truck's books add up (4) and are the sums of its entries in the logbook
+(8), that loads and levels are within their capacities, that no entry is edited or deleted, and that account 1 has no
+stored token. Someone who edits the table `tally` by hand can get around the check on the sums.
 
-test/big_town.py runs two copies of the server with 5,000 homes and 20 trucks, without schedules and with them.
+**These are only tested:**
+- Requests are read, routed and answered correctly, and the right rows are loaded, brought up to date and saved. A
+  refused visit, schedule or announcement changes nothing. Retries and drivers who act at once count no liter twice.
+- Each caller reaches only what they may, a replaced or revoked token stops working, and nothing that a resident is sent
+  depends on a neighbor's reports or visits (7). How long a reply takes isn't compared.
+- A change of household and a new survey do what NOTES.md says, and a load or a drain puts right what's aboard.
+- Homes go to the trucks that NOTES.md says, which is compared with a plain model, and ties are broken as it says.
+- In one town, a driver who reads the list again after each step gets round to every home before a blizzard.
+- The estimates follow the true tanks in a simulated town, in a home that uses more than was estimated, and in one whose
+  tank stops the taps early.
+
+`stet prove` runs the proofs, and `stet test --scripts` the tests. Those in src/scenes/ drive the real server, a feature
+to a file. test/big_town.py runs two copies of it with 5,000 homes and 20 trucks, without schedules and with them.
